@@ -1,0 +1,14 @@
+// Who may do what. Handlers don't test the caller themselves.
+import error
+import server/http { SignedIn }
+import ./booking { Booking }
+import ./state { State }
+
+// Another shipper's booking gets 404, as if it didn't exist.
+pub fn booking_to_show(state: State, caller: SignedIn<Text>, number: Str) -> Booking {
+  claim if succeeds { result.shipper_id == caller.id }
+
+  booking = error.found(state.bookings.get(number))
+  if booking.shipper_id != caller.id { fail error.not_found() }
+  booking
+}

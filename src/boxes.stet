@@ -1,0 +1,48 @@
+// The routes by which shippers book boxes.
+import error
+import json { Json }
+import server/http { Created, Reply, Request, Response, SignedIn }
+import server/verbs { Verbs }
+import ./access
+import ./booking { Booking, BoxNumber }
+import ./mass { Kg }
+import ./state { database, State }
+
+const max_bookings_per_shipper = 50_000
+
+pub fn add_routes(edit router: http.Router<Text>) {
+  router.write("POST /boxes", book)
+  router.read("GET /boxes/:number", show)
+}
+
+data BoxView is Json { number: Text, declared_kg: Int }
+
+fn box_view(number: Str, booking: Booking) -> BoxView {
+  BoxView { number, declared_kg: booking.declared_kg }
+}
+
+data NewBooking is Json { number: BoxNumber, declared_kg: Kg }
+
+fn book(caller: SignedIn<Text>, request: Request, new: NewBooking) -> Response {
+  database.write(request, caller, (state, tx) => {
+    booking = Booking { shipper_id: tx.user_id, declared_kg: new.declared_kg }
+    add_booking(edit state, new.number, booking, max_bookings_per_shipper)
+    Created(box_view(new.number, booking)).respond()
+  })
+}
+
+fn add_booking(edit state: State, number: Str, booking: Booking, quota: Int) {
+  if state.bookings.has(number) {
+    fail error.conflict("that box is already booked", code: "already_booked")
+  }
+
+  if state.bookings.count_by(it => it.shipper, booking.shipper_id) >= quota {
+    fail error.conflict("a shipper may have {quota} bookings at a time", code: "too_many_bookings")
+  }
+
+  state.bookings.insert(number, booking)
+}
+
+fn show(caller: SignedIn<Text>, request: Request, number: BoxNumber) -> BoxView {
+  database.read(request, state => box_view(number, access.booking_to_show(state, caller, number)))
+}

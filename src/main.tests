@@ -1,0 +1,25 @@
+// Tests of the whole server. Those that use `set_up_customer` find each route by themselves.
+import server/access_test { Customer }
+import server/request_search
+import server/scenarios
+import ./terminal { book, log_in, sign_up, with_server }
+
+// A customer is one shipper.
+fn set_up_customer(name: Str) -> Customer {
+  (shipper, spare) = (sign_up(name), log_in(name))
+  number = "{name.upper_ascii()}1"
+  _ = book(shipper, number, 10_000)
+  _ = shipper.get("/boxes/{number}")
+  Customer { people: [shipper], leavers: [(spare, spare.new_request("POST", "/logout", ""))] }
+}
+
+test "each route keeps shippers apart" with scenarios {
+  set_time_limit(5m)
+  access_test.run(with_server, set_up_customer)
+}
+
+// This sends thousands of generated requests, and fails if one breaks a rule in state.stet, causes
+// a panic or gets a 500.
+test "no sequence of requests breaks a rule" (seed: request_search.Seed) with scenarios {
+  request_search.run(with_server, seed, set_up_customer)
+}

@@ -1,0 +1,42 @@
+// The stored data, and the rules that every change to it has to follow.
+import server/members
+import server/saved_state { Tx }
+import server/store
+import ./booking { Booking }
+
+pub data BookingIndexes { shipper: store.Index<Text> }
+
+pub BookingIndexes is store.Indexes<Text, Booking> {
+  fn add_keys(edit self, _number: Text, booking: Booking) { @shipper.add(booking.shipper_id) }
+}
+
+pub type State {
+  // The key is the box's number.
+  pub bookings: store.Table<Text, Booking, store.InMemory, BookingIndexes> = store.Table(),
+}
+
+pub State is store.Tables
+
+pub const database = saved_state.Database<State>.new()
+
+// A shipper may book before they confirm their address, so an unconfirmed one is allowed.
+pub const store_options = saved_state.Options { members: members.Options { names: :emails } }
+
+pub State is saved_state.Stored {
+  keeps_members = true
+
+  // This runs after every change, whichever route made it. If a rule is broken, nothing is saved.
+  fn rules(before: State, after: State, edit tx: Tx) {
+    State { bookings } = after  // A new table won't compile until it's listed here.
+
+    as_declared = bookings.all_changes(before.bookings, (_, was, now) => match (was, now) {
+      (none, some(added)) => added.shipper_id == tx.user_id
+      (some(first), some(edited)) =>
+        edited.shipper_id == first.shipper_id and edited.declared_kg == first.declared_kg
+      (_, none) => true
+    })
+
+    kept_as_declared = tx.keeps_rule("a booking stays as its shipper declared it", as_declared)
+    proved require kept_as_declared
+  }
+}

@@ -1,0 +1,27 @@
+// These tests break each rule in `State.rules` on purpose. The routes never do, so nothing else
+// would notice if a rule were weakened or removed.
+
+const anns_booking = Booking { shipper_id: "ann", declared_kg: 10_000 }
+
+// Returns the rule that `user_id` breaks by making this edit, or "" if there's none. Ann has
+// booked the box A beforehand.
+fn broken_rule(user_id: Str, make_edit: fn(edit State)) -> Text {
+  var before = State {}
+  before.bookings.insert("A", anns_booking)
+  var after = copy before, tx = saved_state.fake_tx(user_id, Moment.epoch())
+  make_edit(edit after)
+  saved_state.run_rules(before, after, edit tx)
+  if tx.broken_rule is some(failure) { "{failure.text()}" } else { "" }
+}
+
+test "a booking stays as its shipper declared it" {
+  rule = "a booking stays as its shipper declared it"
+  expect broken_rule("ann", state => state.bookings.insert("B", anns_booking)) == ""
+  expect broken_rule("bo", state => state.bookings.insert("B", anns_booking)) == rule
+
+  lighter = Booking { ..anns_booking, declared_kg: 9_000 }
+  expect broken_rule("ann", state => state.bookings.put("A", lighter)) == rule
+
+  taken = Booking { ..anns_booking, shipper_id: "bo" }
+  expect broken_rule("bo", state => state.bookings.put("A", taken)) == rule
+}

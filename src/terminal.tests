@@ -1,0 +1,28 @@
+// What the scenes share: the real server on a simulated network, disk and clock, and its clients.
+import json
+import server/scenarios { Reply, TestClient, anonymous, as_user }
+import ./main
+
+pub fn with_server(scene: fn()) { scenarios.run(main.main, scene) }
+
+pub fn address_of(name: Str) -> Text { "{name}@example.com" }
+
+fn login_of(name: Str) -> Text {
+  json.object().put("name", address_of(name)).put("password", "{name} password").finish()
+}
+
+pub fn sign_up(name: Str) -> TestClient {
+  as_user(name).with_login(anonymous().post("/join", login_of(name)))
+}
+
+pub fn log_in(name: Str) -> TestClient {
+  as_user(name).with_login(anonymous().post("/login", login_of(name)))
+}
+
+pub fn book(shipper: TestClient, number: Str, kg: Int) -> Reply {
+  shipper.post("/boxes", json.object().put("number", number).put("declared_kg", kg).finish())
+}
+
+pub fn is_refusal(reply: Reply, status: Int, code: Str) -> Bool {
+  reply.status() == status and reply.text_at("error") == code
+}
