@@ -4,6 +4,9 @@ import server/http { SignedIn }
 import ./booking { Booking }
 import ./state { State }
 
+// main.stet makes the admin's role the staff role.
+pub type Admin = http.Staff<Text>
+
 // Another shipper's booking gets 404, as if it didn't exist.
 pub fn booking_to_show(state: State, caller: SignedIn<Text>, number: Str) -> Booking {
   claim if succeeds { result.shipper_id == caller.id }

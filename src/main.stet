@@ -10,11 +10,14 @@ import server/members
 import server/saved_state
 import ./accounts
 import ./boxes
+import ./role
 import ./state { database, store_options }
+import ./weighbridges
 
 fn add_routes(edit router: http.Router<Text>) {
   accounts.add_routes(edit router)
   boxes.add_routes(edit router)
+  weighbridges.add_routes(edit router)
   router.health("/healthz", () => true)
 }
 
@@ -26,11 +29,12 @@ pub fn main() {
   system.private_file_modes()  // so that this machine's other users can't read what it saves
   host = settings.host("HOST") else "127.0.0.1"
   port = settings.port("PORT") else 8080
-  http_config = http.Config { max_body: 65_536, logged_params: ["id"] }
+  http_config = http.Config { max_body: 65_536, staff_role: role.admin, logged_params: ["id"] }
 
   // Check the settings first, since opening the data may upgrade it, and that can't be undone.
   http_config.validate(host)
   with saved_state.Store = database.open(store_options) {
+    members.add_admin_from_env("ADMIN_EMAIL", "ADMIN_PASSWORD", database, role: role.admin)
     cores.each(config.core_count(port), _ => {
       http.serve(
         host,

@@ -2,7 +2,7 @@
 import server/access_test { Customer }
 import server/request_search
 import server/scenarios
-import ./terminal { book, log_in, sign_up, with_server }
+import ./terminal { admin, book, issue_key, log_in, sign_up, with_server }
 
 // A customer is one shipper.
 fn set_up_customer(name: Str) -> Customer {
@@ -10,7 +10,15 @@ fn set_up_customer(name: Str) -> Customer {
   number = "{name.upper_ascii()}1"
   _ = book(shipper, number, 10_000)
   _ = shipper.get("/boxes/{number}")
-  Customer { people: [shipper], leavers: [(spare, spare.new_request("POST", "/logout", ""))] }
+
+  boss = admin()
+  _ = issue_key(boss, "{name} gate")
+  Customer {
+    people: [shipper],
+    staff: [boss],
+    staff_only: ["/keys/*"],
+    leavers: [(spare, spare.new_request("POST", "/logout", ""))],
+  }
 }
 
 test "each route keeps shippers apart" with scenarios {

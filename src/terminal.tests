@@ -3,7 +3,10 @@ import json
 import server/scenarios { Reply, TestClient, anonymous, as_user }
 import ./main
 
-pub fn with_server(scene: fn()) { scenarios.run(main.main, scene) }
+pub fn with_server(scene: fn()) {
+  settings = ["ADMIN_EMAIL=boss@example.com", "ADMIN_PASSWORD=boss password"]
+  scenarios.run(main.main, settings: settings, scene)
+}
 
 pub fn address_of(name: Str) -> Text { "{name}@example.com" }
 
@@ -17,6 +20,12 @@ pub fn sign_up(name: Str) -> TestClient {
 
 pub fn log_in(name: Str) -> TestClient {
   as_user(name).with_login(anonymous().post("/login", login_of(name)))
+}
+
+pub fn admin() -> TestClient { log_in("boss") }
+
+pub fn issue_key(boss: TestClient, label: Str) -> Reply {
+  boss.post("/keys", json.object().put("label", label).put("password", "boss password").finish())
 }
 
 pub fn book(shipper: TestClient, number: Str, kg: Int) -> Reply {
