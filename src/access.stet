@@ -1,7 +1,9 @@
 // Who may do what. Handlers don't test the caller themselves.
 import error
 import server/http { SignedIn }
+import server/saved_state { Tx }
 import ./booking { Booking }
+import ./role
 import ./state { State }
 
 // main.stet makes the admin's role the staff role.
@@ -14,4 +16,9 @@ pub fn booking_to_show(state: State, caller: SignedIn<Text>, number: Str) -> Boo
   booking = error.found(state.bookings.get(number))
   if booking.shipper_id != caller.id { fail error.not_found() }
   booking
+}
+
+// Returns the id of the key that a change is made with, and refuses anyone but a weighbridge.
+pub fn weighbridge_key(tx: Tx) -> Text {
+  role.weighbridge_key(tx.user_id) else fail error.forbidden("only a weighbridge may do that")
 }

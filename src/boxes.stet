@@ -4,7 +4,7 @@ import json { Json }
 import server/http { Created, Reply, Request, Response, SignedIn }
 import server/verbs { Verbs }
 import ./access
-import ./booking { Booking, BoxNumber }
+import ./booking { Booking, BoxNumber, Status }
 import ./mass { Kg }
 import ./state { database, State }
 
@@ -15,10 +15,18 @@ pub fn add_routes(edit router: http.Router<Text>) {
   router.read("GET /boxes/:number", show)
 }
 
-data BoxView is Json { number: Text, declared_kg: Int }
+data WeighingView { verified_kg: Int, allowed_gap_kg: Int, key_id: Text, at: Moment }
+data BoxView is Json { number: Text, status: Status, declared_kg: Int, weighing: WeighingView? }
 
 fn box_view(number: Str, booking: Booking) -> BoxView {
-  BoxView { number, declared_kg: booking.declared_kg }
+  weighing = booking.weighing.map(latest => WeighingView {
+    verified_kg: latest.verified_kg,
+    allowed_gap_kg: latest.tolerance.allowed_gap_kg(booking.declared_kg),
+    key_id: latest.key_id,
+    at: latest.at,
+  })
+
+  BoxView { number, status: booking.status(), declared_kg: booking.declared_kg, weighing }
 }
 
 data NewBooking is Json { number: BoxNumber, declared_kg: Kg }

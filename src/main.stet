@@ -10,14 +10,17 @@ import server/members
 import server/saved_state
 import ./accounts
 import ./boxes
+import ./mass { Tolerance }
 import ./role
 import ./state { database, store_options }
 import ./weighbridges
+import ./weighings
 
 fn add_routes(edit router: http.Router<Text>) {
   accounts.add_routes(edit router)
   boxes.add_routes(edit router)
   weighbridges.add_routes(edit router)
+  weighings.add_routes(edit router)
   router.health("/healthz", () => true)
 }
 
@@ -25,15 +28,23 @@ fn sign_in(request: http.SignInRequest) -> auth.SignIn<Text> {
   members.identify_caller(request, database.members())
 }
 
+fn read_tolerance() -> Tolerance {
+  Tolerance {
+    floor_kg: settings.int("TOLERANCE_FLOOR_KG", 0, 1_000_000) else 500,
+    basis_points: settings.int("TOLERANCE_BASIS_POINTS", 0, 10_000) else 200,
+  }
+}
+
 pub fn main() {
   system.private_file_modes()  // so that this machine's other users can't read what it saves
   host = settings.host("HOST") else "127.0.0.1"
   port = settings.port("PORT") else 8080
+  tolerance = read_tolerance()
   http_config = http.Config { max_body: 65_536, staff_role: role.admin, logged_params: ["id"] }
 
   // Check the settings first, since opening the data may upgrade it, and that can't be undone.
   http_config.validate(host)
-  with saved_state.Store = database.open(store_options) {
+  with saved_state.Store = database.open(store_options), settings.Given = settings.give(tolerance) {
     members.add_admin_from_env("ADMIN_EMAIL", "ADMIN_PASSWORD", database, role: role.admin)
     cores.each(config.core_count(port), _ => {
       http.serve(

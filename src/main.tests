@@ -1,8 +1,8 @@
 // Tests of the whole server. Those that use `set_up_customer` find each route by themselves.
 import server/access_test { Customer }
 import server/request_search
-import server/scenarios
-import ./terminal { admin, book, issue_key, log_in, sign_up, with_server }
+import server/scenarios { as_user }
+import ./terminal { admin, book, issue_key, log_in, sign_up, weigh, with_server }
 
 // A customer is one shipper.
 fn set_up_customer(name: Str) -> Customer {
@@ -12,11 +12,12 @@ fn set_up_customer(name: Str) -> Customer {
   _ = shipper.get("/boxes/{number}")
 
   boss = admin()
-  _ = issue_key(boss, "{name} gate")
+  bridge = as_user("{name} gate").with_login(issue_key(boss, "{name} gate"), token_at: "key")
+  _ = weigh(bridge, number, 11_000)
   Customer {
     people: [shipper],
-    staff: [boss],
-    staff_only: ["/keys/*"],
+    staff: [boss, bridge],
+    staff_only: ["/keys/*", "/weighings"],
     leavers: [(spare, spare.new_request("POST", "/logout", ""))],
   }
 }

@@ -1,3 +1,11 @@
+// The kinds of caller.
+
 // The members' roles. Each includes those below it, and a shipper's is 0.
 pub const planner = 1
 pub const admin = 2
+
+// server/api_keys names a caller "key:" and the id of their key, and only weighbridges have keys.
+const key_prefix = "key:"
+
+// Returns the id of a weighbridge's key, or none for any other caller.
+pub fn weighbridge_key(user_id: Str) -> Str? { user_id.strip_prefix(key_prefix) }

@@ -3,6 +3,7 @@ import server/members
 import server/saved_state { Tx }
 import server/store
 import ./booking { Booking }
+import ./role
 
 pub data BookingIndexes { shipper: store.Index<Text> }
 
@@ -38,5 +39,13 @@ pub State is saved_state.Stored {
 
     kept_as_declared = tx.keeps_rule("a booking stays as its shipper declared it", as_declared)
     proved require kept_as_declared
+
+    by_weighbridge = role.weighbridge_key(tx.user_id) is not none
+      or bookings.all_changes(
+        before.bookings,
+        (_, was, now) => now is none or now?.weighing == was?.weighing,
+      )
+    kept_by_weighbridge = tx.keeps_rule("only a weighbridge sets a verified mass", by_weighbridge)
+    proved require kept_by_weighbridge
   }
 }

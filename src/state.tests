@@ -1,6 +1,9 @@
 // These tests break each rule in `State.rules` on purpose. The routes never do, so nothing else
 // would notice if a rule were weakened or removed.
 
+import ./booking { Weighing }
+import ./mass { Kg, Tolerance }
+
 const anns_booking = Booking { shipper_id: "ann", declared_kg: 10_000 }
 
 // Returns the rule that `user_id` breaks by making this edit, or "" if there's none. Ann has
@@ -24,4 +27,17 @@ test "a booking stays as its shipper declared it" {
 
   taken = Booking { ..anns_booking, shipper_id: "bo" }
   expect broken_rule("bo", state => state.bookings.put("A", taken)) == rule
+}
+
+fn weighed(kg: Kg) -> Booking {
+  tolerance = Tolerance { floor_kg: 500, basis_points: 200 }
+  weighing = Weighing { verified_kg: kg, tolerance, key_id: "1", at: Moment.epoch() }
+  Booking { ..anns_booking, weighing }
+}
+
+test "only a weighbridge sets a verified mass" {
+  rule = "only a weighbridge sets a verified mass"
+  expect broken_rule("key:1", state => state.bookings.put("A", weighed(10_000))) == ""
+  expect broken_rule("ann", state => state.bookings.put("A", weighed(10_000))) == rule
+  expect broken_rule("ann", state => state.bookings.put("B", weighed(10_000))) == rule
 }

@@ -28,8 +28,20 @@ pub fn issue_key(boss: TestClient, label: Str) -> Reply {
   boss.post("/keys", json.object().put("label", label).put("password", "boss password").finish())
 }
 
+pub fn weighbridge() -> TestClient {
+  as_user("bridge").with_login(issue_key(admin(), "north gate"), token_at: "key")
+}
+
 pub fn book(shipper: TestClient, number: Str, kg: Int) -> Reply {
   shipper.post("/boxes", json.object().put("number", number).put("declared_kg", kg).finish())
+}
+
+pub fn weigh(bridge: TestClient, number: Str, kg: Int) -> Reply {
+  bridge.post("/weighings", json.object().put("number", number).put("verified_kg", kg).finish())
+}
+
+pub fn status_of(client: TestClient, number: Str) -> Text {
+  client.get("/boxes/{number}").text_at("status")
 }
 
 pub fn is_refusal(reply: Reply, status: Int, code: Str) -> Bool {

@@ -1,0 +1,31 @@
+// The route by which weighbridges post verified masses.
+import error
+import json { Json }
+import settings
+import server/http { Created, Reply, Request, Response, SignedIn }
+import server/verbs { Verbs }
+import ./access
+import ./booking { BoxNumber, Status, Weighing }
+import ./mass { Kg, Tolerance }
+import ./state { database }
+
+pub fn add_routes(edit router: http.Router<Text>) {
+  // A device may hang up and never retry, so even a busy server finishes its write.
+  for_devices = http.Options { caller_kinds: ["team_key"], slow: :finish }
+  router.with(for_devices, group => group.write("POST /weighings", weigh))
+}
+
+data NewWeighing is Json { number: BoxNumber, verified_kg: Kg }
+data Receipt is Json { number: Text, verified_kg: Int, status: Status }
+
+fn weigh(device: SignedIn<Text>, request: Request, new: NewWeighing) -> Response {
+  NewWeighing { number, verified_kg } = new
+  tolerance = copy settings.Given<Tolerance>.get()
+  database.write(request, device, (state, tx) => {
+    key_id = access.weighbridge_key(tx)
+    var booking = error.found(state.bookings.get(number))
+    booking.weigh(Weighing { verified_kg, tolerance, key_id, at: tx.now })
+    state.bookings.put(number, booking)
+    Created(Receipt { number, verified_kg, status: booking.status() }).respond()
+  })
+}

@@ -1,0 +1,74 @@
+import server/scenarios { anonymous, kill, start }
+import ./terminal { admin, book, issue_key, sign_up, status_of, weighbridge, with_server }
+
+test "a weighing sets the box's status, and a later one replaces it" with scenarios {
+  with_server(() => {
+    (ann, bridge) = (sign_up("ann"), weighbridge())
+    expect book(ann, "A", 30_049).text_at("status") == "awaiting_weighing"
+
+    receipt = terminal.weigh(bridge, "A", 30_650)
+    expect receipt.status() == 201 and receipt.text_at("status") == "out_of_tolerance"
+    shown = ann.get("/boxes/A")
+    expect shown.int_at("declared_kg") == 30_049 and shown.int_at("weighing.verified_kg") == 30_650
+    expect shown.int_at("weighing.allowed_gap_kg") == 600
+
+    _ = terminal.weigh(bridge, "A", 30_649)
+    expect status_of(ann, "A") == "within_tolerance"
+  })
+}
+
+test "a weighing needs a booked box and a mass in range" with scenarios {
+  with_server(() => {
+    bridge = weighbridge()
+    _ = book(sign_up("ann"), "A", 10_000)
+    expect terminal.weigh(bridge, "B", 10_000).status() == 404
+    for kg in [0, 1_000_001] { expect terminal.weigh(bridge, "A", kg).status() == 400 }
+  })
+}
+
+test "only a live key can weigh, and it can do nothing else" with scenarios {
+  with_server(() => {
+    (ann, boss) = (sign_up("ann"), admin())
+    key = issue_key(boss, "north gate")
+    bridge = anonymous().with_login(key, token_at: "key")
+    _ = book(ann, "A", 10_000)
+    for other in [anonymous(), ann, boss] { expect terminal.weigh(other, "A", 1).status() == 401 }
+    expect book(bridge, "B", 1).status() == 401 and bridge.get("/boxes/A").status() == 401
+
+    _ = terminal.weigh(bridge, "A", 10_000)
+    expect ann.get("/boxes/A").text_at("weighing.key_id") == key.text_at("id")
+
+    _ = boss.delete("/keys/{key.text_at("id")}")
+    expect terminal.weigh(bridge, "A", 1).status() == 401
+    expect status_of(ann, "A") == "within_tolerance"
+  })
+}
+
+test "a late retry doesn't undo a newer weighing" with scenarios {
+  with_server(() => {
+    (ann, bridge) = (sign_up("ann"), weighbridge())
+    _ = book(ann, "A", 10_000)
+    retrying = bridge.with_header("idempotency-key", "ticket-1")
+    _ = terminal.weigh(retrying, "A", 10_000)
+    _ = terminal.weigh(bridge, "A", 12_000)
+    expect terminal.weigh(retrying, "A", 10_000).status() == 201
+    expect ann.get("/boxes/A").int_at("weighing.verified_kg") == 12_000
+  })
+}
+
+test "a new tolerance applies to later weighings only" with scenarios {
+  with_server(() => {
+    (ann, bridge) = (sign_up("ann"), weighbridge())
+    _ = book(ann, "A", 10_000)
+    _ = book(ann, "B", 1_000)
+    expect terminal.weigh(bridge, "A", 10_500).text_at("status") == "within_tolerance"
+
+    kill()
+    start(["TOLERANCE_FLOOR_KG=20", "TOLERANCE_BASIS_POINTS=100"])
+    expect status_of(ann, "A") == "within_tolerance"
+    for (number, largest_kg) in [("A", 10_100), ("B", 1_020)] {
+      expect terminal.weigh(bridge, number, largest_kg).text_at("status") == "within_tolerance"
+      expect terminal.weigh(bridge, number, largest_kg + 1).text_at("status") == "out_of_tolerance"
+    }
+  })
+}
