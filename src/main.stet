@@ -6,9 +6,11 @@ import system
 import server/auth
 import server/config
 import server/http
+import server/mail
 import server/members
 import server/saved_state
 import ./accounts
+import ./addresses
 import ./boxes
 import ./mass { Tolerance }
 import ./role
@@ -18,6 +20,7 @@ import ./weighings
 
 fn add_routes(edit router: http.Router<Text>) {
   accounts.add_routes(edit router)
+  addresses.add_routes(edit router)
   boxes.add_routes(edit router)
   weighbridges.add_routes(edit router)
   weighings.add_routes(edit router)
@@ -40,22 +43,27 @@ pub fn main() {
   host = settings.host("HOST") else "127.0.0.1"
   port = settings.port("PORT") else 8080
   tolerance = read_tolerance()
+  sender = addresses.read_sender()
   http_config = http.Config { max_body: 65_536, staff_role: role.admin, logged_params: ["id"] }
 
   // Check the settings first, since opening the data may upgrade it, and that can't be undone.
   http_config.validate(host)
-  with saved_state.Store = database.open(store_options), settings.Given = settings.give(tolerance) {
-    members.add_admin_from_env("ADMIN_EMAIL", "ADMIN_PASSWORD", database, role: role.admin)
-    cores.each(config.core_count(port), _ => {
-      http.serve(
-        host,
-        port,
-        http_config,
-        sign_in,
-        http.coded_errors,
-        add_routes,
-        store: database.upkeep(),
-      )
-    })
+  with mail.Transport = addresses.read_relay(),
+      settings.Given = settings.give(tolerance),
+      settings.Given = settings.give(sender) {
+    with saved_state.Store = database.open(store_options) {
+      members.add_admin_from_env("ADMIN_EMAIL", "ADMIN_PASSWORD", database, role: role.admin)
+      cores.each(config.core_count(port), _ => {
+        http.serve(
+          host,
+          port,
+          http_config,
+          sign_in,
+          http.coded_errors,
+          add_routes,
+          store: database.upkeep(),
+        )
+      })
+    }
   }
 }

@@ -2,11 +2,11 @@
 import server/access_test { Customer }
 import server/request_search
 import server/scenarios { as_user }
-import ./terminal { admin, book, issue_key, log_in, sign_up, weigh, with_server }
+import ./terminal { admin, book, confirmed, issue_key, log_in, weigh, with_server }
 
 // A customer is one shipper.
 fn set_up_customer(name: Str) -> Customer {
-  (shipper, spare) = (sign_up(name), log_in(name))
+  (shipper, spare) = (confirmed(name), log_in(name))
   number = "{name.upper_ascii()}1"
   _ = book(shipper, number, 10_000)
   _ = shipper.get("/boxes/{number}")

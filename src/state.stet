@@ -25,6 +25,7 @@ pub const store_options = saved_state.Options { members: members.Options { names
 
 pub State is saved_state.Stored {
   keeps_members = true
+  keeps_jobs = true  // for the codes that are waiting to be mailed
 
   // This runs after every change, whichever route made it. If a rule is broken, nothing is saved.
   fn rules(before: State, after: State, edit tx: Tx) {

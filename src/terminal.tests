@@ -1,10 +1,18 @@
 // What the scenes share: the real server on a simulated network, disk and clock, and its clients.
 import json
-import server/scenarios { Reply, TestClient, anonymous, as_user }
+import server/scenarios {
+  Reply, TestClient, anonymous, as_user, becomes_true, checkpoint, last_as_reply,
+  mail_relay_address,
+}
 import ./main
 
 pub fn with_server(scene: fn()) {
-  settings = ["ADMIN_EMAIL=boss@example.com", "ADMIN_PASSWORD=boss password"]
+  settings = [
+    "ADMIN_EMAIL=boss@example.com",
+    "ADMIN_PASSWORD=boss password",
+    "SMTP={mail_relay_address("smtp")}",
+    "MAIL_FROM=terminal@example.com",
+  ]
   scenarios.run(main.main, settings: settings, scene)
 }
 
@@ -20,6 +28,30 @@ pub fn sign_up(name: Str) -> TestClient {
 
 pub fn log_in(name: Str) -> TestClient {
   as_user(name).with_login(anonymous().post("/login", login_of(name)))
+}
+
+// Takes a step that leads to a mail for `name`, and returns the code that the mail ends with.
+pub fn code_after(name: Str, step: fn() -> Reply) -> Text {
+  since = checkpoint()
+  expect step().status() == 202
+
+  to = "MAIL {address_of(name)}"
+  expect becomes_true(20s, () => not since.outgoing_calls(to).is_empty())
+  last_as_reply(since.outgoing_calls(to)).body.words().last() else panic("the mail is empty")
+}
+
+pub fn mailed_code(member: TestClient) -> Text {
+  code_after(member.name, () => member.post("/address/code", ""))
+}
+
+pub fn send_code(member: TestClient, code: Str) -> Reply {
+  member.post("/address/confirm", json.object().put("code", code).finish())
+}
+
+pub fn confirmed(name: Str) -> TestClient {
+  member = sign_up(name)
+  expect send_code(member, mailed_code(member)).status() == 204
+  member
 }
 
 pub fn admin() -> TestClient { log_in("boss") }
