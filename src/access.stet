@@ -22,3 +22,14 @@ pub fn booking_to_show(state: State, caller: SignedIn<Text>, number: Str) -> Boo
 pub fn weighbridge_key(tx: Tx) -> Text {
   role.weighbridge_key(tx.user_id) else fail error.forbidden("only a weighbridge may do that")
 }
+
+// Only its own shipper may accept or dispute a box's mass, and only with a confirmed address.
+pub fn booking_to_answer(state: State, tx: Tx, number: Str) -> Booking {
+  booking = error.found(state.bookings.get(number))
+  if booking.shipper_id != tx.user_id { fail error.not_found() }
+  if not role.has_confirmed_address(tx) {
+    fail error.forbidden("confirm your address first", code: "address_unconfirmed")
+  }
+
+  booking
+}

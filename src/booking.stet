@@ -1,4 +1,5 @@
 // One booked box, from its declared mass to the shipper's answer.
+import error
 import json { Json }
 import ./mass { Kg, Tolerance }
 
@@ -10,9 +11,20 @@ pub type BoxNumber = Text
 // It keeps the tolerance that was in force, so that a new setting doesn't judge old boxes again.
 pub data Weighing { verified_kg: Kg, tolerance: Tolerance, key_id: Text, at: Moment }
 
-pub data Booking { shipper_id: Text, declared_kg: Kg, weighing: Weighing? = none }
+pub type Reason = Text where it.char_count() <= 500, "must be at most 500 characters"
+pub type Answer = accepted | disputed(Reason)
 
-pub type Status = awaiting_weighing | within_tolerance | out_of_tolerance
+// `answer` is the shipper's, about the mass in `weighing`.
+pub data Booking {
+  shipper_id: Text,
+  declared_kg: Kg,
+  weighing: Weighing? = none,
+  answer: Answer? = none,
+}
+
+pub fn Booking.verified_kg(self) -> Kg? { @weighing?.verified_kg }
+
+pub type Status = awaiting_weighing | within_tolerance | out_of_tolerance | accepted | disputed
 pub Status is Json
 
 pub fn Booking.status(self) -> Status {
@@ -22,9 +34,44 @@ pub fn Booking.status(self) -> Status {
       == latest.tolerance.covers(@declared_kg, (latest.verified_kg - @declared_kg).abs())
   }
 
+  claim if result is :accepted { @answer is some(:accepted) }
+  claim if result is :disputed { @answer is some(:disputed(_)) }
+  claim if result is :out_of_tolerance { @answer is none }
+
   weighing = @weighing else return :awaiting_weighing
   if weighing.tolerance.allows(@declared_kg, weighing.verified_kg) { return :within_tolerance }
-  :out_of_tolerance
+
+  match @answer {
+    none => :out_of_tolerance
+    some(:accepted) => :accepted
+    some(:disputed(_)) => :disputed
+  }
 }
 
-pub fn Booking.weigh(edit self, take weighing: Weighing) { @weighing = weighing }
+// An answer is about one mass, so a weighing that finds another one ends it.
+pub fn Booking.weigh(edit self, take weighing: Weighing) {
+  if @verified_kg() != some(weighing.verified_kg) { @answer = none }
+  @weighing = weighing
+}
+
+// The shipper names the mass that they're answering for, since the box may have been weighed again
+// since they looked. A dispute can be reworded or given up, but an acceptance is final.
+pub fn Booking.give_answer(edit self, named_kg: Kg, take answer: Answer) {
+  claim succeeds
+    == ((old self).verified_kg() == some(named_kg)
+      and (old self).status() is :out_of_tolerance | :disputed)
+  claim self == if succeeds { Booking { ..old self, answer: old answer } } else { old self }
+
+  match @status() {
+    :awaiting_weighing => fail error.conflict("the box hasn't been weighed", code: "not_weighed")
+    :within_tolerance => fail error.conflict("there's nothing to answer", code: "within_tolerance")
+    :accepted => fail error.conflict("the mass has been accepted", code: "already_accepted")
+    :out_of_tolerance | :disputed => {}
+  }
+
+  if @verified_kg() != some(named_kg) {
+    fail error.conflict("that isn't the box's latest verified mass", code: "other_mass")
+  }
+
+  @answer = answer
+}

@@ -1,10 +1,10 @@
-// The routes by which shippers book boxes.
+// The routes by which shippers book boxes, and answer for those that are out of tolerance.
 import error
 import json { Json }
 import server/http { Created, Reply, Request, Response, SignedIn }
 import server/verbs { Verbs }
 import ./access
-import ./booking { Booking, BoxNumber, Status }
+import ./booking { Answer, Booking, BoxNumber, Reason, Status }
 import ./mass { Kg }
 import ./state { database, State }
 
@@ -13,10 +13,19 @@ const max_bookings_per_shipper = 50_000
 pub fn add_routes(edit router: http.Router<Text>) {
   router.write("POST /boxes", book)
   router.read("GET /boxes/:number", show)
+  router.write("POST /boxes/:number/accept", accept)
+  router.write("POST /boxes/:number/dispute", dispute)
 }
 
 data WeighingView { verified_kg: Int, allowed_gap_kg: Int, key_id: Text, at: Moment }
-data BoxView is Json { number: Text, status: Status, declared_kg: Int, weighing: WeighingView? }
+
+data BoxView is Json {
+  number: Text,
+  status: Status,
+  declared_kg: Int,
+  weighing: WeighingView?,
+  dispute_reason: Text?,
+}
 
 fn box_view(number: Str, booking: Booking) -> BoxView {
   weighing = booking.weighing.map(latest => WeighingView {
@@ -26,7 +35,14 @@ fn box_view(number: Str, booking: Booking) -> BoxView {
     at: latest.at,
   })
 
-  BoxView { number, status: booking.status(), declared_kg: booking.declared_kg, weighing }
+  dispute_reason: Text? = if booking.answer is some(:disputed(reason)) { reason } else { none }
+  BoxView {
+    number,
+    status: booking.status(),
+    declared_kg: booking.declared_kg,
+    weighing,
+    dispute_reason,
+  }
 }
 
 data NewBooking is Json { number: BoxNumber, declared_kg: Kg }
@@ -53,4 +69,35 @@ fn add_booking(edit state: State, number: Str, booking: Booking, quota: Int) {
 
 fn show(caller: SignedIn<Text>, request: Request, number: BoxNumber) -> BoxView {
   database.read(request, state => box_view(number, access.booking_to_show(state, caller, number)))
+}
+
+data Acceptance is Json { verified_kg: Kg }
+data Dispute is Json { verified_kg: Kg, reason: Reason = "" }
+
+fn accept(
+  caller: SignedIn<Text>,
+  request: Request,
+  number: BoxNumber,
+  sent: Acceptance,
+) -> Response {
+  save_answer(caller, request, number, sent.verified_kg, :accepted)
+}
+
+fn dispute(caller: SignedIn<Text>, request: Request, number: BoxNumber, sent: Dispute) -> Response {
+  save_answer(caller, request, number, sent.verified_kg, :disputed(sent.reason))
+}
+
+fn save_answer(
+  caller: SignedIn<Text>,
+  request: Request,
+  number: Str,
+  named_kg: Kg,
+  answer: Answer,
+) -> Response {
+  database.write(request, caller, (state, tx) => {
+    var booking = access.booking_to_answer(state, tx, number)
+    booking.give_answer(named_kg, answer)
+    state.bookings.put(number, booking)
+    http.json_of(200, box_view(number, booking))
+  })
 }

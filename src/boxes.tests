@@ -1,6 +1,9 @@
 import tasks
-import server/scenarios { anonymous, kill, start }
-import ./terminal { is_refusal, sign_up, with_server }
+import server/scenarios { TestClient, anonymous, kill, start }
+import ./terminal {
+  answer, confirmed, is_refusal, mailed_code, send_code, sign_up, status_of, weigh, weighbridge,
+  with_server,
+}
 
 test "a booking survives a crash, and its box can't be booked again" with scenarios {
   with_server(() => {
@@ -54,5 +57,80 @@ test "to another shipper, a booking looks like none at all" with scenarios {
     _ = terminal.book(sign_up("ann"), "A", 1)
     expect bo.get("/boxes/A").status() == 404
     expect bo.get("/boxes/A").body == bo.get("/boxes/B").body
+  })
+}
+
+// Books the box A at 10,000 kg and weighs it at 12,000, and returns the weighbridge.
+fn weigh_too_heavy(shipper: TestClient) -> TestClient {
+  bridge = weighbridge()
+  _ = terminal.book(shipper, "A", 10_000)
+  expect weigh(bridge, "A", 12_000).text_at("status") == "out_of_tolerance"
+  bridge
+}
+
+test "an answer takes the box's own shipper, and a confirmed address" with scenarios {
+  (verb, status) = each(("accept", "accepted"), ("dispute", "disputed"))
+  with_server(() => {
+    ann = sign_up("ann")
+    _ = weigh_too_heavy(ann)
+    code = mailed_code(ann)
+    expect is_refusal(answer(ann, verb, "A", 12_000), 403, "address_unconfirmed")
+    expect answer(confirmed("bo"), verb, "A", 12_000).status() == 404
+    expect status_of(ann, "A") == "out_of_tolerance"
+
+    _ = send_code(ann, code)
+    expect answer(ann, verb, "A", 12_000).text_at("status") == status
+    expect status_of(ann, "A") == status
+  })
+}
+
+test "only a box that's out of tolerance takes an answer" with scenarios {
+  verb = each("accept", "dispute")
+  with_server(() => {
+    ann = confirmed("ann")
+    _ = terminal.book(ann, "A", 10_000)
+    expect is_refusal(answer(ann, verb, "A", 10_000), 409, "not_weighed")
+
+    _ = weigh(weighbridge(), "A", 10_500)
+    expect is_refusal(answer(ann, verb, "A", 10_500), 409, "within_tolerance")
+  })
+}
+
+test "a dispute can be given up, but an acceptance is final" with scenarios {
+  with_server(() => {
+    ann = confirmed("ann")
+    _ = weigh_too_heavy(ann)
+    _ = ann.post("/boxes/A/dispute", `{"verified_kg":12000,"reason":"it was on its chassis"}`)
+    expect ann.get("/boxes/A").text_at("dispute_reason") == "it was on its chassis"
+
+    accepted = answer(ann, "accept", "A", 12_000)
+    expect accepted.text_at("status") == "accepted" and not accepted.contains("chassis")
+    expect is_refusal(answer(ann, "dispute", "A", 12_000), 409, "already_accepted")
+  })
+}
+
+test "an answer stands until a weighing finds another mass" with scenarios {
+  (verb, status) = each(("accept", "accepted"), ("dispute", "disputed"))
+  with_server(() => {
+    ann = confirmed("ann")
+    bridge = weigh_too_heavy(ann)
+    _ = answer(ann, verb, "A", 12_000)
+    expect weigh(bridge, "A", 12_000).text_at("status") == status
+    expect weigh(bridge, "A", 12_001).text_at("status") == "out_of_tolerance"
+    expect is_refusal(answer(ann, verb, "A", 12_000), 409, "other_mass")
+  })
+}
+
+test "an acceptance that races a weighing never covers the new mass" with scenarios {
+  with_server(() => {
+    ann = confirmed("ann")
+    bridge = weigh_too_heavy(ann)
+    _ = simulate(only: [], () => {
+      tasks.all(() => answer(ann, "accept", "A", 12_000), () => weigh(bridge, "A", 15_000))
+    })
+
+    shown = ann.get("/boxes/A")
+    expect shown.int_at("weighing.verified_kg") == 15_000
+    expect shown.text_at("status") == "out_of_tolerance"
   })
 }

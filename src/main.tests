@@ -1,8 +1,9 @@
 // Tests of the whole server. Those that use `set_up_customer` find each route by themselves.
+import json
 import server/access_test { Customer }
 import server/request_search
 import server/scenarios { as_user }
-import ./terminal { admin, book, confirmed, issue_key, log_in, weigh, with_server }
+import ./terminal { admin, answer, book, confirmed, issue_key, log_in, weigh, with_server }
 
 // A customer is one shipper.
 fn set_up_customer(name: Str) -> Customer {
@@ -14,6 +15,12 @@ fn set_up_customer(name: Str) -> Customer {
   boss = admin()
   bridge = as_user("{name} gate").with_login(issue_key(boss, "{name} gate"), token_at: "key")
   _ = weigh(bridge, number, 11_000)
+  _ = shipper.post(
+    "/boxes/{number}/dispute",
+    json.object().put("verified_kg", 11_000).put("reason", "{name} weighed it too").finish(),
+  )
+
+  _ = answer(shipper, "accept", number, 11_000)
   Customer {
     people: [shipper],
     staff: [boss, bridge],

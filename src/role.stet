@@ -1,4 +1,5 @@
 // The kinds of caller.
+import server/saved_state { Tx }
 
 // The members' roles. Each includes those below it, and a shipper's is 0.
 pub const planner = 1
@@ -9,3 +10,8 @@ const key_prefix = "key:"
 
 // Returns the id of a weighbridge's key, or none for any other caller.
 pub fn weighbridge_key(user_id: Str) -> Str? { user_id.strip_prefix(key_prefix) }
+
+// Whether a change is made by a member who has shown that their address is theirs.
+pub fn has_confirmed_address(tx: Tx) -> Bool {
+  tx.members.get(tx.user_id) is some(member) and not member.unconfirmed
+}

@@ -48,5 +48,19 @@ pub State is saved_state.Stored {
       )
     kept_by_weighbridge = tx.keeps_rule("only a weighbridge sets a verified mass", by_weighbridge)
     proved require kept_by_weighbridge
+
+    // An answer that's carried over to another mass counts as a new one.
+    by_shipper = bookings.all_changes(before.bookings, (_, was, now) => {
+      booking = now else return true
+      is_unchanged = was is some(first)
+        and first.answer == booking.answer
+        and first.verified_kg() == booking.verified_kg()
+      is_theirs = booking.shipper_id == tx.user_id and role.has_confirmed_address(tx)
+      booking.answer is none or is_unchanged or is_theirs
+    })
+
+    kept_by_shipper =
+      tx.keeps_rule("only a box's confirmed shipper answers for its mass", by_shipper)
+    proved require kept_by_shipper
   }
 }

@@ -6,11 +6,18 @@ import ./mass { Kg, Tolerance }
 
 const anns_booking = Booking { shipper_id: "ann", declared_kg: 10_000 }
 
-// Returns the rule that `user_id` breaks by making this edit, or "" if there's none. Ann has
-// booked the box A beforehand.
-fn broken_rule(user_id: Str, make_edit: fn(edit State)) -> Text {
-  var before = State {}
-  before.bookings.insert("A", anns_booking)
+fn with_booking(booking: Booking) -> State {
+  var state = State {}
+  state.bookings.insert("A", booking)
+  state
+}
+
+// Returns the rule that `user_id` breaks by making this edit, or "" if there's none.
+fn broken_rule(
+  user_id: Str,
+  before: State = with_booking(anns_booking),
+  make_edit: fn(edit State),
+) -> Text {
   var after = copy before, tx = saved_state.fake_tx(user_id, Moment.epoch())
   make_edit(edit after)
   saved_state.run_rules(before, after, edit tx)
@@ -40,4 +47,30 @@ test "only a weighbridge sets a verified mass" {
   expect broken_rule("key:1", state => state.bookings.put("A", weighed(10_000))) == ""
   expect broken_rule("ann", state => state.bookings.put("A", weighed(10_000))) == rule
   expect broken_rule("ann", state => state.bookings.put("B", weighed(10_000))) == rule
+}
+
+test "only a box's confirmed shipper answers for its mass" {
+  rule = "only a box's confirmed shipper answers for its mass"
+  accepted = Booking { ..weighed(12_000), answer: :accepted }
+
+  // No member of a fake change has a confirmed address, and that includes Ann.
+  for user_id in ["ann", "bo", "key:1"] {
+    expect broken_rule(
+      user_id,
+      with_booking(weighed(12_000)),
+      state => state.bookings.put("A", accepted),
+    ) == rule
+  }
+
+  carried_over = Booking { ..weighed(13_000), answer: :accepted }
+  expect broken_rule(
+    "key:1",
+    with_booking(accepted),
+    state => state.bookings.put("A", carried_over),
+  ) == rule
+  expect broken_rule(
+    "key:1",
+    with_booking(accepted),
+    state => state.bookings.put("A", weighed(13_000)),
+  ) == ""
 }

@@ -72,6 +72,11 @@ pub fn weigh(bridge: TestClient, number: Str, kg: Int) -> Reply {
   bridge.post("/weighings", json.object().put("number", number).put("verified_kg", kg).finish())
 }
 
+// `verb` is "accept" or "dispute".
+pub fn answer(shipper: TestClient, verb: Str, number: Str, kg: Int) -> Reply {
+  shipper.post("/boxes/{number}/{verb}", json.object().put("verified_kg", kg).finish())
+}
+
 pub fn status_of(client: TestClient, number: Str) -> Text {
   client.get("/boxes/{number}").text_at("status")
 }
