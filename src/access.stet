@@ -9,12 +9,14 @@ import ./state { State }
 // main.stet makes the admin's role the staff role.
 pub type Admin = http.Staff<Text>
 
-// Another shipper's booking gets 404, as if it didn't exist.
+// A planner sees every booking. To anyone else, another's gets 404, as if it didn't exist.
 pub fn booking_to_show(state: State, caller: SignedIn<Text>, number: Str) -> Booking {
-  claim if succeeds { result.shipper_id == caller.id }
+  claim if succeeds {
+    result.shipper_id == caller.id or caller.role >= role.planner
+  }
 
   booking = error.found(state.bookings.get(number))
-  if booking.shipper_id != caller.id { fail error.not_found() }
+  if booking.shipper_id != caller.id and caller.role < role.planner { fail error.not_found() }
   booking
 }
 

@@ -2,6 +2,7 @@
 import error
 import json { Json }
 import server/http { Created, Reply, Request, Response, SignedIn }
+import server/members { Members }
 import server/verbs { Verbs }
 import ./access
 import ./booking { Answer, Booking, BoxNumber, Reason, Status }
@@ -17,17 +18,20 @@ pub fn add_routes(edit router: http.Router<Text>) {
   router.write("POST /boxes/:number/dispute", dispute)
 }
 
+data ShipperView { address: Text, is_confirmed: Bool }
 data WeighingView { verified_kg: Int, allowed_gap_kg: Int, key_id: Text, at: Moment }
 
 data BoxView is Json {
   number: Text,
+  shipper: ShipperView,
   status: Status,
   declared_kg: Int,
   weighing: WeighingView?,
   dispute_reason: Text?,
 }
 
-fn box_view(number: Str, booking: Booking) -> BoxView {
+fn box_view(number: Str, booking: Booking, everyone: Members) -> BoxView {
+  shipper = everyone.get(booking.shipper_id) else panic("no account is ever removed")
   weighing = booking.weighing.map(latest => WeighingView {
     verified_kg: latest.verified_kg,
     allowed_gap_kg: latest.tolerance.allowed_gap_kg(booking.declared_kg),
@@ -38,6 +42,7 @@ fn box_view(number: Str, booking: Booking) -> BoxView {
   dispute_reason: Text? = if booking.answer is some(:disputed(reason)) { reason } else { none }
   BoxView {
     number,
+    shipper: ShipperView { address: shipper.name, is_confirmed: not shipper.unconfirmed },
     status: booking.status(),
     declared_kg: booking.declared_kg,
     weighing,
@@ -51,7 +56,7 @@ fn book(caller: SignedIn<Text>, request: Request, new: NewBooking) -> Response {
   database.write(request, caller, (state, tx) => {
     booking = Booking { shipper_id: tx.user_id, declared_kg: new.declared_kg }
     add_booking(edit state, new.number, booking, max_bookings_per_shipper)
-    Created(box_view(new.number, booking)).respond()
+    Created(box_view(new.number, booking, tx.members)).respond()
   })
 }
 
@@ -68,7 +73,8 @@ fn add_booking(edit state: State, number: Str, booking: Booking, quota: Int) {
 }
 
 fn show(caller: SignedIn<Text>, request: Request, number: BoxNumber) -> BoxView {
-  database.read(request, state => box_view(number, access.booking_to_show(state, caller, number)))
+  booking = database.read(request, state => access.booking_to_show(state, caller, number))
+  box_view(number, booking, database.members())
 }
 
 data Acceptance is Json { verified_kg: Kg }
@@ -98,6 +104,6 @@ fn save_answer(
     var booking = access.booking_to_answer(state, tx, number)
     booking.give_answer(named_kg, answer)
     state.bookings.put(number, booking)
-    http.json_of(200, box_view(number, booking))
+    http.json_of(200, box_view(number, booking, tx.members))
   })
 }

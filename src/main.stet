@@ -13,6 +13,7 @@ import ./accounts
 import ./addresses
 import ./boxes
 import ./mass { Tolerance }
+import ./planners
 import ./role
 import ./state { database, store_options }
 import ./weighbridges
@@ -22,6 +23,7 @@ fn add_routes(edit router: http.Router<Text>) {
   accounts.add_routes(edit router)
   addresses.add_routes(edit router)
   boxes.add_routes(edit router)
+  planners.add_routes(edit router)
   weighbridges.add_routes(edit router)
   weighings.add_routes(edit router)
   router.health("/healthz", () => true)

@@ -3,7 +3,7 @@ import json
 import server/access_test { Customer }
 import server/request_search
 import server/scenarios { as_user }
-import ./terminal { admin, answer, book, confirmed, issue_key, log_in, weigh, with_server }
+import ./terminal { admin, answer, book, confirmed, issue_key, log_in, planner, weigh, with_server }
 
 // A customer is one shipper.
 fn set_up_customer(name: Str) -> Customer {
@@ -23,8 +23,8 @@ fn set_up_customer(name: Str) -> Customer {
   _ = answer(shipper, "accept", number, 11_000)
   Customer {
     people: [shipper],
-    staff: [boss, bridge],
-    staff_only: ["/keys/*", "/weighings"],
+    staff: [boss, planner("{name}-planner"), bridge],
+    staff_only: ["/keys/*", "/planners/*", "/weighings"],
     leavers: [(spare, spare.new_request("POST", "/logout", ""))],
   }
 }

@@ -1,7 +1,8 @@
 // The kinds of caller.
 import server/saved_state { Tx }
 
-// The members' roles. Each includes those below it, and a shipper's is 0.
+// The members' roles. Each includes those below it.
+pub const shipper = 0
 pub const planner = 1
 pub const admin = 2
 

@@ -56,6 +56,16 @@ pub fn confirmed(name: Str) -> TestClient {
 
 pub fn admin() -> TestClient { log_in("boss") }
 
+pub fn appoint(boss: TestClient, name: Str) -> Reply {
+  boss.post("/planners", json.object().put("address", address_of(name)).finish())
+}
+
+pub fn planner(name: Str) -> TestClient {
+  member = confirmed(name)
+  expect appoint(admin(), name).status() == 200
+  member
+}
+
 pub fn issue_key(boss: TestClient, label: Str) -> Reply {
   boss.post("/keys", json.object().put("label", label).put("password", "boss password").finish())
 }
