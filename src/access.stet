@@ -2,7 +2,8 @@
 import error
 import server/http { SignedIn }
 import server/saved_state { Tx }
-import ./booking { Booking }
+import server/store
+import ./booking { Booking, Status }
 import ./role
 import ./state { State }
 
@@ -19,6 +20,28 @@ pub fn booking_to_show(state: State, caller: SignedIn<Text>, number: Str) -> Boo
   if booking.shipper_id != caller.id and caller.role < role.planner { fail error.not_found() }
   booking
 }
+
+// A page of the bookings that the caller may see, in the order of their numbers. With a `status`,
+// it's only those that have it.
+pub fn bookings_to_list(
+  state: State,
+  caller: SignedIn<Text>,
+  status: Status?,
+  from: Str,
+  limit: Int,
+) -> store.Page<(Text, Booking)> {
+  rows = match (caller.role >= role.planner, status) {
+    (true, none) => return state.bookings.all().page(from, limit, numbered)
+    (true, some(wanted)) => state.bookings.all_with_key(it => it.status, wanted.name)
+    (false, none) => state.bookings.all_with_key(it => it.shipper, caller.id)
+    (false, some(wanted)) =>
+      state.bookings.all_with_key(it => it.shipper_and_status, (caller.id, wanted.name))
+  }
+
+  rows.page(from, limit, numbered)
+}
+
+fn numbered(number: Text, booking: Booking) -> (Text, Booking)? { (number, booking) }
 
 // Returns the id of the key that a change is made with, and refuses anyone but a weighbridge.
 pub fn weighbridge_key(tx: Tx) -> Text {

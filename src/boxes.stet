@@ -7,12 +7,14 @@ import server/verbs { Verbs }
 import ./access
 import ./booking { Answer, Booking, BoxNumber, Reason, Status }
 import ./mass { Kg }
+import ./paging { PageSize }
 import ./state { database, State }
 
 const max_bookings_per_shipper = 50_000
 
 pub fn add_routes(edit router: http.Router<Text>) {
   router.write("POST /boxes", book)
+  router.read("GET /boxes", list)
   router.read("GET /boxes/:number", show)
   router.write("POST /boxes/:number/accept", accept)
   router.write("POST /boxes/:number/dispute", dispute)
@@ -75,6 +77,19 @@ fn add_booking(edit state: State, number: Str, booking: Booking, quota: Int) {
 fn show(caller: SignedIn<Text>, request: Request, number: BoxNumber) -> BoxView {
   booking = database.read(request, state => access.booking_to_show(state, caller, number))
   box_view(number, booking, database.members())
+}
+
+data Wanted is http.Query { status: Status?, from: Text = "", limit: PageSize = paging.usual_size }
+data BoxList is Json { boxes: List<BoxView>, next: Text? }
+
+fn list(caller: SignedIn<Text>, request: Request, wanted: Wanted) -> BoxList {
+  page = database.read(request, state => {
+    access.bookings_to_list(state, caller, wanted.status, wanted.from, wanted.limit)
+  })
+
+  everyone = database.members()
+  boxes = page.items.map(((number, booking)) => box_view(number, booking, everyone))
+  BoxList { boxes, next: page.next }
 }
 
 data Acceptance is Json { verified_kg: Kg }

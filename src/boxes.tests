@@ -1,8 +1,8 @@
 import tasks
 import server/scenarios { TestClient, anonymous, kill, start }
 import ./terminal {
-  answer, confirmed, is_refusal, mailed_code, send_code, sign_up, status_of, weigh, weighbridge,
-  with_server,
+  answer, confirmed, is_refusal, mailed_code, planner, send_code, sign_up, status_of, weigh,
+  weighbridge, with_server,
 }
 
 test "a booking survives a crash, and its box can't be booked again" with scenarios {
@@ -132,5 +132,29 @@ test "an acceptance that races a weighing never covers the new mass" with scenar
     shown = ann.get("/boxes/A")
     expect shown.int_at("weighing.verified_kg") == 15_000
     expect shown.text_at("status") == "out_of_tolerance"
+  })
+}
+
+fn listed(client: TestClient, query: Str) -> List<Text> {
+  reply = client.get("/boxes{query}")
+  List.filled_by(reply.int_at("boxes.size"), i => reply.text_at("boxes.{i}.number"))
+}
+
+test "a shipper lists their own boxes, and a planner everyone's" with scenarios {
+  with_server(() => {
+    (ann, bo, pat, bridge) = (sign_up("ann"), sign_up("bo"), planner("pat"), weighbridge())
+    for (shipper, number) in [(ann, "C"), (bo, "B"), (ann, "A")] {
+      _ = terminal.book(shipper, number, 1)
+    }
+
+    for number in ["B", "C"] { _ = weigh(bridge, number, 9_000) }
+
+    expect listed(ann, "") == ["A", "C"] and listed(pat, "") == ["A", "B", "C"]
+    expect listed(ann, "?status=out_of_tolerance") == ["C"]
+    expect listed(pat, "?status=out_of_tolerance") == ["B", "C"]
+    expect ann.get("/boxes?status=lost").status() == 400
+
+    next = ann.get("/boxes?limit=1").text_at("next")
+    expect listed(ann, "?limit=1") == ["A"] and listed(ann, "?from={next}") == ["C"]
   })
 }

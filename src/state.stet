@@ -5,10 +5,19 @@ import server/store
 import ./booking { Booking }
 import ./role
 
-pub data BookingIndexes { shipper: store.Index<Text> }
+pub data BookingIndexes {
+  shipper: store.Index<Text>,
+  status: store.Index<Text>,
+  shipper_and_status: store.Index<(Text, Text)>,
+}
 
 pub BookingIndexes is store.Indexes<Text, Booking> {
-  fn add_keys(edit self, _number: Text, booking: Booking) { @shipper.add(booking.shipper_id) }
+  fn add_keys(edit self, _number: Text, booking: Booking) {
+    status = booking.status().name
+    @shipper.add(booking.shipper_id)
+    @status.add(status)
+    @shipper_and_status.add((booking.shipper_id, status))
+  }
 }
 
 pub type State {

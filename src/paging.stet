@@ -1,0 +1,4 @@
+// What the lists share. `from` is "" for the first page, and then the `next` of the page before.
+
+pub type PageSize = Int where 1 <= it <= 200
+pub const usual_size = 50
