@@ -3,12 +3,15 @@ import error
 import server/http { SignedIn }
 import server/saved_state { Tx }
 import server/store
+import server/verbs
 import ./booking { Booking, Status }
 import ./role
 import ./state { State }
 
 // main.stet makes the admin's role the staff role.
 pub type Admin = http.Staff<Text>
+
+pub type Planner = verbs.HasRole<Text, role.planner>
 
 // A planner sees every booking. To anyone else, another's gets 404, as if it didn't exist.
 pub fn booking_to_show(state: State, caller: SignedIn<Text>, number: Str) -> Booking {

@@ -14,6 +14,7 @@ import ./addresses
 import ./boxes
 import ./mass { Tolerance }
 import ./planners
+import ./plans
 import ./role
 import ./state { database, store_options }
 import ./weighbridges
@@ -24,6 +25,7 @@ fn add_routes(edit router: http.Router<Text>) {
   addresses.add_routes(edit router)
   boxes.add_routes(edit router)
   planners.add_routes(edit router)
+  plans.add_routes(edit router)
   weighbridges.add_routes(edit router)
   weighings.add_routes(edit router)
   router.health("/healthz", () => true)

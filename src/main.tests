@@ -4,7 +4,9 @@ import server/access_test { Customer }
 import server/request_search
 import server/scenarios { anonymous, as_user }
 import server/two_worlds
-import ./terminal { admin, answer, book, confirmed, issue_key, log_in, planner, weigh, with_server }
+import ./terminal {
+  admin, answer, book, confirmed, issue_key, log_in, new_plan, planner, weigh, with_server,
+}
 
 // A customer is one shipper.
 fn set_up_customer(name: Str) -> Customer {
@@ -22,10 +24,13 @@ fn set_up_customer(name: Str) -> Customer {
   )
 
   _ = answer(shipper, "accept", number, 11_000)
+
+  pat = planner("{name}-planner")
+  _ = new_plan(pat, "{name} ship")
   Customer {
     people: [shipper],
-    staff: [boss, planner("{name}-planner"), bridge],
-    staff_only: ["/keys/*", "/planners/*", "/weighings"],
+    staff: [boss, pat, bridge],
+    staff_only: ["/keys/*", "/planners/*", "/plans/*", "/weighings"],
     leavers: [(spare, spare.new_request("POST", "/logout", ""))],
   }
 }

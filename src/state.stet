@@ -4,6 +4,7 @@ import server/saved_state { Tx }
 import server/store
 import ./booking { Booking }
 import ./role
+import ./stowage { Plan }
 
 pub data BookingIndexes {
   shipper: store.Index<Text>,
@@ -23,6 +24,7 @@ pub BookingIndexes is store.Indexes<Text, Booking> {
 pub type State {
   // The key is the box's number.
   pub bookings: store.Table<Text, Booking, store.InMemory, BookingIndexes> = store.Table(),
+  pub plans: store.Table<Text, Plan> = store.Table(),
 }
 
 pub State is store.Tables
@@ -38,7 +40,7 @@ pub State is saved_state.Stored {
 
   // This runs after every change, whichever route made it. If a rule is broken, nothing is saved.
   fn rules(before: State, after: State, edit tx: Tx) {
-    State { bookings } = after  // A new table won't compile until it's listed here.
+    State { bookings, plans } = after  // A new table won't compile until it's listed here.
 
     as_declared = bookings.all_changes(before.bookings, (_, was, now) => match (was, now) {
       (none, some(added)) => added.shipper_id == tx.user_id
@@ -71,5 +73,8 @@ pub State is saved_state.Stored {
     kept_by_shipper =
       tx.keeps_rule("only a box's confirmed shipper answers for its mass", by_shipper)
     proved require kept_by_shipper
+
+    by_planner = tx.role >= role.planner or plans.all_changes(before.plans, (_, _, _) => false)
+    tx.guard_rule("only a planner changes a plan", by_planner)
   }
 }

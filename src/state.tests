@@ -12,13 +12,19 @@ fn with_booking(booking: Booking) -> State {
   state
 }
 
-// Returns the rule that `user_id` breaks by making this edit, or "" if there's none.
+// Returns the rule that `user_id` breaks by making this edit, or "" if there's none. Pat is
+// the only planner.
 fn broken_rule(
   user_id: Str,
   before: State = with_booking(anns_booking),
   make_edit: fn(edit State),
 ) -> Text {
-  var after = copy before, tx = saved_state.fake_tx(user_id, Moment.epoch())
+  var after = copy before
+  var tx = saved_state.fake_tx(
+    user_id,
+    Moment.epoch(),
+    role: if user_id == "pat" { role.planner } else { role.shipper },
+  )
   make_edit(edit after)
   saved_state.run_rules(before, after, edit tx)
   if tx.broken_rule is some(failure) { "{failure.text()}" } else { "" }
@@ -73,4 +79,13 @@ test "only a box's confirmed shipper answers for its mass" {
     with_booking(accepted),
     state => state.bookings.put("A", weighed(13_000)),
   ) == ""
+}
+
+test "only a planner changes a plan" {
+  plan = Plan { vessel: "Aurora" }
+  expect broken_rule("pat", state => state.plans.insert("p", plan)) == ""
+  for user_id in ["ann", "key:1"] {
+    expect broken_rule(user_id, state => state.plans.insert("p", plan))
+      == "only a planner changes a plan"
+  }
 }

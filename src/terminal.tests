@@ -87,6 +87,12 @@ pub fn answer(shipper: TestClient, verb: Str, number: Str, kg: Int) -> Reply {
   shipper.post("/boxes/{number}/{verb}", json.object().put("verified_kg", kg).finish())
 }
 
+// Returns the new plan's path.
+pub fn new_plan(pat: TestClient, vessel: Str) -> Text {
+  id = pat.post("/plans", json.object().put("vessel", vessel).finish()).text_at("id")
+  "/plans/{id}"
+}
+
 pub fn status_of(client: TestClient, number: Str) -> Text {
   client.get("/boxes/{number}").text_at("status")
 }
