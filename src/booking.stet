@@ -24,6 +24,17 @@ pub data Booking {
 
 pub fn Booking.verified_kg(self) -> Kg? { @weighing?.verified_kg }
 
+// What the box adds to a stack. Whether the shipper agrees with it makes no difference.
+pub fn Booking.counted_kg(self) -> Kg {
+  claim if @weighing is some(latest) {
+    result == latest.verified_kg
+  } else {
+    result == @declared_kg
+  }
+
+  @verified_kg() else @declared_kg
+}
+
 pub type Status = awaiting_weighing | within_tolerance | out_of_tolerance | accepted | disputed
 pub Status is Json
 

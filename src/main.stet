@@ -16,6 +16,7 @@ import ./mass { Tolerance }
 import ./planners
 import ./plans
 import ./role
+import ./stacks
 import ./state { database, store_options }
 import ./weighbridges
 import ./weighings
@@ -26,6 +27,7 @@ fn add_routes(edit router: http.Router<Text>) {
   boxes.add_routes(edit router)
   planners.add_routes(edit router)
   plans.add_routes(edit router)
+  stacks.add_routes(edit router)
   weighbridges.add_routes(edit router)
   weighings.add_routes(edit router)
   router.health("/healthz", () => true)

@@ -5,7 +5,8 @@ import server/request_search
 import server/scenarios { anonymous, as_user }
 import server/two_worlds
 import ./terminal {
-  admin, answer, book, confirmed, issue_key, log_in, new_plan, planner, weigh, with_server,
+  admin, answer, book, confirmed, issue_key, log_in, new_plan, planner, put_stack, weigh,
+  with_server,
 }
 
 // A customer is one shipper.
@@ -26,7 +27,10 @@ fn set_up_customer(name: Str) -> Customer {
   _ = answer(shipper, "accept", number, 11_000)
 
   pat = planner("{name}-planner")
-  _ = new_plan(pat, "{name} ship")
+  plan = new_plan(pat, "{name} ship")
+  unweighed = "{name.upper_ascii()}2"
+  _ = book(shipper, unweighed, 10_000)
+  _ = put_stack(pat, plan, "01", 21_000, [number, unweighed])
   Customer {
     people: [shipper],
     staff: [boss, pat, bridge],

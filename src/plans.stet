@@ -5,6 +5,7 @@ import server/http { Created, Reply, Request, Response }
 import server/verbs { Verbs }
 import ./access { Planner }
 import ./paging { PageQuery }
+import ./planning
 import ./state { database }
 import ./stowage { Plan, Vessel }
 
@@ -47,8 +48,7 @@ fn show(_: Planner, request: Request, id: Str) -> PlanView {
 
 fn delete(planner: Planner, request: Request, id: Str) -> Response {
   database.write(request, planner.caller, (state, _) => {
-    if not state.plans.has(id) { fail error.not_found() }
-    state.plans.remove(id)
+    planning.remove_plan(edit state, id)
     http.empty(204)
   })
 }

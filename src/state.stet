@@ -4,7 +4,7 @@ import server/saved_state { Tx }
 import server/store
 import ./booking { Booking }
 import ./role
-import ./stowage { Plan }
+import ./stowage { Plan, Stack }
 
 pub data BookingIndexes {
   shipper: store.Index<Text>,
@@ -21,10 +21,22 @@ pub BookingIndexes is store.Indexes<Text, Booking> {
   }
 }
 
+// A plan's id, and the name of one of its stacks.
+pub type StackKey = (Text, Text)
+
+pub data StackIndexes { box: store.Index<Text> }
+
+pub StackIndexes is store.Indexes<StackKey, Stack> {
+  fn add_keys(edit self, _key: StackKey, stack: Stack) {
+    for slot in stack.slots { @box.add(slot.number) }
+  }
+}
+
 pub type State {
   // The key is the box's number.
   pub bookings: store.Table<Text, Booking, store.InMemory, BookingIndexes> = store.Table(),
   pub plans: store.Table<Text, Plan> = store.Table(),
+  pub stacks: store.Table<StackKey, Stack, store.InMemory, StackIndexes> = store.Table(),
 }
 
 pub State is store.Tables
@@ -40,7 +52,7 @@ pub State is saved_state.Stored {
 
   // This runs after every change, whichever route made it. If a rule is broken, nothing is saved.
   fn rules(before: State, after: State, edit tx: Tx) {
-    State { bookings, plans } = after  // A new table won't compile until it's listed here.
+    State { bookings, plans, stacks } = after  // A new table won't compile until it's listed here.
 
     as_declared = bookings.all_changes(before.bookings, (_, was, now) => match (was, now) {
       (none, some(added)) => added.shipper_id == tx.user_id
@@ -76,5 +88,18 @@ pub State is saved_state.Stored {
 
     by_planner = tx.role >= role.planner or plans.all_changes(before.plans, (_, _, _) => false)
     tx.guard_rule("only a planner changes a plan", by_planner)
+
+    // A stack can go out of date by its own change, or by one to a booking.
+    is_current = stacks.all_changes(before.stacks, (key, _, _) => after.is_stack_current(key))
+      and bookings.all_changes(before.bookings, (number, _, _) => {
+        stacks.all_with_key(it => it.box, number).keys().all(key => after.is_stack_current(key))
+      })
+
+    tx.guard_rule("a stack counts each box at its current mass", is_current)
   }
+}
+
+fn State.is_stack_current(self, key: StackKey) -> Bool {
+  stack = @stacks.get(key) else return true
+  stack.slots.all(slot => @bookings.get(slot.number)?.counted_kg() == some(slot.kg))
 }

@@ -3,6 +3,7 @@
 
 import ./booking { Weighing }
 import ./mass { Kg, Tolerance }
+import ./stowage { LimitKg, Slot }
 
 const anns_booking = Booking { shipper_id: "ann", declared_kg: 10_000 }
 
@@ -88,4 +89,26 @@ test "only a planner changes a plan" {
     expect broken_rule(user_id, state => state.plans.insert("p", plan))
       == "only a planner changes a plan"
   }
+}
+
+fn stack_of_a(kg: Kg, limit_kg: LimitKg) -> Stack {
+  Stack { limit_kg, slots: [Slot { number: "A", kg }] }
+}
+
+// The plan "p" has one stack, which Ann's box fills to its limit.
+fn stowed() -> State {
+  var state = with_booking(anns_booking)
+  state.plans.insert("p", Plan { vessel: "Aurora" })
+  state.stacks.insert(("p", "01"), stack_of_a(10_000, 10_000))
+  state
+}
+
+test "a stack counts each box at its current mass" {
+  rule = "a stack counts each box at its current mass"
+  expect broken_rule("pat", stowed(), state => state.stacks.put(("p", "02"), stack_of_a(10_000, 1)))
+    == ""
+  expect broken_rule("pat", stowed(), state => state.stacks.put(("p", "02"), stack_of_a(9_999, 1)))
+    == rule
+  expect broken_rule("key:1", stowed(), state => state.bookings.put("A", weighed(9_999))) == rule
+  expect broken_rule("pat", stowed(), state => state.bookings.remove("A")) == rule
 }

@@ -1,7 +1,31 @@
-// A vessel's stow plan.
+// A vessel's stow plan, and its stacks.
 import unicode
+import ./mass { Kg }
 
 pub type Vessel = Text
   where not unicode.trim(it).is_empty() and it.char_count() <= 100, "must be 1 to 100 characters"
 
 pub data Plan { vessel: Vessel }
+
+pub type StackName = Text
+  where 1 <= it.size <= 40
+    and it.bytes.all(byte => byte.is_letter() or byte.is_digit() or byte == '-')
+
+pub const max_boxes_per_stack = 50
+pub type LimitKg = Int where 0 <= it <= 100_000_000
+
+// A box in a stack. `kg` is a copy of its booking's `counted_kg`, so that a stack's own row says
+// whether it fails, and the failing ones can be indexed. `State.rules` keeps the copy true.
+pub data Slot { number: Text, kg: Kg }
+
+pub data Stack { limit_kg: LimitKg, slots: List<Slot> } where slots.size <= max_boxes_per_stack
+
+pub fn Stack.mass_kg(self) -> Int { @slots.sum(slot => slot.kg) }
+
+pub fn Stack.is_failing(self) -> Bool { @mass_kg() > @limit_kg }
+
+pub fn Stack.recount(edit self, number: Str, kg: Kg) {
+  for edit slot in @slots {
+    if slot.number == number { slot.kg = kg }
+  }
+}

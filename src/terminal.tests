@@ -93,6 +93,13 @@ pub fn new_plan(pat: TestClient, vessel: Str) -> Text {
   "/plans/{id}"
 }
 
+pub fn put_stack(pat: TestClient, plan: Str, name: Str, limit_kg: Int, boxes: List<Text>) -> Reply {
+  pat.put(
+    "{plan}/stacks/{name}",
+    json.object().put("limit_kg", limit_kg).put("boxes", boxes).finish(),
+  )
+}
+
 pub fn status_of(client: TestClient, number: Str) -> Text {
   client.get("/boxes/{number}").text_at("status")
 }

@@ -7,6 +7,7 @@ import server/verbs { Verbs }
 import ./access
 import ./booking { BoxNumber, Status, Weighing }
 import ./mass { Kg, Tolerance }
+import ./planning
 import ./state { database }
 
 pub fn add_routes(edit router: http.Router<Text>) {
@@ -26,6 +27,7 @@ fn weigh(device: SignedIn<Text>, request: Request, new: NewWeighing) -> Response
     var booking = error.found(state.bookings.get(number))
     booking.weigh(Weighing { verified_kg, tolerance, key_id, at: tx.now })
     state.bookings.put(number, booking)
+    planning.recheck_stacks(edit state, number, booking.counted_kg())
     Created(Receipt { number, verified_kg, status: booking.status() }).respond()
   })
 }

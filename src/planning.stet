@@ -1,0 +1,63 @@
+// The changes to stow plans. Each keeps the stacks in step with the bookings.
+import error
+import ./mass { Kg }
+import ./state { State }
+import ./stowage { LimitKg, Slot, Stack }
+
+// These keep each change short, even the one that deletes a plan or weighs a box.
+const max_stacks_per_plan = 5_000
+const max_stacks_per_box = 100
+
+// Adds the stack, or replaces the one that has this name.
+pub fn put_stack(
+  edit state: State,
+  plan_id: Str,
+  name: Str,
+  limit_kg: LimitKg,
+  numbers: [Text],
+) -> Stack {
+  if not state.plans.has(plan_id) { fail error.not_found() }
+
+  stack = Stack { limit_kg, slots: slots_for(state, numbers) }
+  state.stacks.put((plan_id, name), stack)
+  if state.stacks.count_under(plan_id) > max_stacks_per_plan {
+    fail error.conflict("a plan may have {max_stacks_per_plan} stacks", code: "too_many_stacks")
+  }
+
+  if numbers.any(number => state.stacks.count_by(it => it.box, number) > max_stacks_per_box) {
+    fail error.conflict("a box may be in {max_stacks_per_box} stacks", code: "too_many_stacks")
+  }
+
+  stack
+}
+
+fn slots_for(state: State, numbers: [Text]) -> List<Slot> {
+  var slots = List<Slot>()
+  for at, number in numbers {
+    booking = state.bookings.get(number)
+      else fail error.with_field(error.conflict("isn't booked", code: "not_booked"), "boxes[{at}]")
+    slots.push(Slot { number, kg: booking.counted_kg() })
+  }
+
+  slots
+}
+
+pub fn remove_stack(edit state: State, plan_id: Str, name: Str) {
+  if not state.stacks.has((plan_id, name)) { fail error.not_found() }
+  state.stacks.remove((plan_id, name))
+}
+
+pub fn remove_plan(edit state: State, plan_id: Str) {
+  if not state.plans.has(plan_id) { fail error.not_found() }
+  _ = state.stacks.remove_range(:under(plan_id))
+  state.plans.remove(plan_id)
+}
+
+// Checks again each stack that a box is in, now that it counts as `kg`.
+pub fn recheck_stacks(edit state: State, number: Str, kg: Kg) {
+  for key in state.stacks.all_with_key(it => it.box, number).keys() {
+    var stack = state.stacks.get(key) else panic("the index has just found it")
+    stack.recount(number, kg)
+    state.stacks.put(key, stack)
+  }
+}

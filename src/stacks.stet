@@ -1,0 +1,83 @@
+// The routes for the stacks of a stow plan.
+import error
+import json { Json }
+import server/http { Request, Response }
+import server/verbs { Verbs }
+import ./access { Planner }
+import ./booking { BoxNumber, Status }
+import ./paging { PageQuery }
+import ./planning
+import ./state { database, State }
+import ./stowage { LimitKg, Stack, StackName }
+
+pub fn add_routes(edit router: http.Router<Text>) {
+  router.read("GET /plans/:id/stacks", list)
+  router.read("GET /plans/:id/stacks/:name", show)
+  router.write("PUT /plans/:id/stacks/:name", put)
+  router.write("DELETE /plans/:id/stacks/:name", delete)
+}
+
+data SlotView { number: Text, kg: Int, status: Status }
+
+data StackView is Json {
+  name: Text,
+  mass_kg: Int,
+  limit_kg: Int,
+  is_failing: Bool,
+  boxes: List<SlotView>,
+}
+
+fn stack_view(state: State, name: Str, stack: Stack) -> StackView {
+  boxes = stack.slots.map(slot => {
+    booking = state.bookings.get(slot.number) else panic("a stack has only booked boxes")
+    SlotView { number: slot.number, kg: slot.kg, status: booking.status() }
+  })
+
+  StackView {
+    name,
+    mass_kg: stack.mass_kg(),
+    limit_kg: stack.limit_kg,
+    is_failing: stack.is_failing(),
+    boxes,
+  }
+}
+
+data StackList is Json { stacks: List<StackView>, next: Text? }
+
+fn list(_: Planner, request: Request, id: Str, wanted: PageQuery) -> StackList {
+  database.read(request, state => {
+    if not state.plans.has(id) { fail error.not_found() }
+    rows = state.stacks.all().under(id)
+    page =
+      rows.page(wanted.from, wanted.limit, ((_, name), stack) => stack_view(state, name, stack))
+    StackList { stacks: page.items, next: page.next }
+  })
+}
+
+fn show(_: Planner, request: Request, id: Str, name: StackName) -> StackView {
+  database.read(
+    request,
+    state => stack_view(state, name, error.found(state.stacks.get((id, name)))),
+  )
+}
+
+type BoxNumbers = List<BoxNumber>
+  where it.size <= stowage.max_boxes_per_stack and Set.of(it).size == it.size,
+    "must be at most 50 boxes, with none listed twice"
+
+data NewStack is Json { limit_kg: LimitKg, boxes: BoxNumbers }
+
+// A stack that's over its limit is saved too, so that a planner can work on it.
+fn put(planner: Planner, request: Request, id: Str, name: StackName, new: NewStack) -> Response {
+  database.write(request, planner.caller, (state, _) => {
+    stack = planning.put_stack(edit state, id, name, new.limit_kg, new.boxes)
+    http.json_of(200, stack_view(state, name, stack))
+  })
+}
+
+fn delete(planner: Planner, request: Request, id: Str, name: StackName) -> Response {
+  database.write(request, planner.caller, (state, _) => {
+    planning.remove_stack(edit state, id, name)
+    http.empty(204)
+  })
+}
