@@ -31,6 +31,7 @@ fn set_up_customer(name: Str) -> Customer {
   unweighed = "{name.upper_ascii()}2"
   _ = book(shipper, unweighed, 10_000)
   _ = put_stack(pat, plan, "01", 21_000, [number, unweighed])
+  _ = pat.post("{plan}/accept", "")
   Customer {
     people: [shipper],
     staff: [boss, pat, bridge],

@@ -2,7 +2,7 @@
 import error
 import ./mass { Kg }
 import ./state { State }
-import ./stowage { LimitKg, Slot, Stack }
+import ./stowage { LimitKg, Plan, Slot, Stack }
 
 // These keep each change short, even the one that deletes a plan or weighs a box.
 const max_stacks_per_plan = 5_000
@@ -20,6 +20,7 @@ pub fn put_stack(
 
   stack = Stack { limit_kg, slots: slots_for(state, numbers) }
   state.stacks.put((plan_id, name), stack)
+  withdraw_acceptance(edit state, plan_id)
   if state.stacks.count_under(plan_id) > max_stacks_per_plan {
     fail error.conflict("a plan may have {max_stacks_per_plan} stacks", code: "too_many_stacks")
   }
@@ -45,6 +46,23 @@ fn slots_for(state: State, numbers: [Text]) -> List<Slot> {
 pub fn remove_stack(edit state: State, plan_id: Str, name: Str) {
   if not state.stacks.has((plan_id, name)) { fail error.not_found() }
   state.stacks.remove((plan_id, name))
+  withdraw_acceptance(edit state, plan_id)
+}
+
+pub fn accept(edit state: State, plan_id: Str) -> Plan {
+  var plan = error.found(state.plans.get(plan_id))
+  failing = state.failing_count(plan_id)
+  if failing > 0 {
+    fail error.conflict("stacks over their limit: {failing}", code: "over_limit")
+  }
+
+  plan.is_accepted = true
+  state.plans.put(plan_id, plan)
+  plan
+}
+
+fn withdraw_acceptance(edit state: State, plan_id: Str) {
+  _ = state.plans.update(plan_id, plan => { plan.is_accepted = false })
 }
 
 pub fn remove_plan(edit state: State, plan_id: Str) {
@@ -53,11 +71,13 @@ pub fn remove_plan(edit state: State, plan_id: Str) {
   state.plans.remove(plan_id)
 }
 
-// Checks again each stack that a box is in, now that it counts as `kg`.
+// Checks again each stack that a box is in, now that it counts as `kg`. A weighing is a fact,
+// so it's never refused for overloading a stack. The plan loses its acceptance instead.
 pub fn recheck_stacks(edit state: State, number: Str, kg: Kg) {
   for key in state.stacks.all_with_key(it => it.box, number).keys() {
     var stack = state.stacks.get(key) else panic("the index has just found it")
     stack.recount(number, kg)
+    if stack.is_failing() { withdraw_acceptance(edit state, key.0) }
     state.stacks.put(key, stack)
   }
 }

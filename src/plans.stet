@@ -6,19 +6,28 @@ import server/verbs { Verbs }
 import ./access { Planner }
 import ./paging { PageQuery }
 import ./planning
-import ./state { database }
+import ./state { database, State }
 import ./stowage { Plan, Vessel }
 
 pub fn add_routes(edit router: http.Router<Text>) {
   router.write("POST /plans", create)
   router.read("GET /plans", list)
   router.read("GET /plans/:id", show)
+  router.write("POST /plans/:id/accept", accept)
   router.write("DELETE /plans/:id", delete)
 }
 
-data PlanView is Json { id: Text, vessel: Text }
+data FailingStack { name: Text, mass_kg: Int, limit_kg: Int }
+data PlanView is Json { id: Text, vessel: Text, is_accepted: Bool, failing: List<FailingStack> }
 
-fn plan_view(id: Str, plan: Plan) -> PlanView { PlanView { id, vessel: plan.vessel } }
+fn plan_view(state: State, id: Str, plan: Plan) -> PlanView {
+  failing = state.stacks.all_with_key(it => it.failing, id).map(row => {
+    stack = row.value()
+    FailingStack { name: row.key().1, mass_kg: stack.mass_kg(), limit_kg: stack.limit_kg }
+  })
+
+  PlanView { id, vessel: plan.vessel, is_accepted: plan.is_accepted, failing }
+}
 
 data NewPlan is Json { vessel: Vessel }
 
@@ -26,24 +35,36 @@ fn create(planner: Planner, request: Request, new: NewPlan) -> Response {
   database.write(request, planner.caller, (state, tx) => {
     (id, plan) = (tx.new_id(), Plan { vessel: new.vessel })
     state.plans.insert(id, plan)
-    Created(plan_view(id, plan)).respond()
+    Created(plan_view(state, id, plan)).respond()
   })
 }
 
-data PlanList is Json { plans: List<PlanView>, next: Text? }
+data PlanSummary { id: Text, vessel: Text, is_accepted: Bool, failing_count: Int }
+data PlanList is Json { plans: List<PlanSummary>, next: Text? }
 
 // The newest plan comes first.
 fn list(_: Planner, request: Request, wanted: PageQuery) -> PlanList {
   database.read(request, state => {
-    page = state.plans.all()
-      .reversed()
-      .page(wanted.from, wanted.limit, (id, plan) => plan_view(id, plan))
+    page = state.plans.all().reversed().page(wanted.from, wanted.limit, (id, plan) => PlanSummary {
+      id,
+      vessel: plan.vessel,
+      is_accepted: plan.is_accepted,
+      failing_count: state.failing_count(id),
+    })
+
     PlanList { plans: page.items, next: page.next }
   })
 }
 
 fn show(_: Planner, request: Request, id: Str) -> PlanView {
-  database.read(request, state => plan_view(id, error.found(state.plans.get(id))))
+  database.read(request, state => plan_view(state, id, error.found(state.plans.get(id))))
+}
+
+fn accept(planner: Planner, request: Request, id: Str) -> Response {
+  database.write(request, planner.caller, (state, _) => {
+    plan = planning.accept(edit state, id)
+    http.json_of(200, plan_view(state, id, plan))
+  })
 }
 
 fn delete(planner: Planner, request: Request, id: Str) -> Response {

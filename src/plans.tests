@@ -1,5 +1,8 @@
-import server/scenarios
-import ./terminal { new_plan, planner, sign_up, with_server }
+import tasks
+import server/scenarios { TestClient }
+import ./terminal {
+  book, is_refusal, new_plan, planner, put_stack, sign_up, weigh, weighbridge, with_server,
+}
 
 test "planners share their plans, which are listed newest first" with scenarios {
   with_server(() => {
@@ -19,7 +22,87 @@ test "a shipper can't see or change a plan" with scenarios {
   with_server(() => {
     (plan, ann) = (new_plan(planner("pat"), "Aurora"), sign_up("ann"))
     for path in ["/plans", plan] { expect ann.get(path).status() == 403 }
-    expect ann.delete(plan).status() == 403
+    expect ann.delete(plan).status() == 403 and ann.post("{plan}/accept", "").status() == 403
     expect ann.post("/plans", `{"vessel":"Mine"}`).status() == 403
+  })
+}
+
+// Returns a plan whose stack 01 has the box A, declared at 10,000 kg, and room for 100 kg more.
+fn stowed_plan(pat: TestClient) -> Text {
+  _ = book(sign_up("ann"), "A", 10_000)
+  plan = new_plan(pat, "Aurora")
+  _ = put_stack(pat, plan, "01", 10_100, ["A"])
+  plan
+}
+
+fn shows_accepted(reply: scenarios.Reply) -> Bool { reply.json_at("is_accepted") == "true" }
+
+test "a plan is accepted only once every stack is within its limit" with scenarios {
+  with_server(() => {
+    pat = planner("pat")
+    plan = stowed_plan(pat)
+    _ = put_stack(pat, plan, "02", 9_999, ["A"])
+    expect is_refusal(pat.post("{plan}/accept", ""), 409, "over_limit")
+    expect pat.get(plan).json_at("failing") == `[{"name":"02","mass_kg":10000,"limit_kg":9999}]`
+    expect pat.get("/plans").int_at("plans.0.failing_count") == 1
+    expect not shows_accepted(pat.get(plan))
+
+    _ = put_stack(pat, plan, "02", 10_000, ["A"])
+    expect shows_accepted(pat.post("{plan}/accept", "")) and shows_accepted(pat.get(plan))
+  })
+}
+
+test "an overload withdraws the acceptance, and only a planner restores it" with scenarios {
+  with_server(() => {
+    (pat, bridge) = (planner("pat"), weighbridge())
+    plan = stowed_plan(pat)
+    _ = pat.post("{plan}/accept", "")
+    _ = weigh(bridge, "A", 10_100)
+    expect shows_accepted(pat.get(plan))
+
+    for kg in [10_101, 10_000] {
+      expect weigh(bridge, "A", kg).status() == 201
+      expect not shows_accepted(pat.get(plan))
+    }
+
+    expect shows_accepted(pat.post("{plan}/accept", ""))
+  })
+}
+
+test "an edit withdraws the acceptance" with scenarios {
+  with_server(() => {
+    pat = planner("pat")
+    plan = stowed_plan(pat)
+    _ = pat.post("{plan}/accept", "")
+    _ = put_stack(pat, plan, "02", 0, [])
+    expect not shows_accepted(pat.get(plan))
+
+    _ = pat.post("{plan}/accept", "")
+    _ = pat.delete("{plan}/stacks/02")
+    expect not shows_accepted(pat.get(plan))
+  })
+}
+
+// `simulate` runs this in many orders, and with crashes, power failures and a bad disk.
+test "whatever fails or races, a saved overload is in every stack and the plan isn't accepted"
+    with scenarios {
+  set_time_limit(120s)
+  with_server(() => {
+    (pat, bridge) = (planner("pat"), weighbridge().with_header("idempotency-key", "ticket-1"))
+    plan = stowed_plan(pat)
+    (weighed, _, _) = simulate(
+      () => tasks.all(
+        () => weigh(bridge, "A", 12_000),
+        () => pat.post("{plan}/accept", ""),
+        () => put_stack(pat, plan, "02", 10_100, ["A"]),
+      )
+    )
+
+    // A weighbridge that got no receipt tries again.
+    if weighed.end is not :status(201) { expect weigh(bridge, "A", 12_000).status() == 201 }
+
+    shown = pat.get(plan)
+    expect not shows_accepted(shown) and shown.int_at("failing.0.mass_kg") == 12_000
+    expect shown.int_at("failing.size") == pat.get("{plan}/stacks").int_at("stacks.size")
   })
 }

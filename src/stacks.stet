@@ -67,7 +67,8 @@ type BoxNumbers = List<BoxNumber>
 
 data NewStack is Json { limit_kg: LimitKg, boxes: BoxNumbers }
 
-// A stack that's over its limit is saved too, so that a planner can work on it.
+// A stack that's over its limit is saved too, so that a planner can work on it. The plan
+// can't be accepted meanwhile.
 fn put(planner: Planner, request: Request, id: Str, name: StackName, new: NewStack) -> Response {
   database.write(request, planner.caller, (state, _) => {
     stack = planning.put_stack(edit state, id, name, new.limit_kg, new.boxes)

@@ -24,10 +24,14 @@ pub BookingIndexes is store.Indexes<Text, Booking> {
 // A plan's id, and the name of one of its stacks.
 pub type StackKey = (Text, Text)
 
-pub data StackIndexes { box: store.Index<Text> }
+pub data StackIndexes {
+  box: store.Index<Text>,
+  failing: store.Index<Text>,  // by plan
+}
 
 pub StackIndexes is store.Indexes<StackKey, Stack> {
-  fn add_keys(edit self, _key: StackKey, stack: Stack) {
+  fn add_keys(edit self, key: StackKey, stack: Stack) {
+    if stack.is_failing() { @failing.add(key.0) }
     for slot in stack.slots { @box.add(slot.number) }
   }
 }
@@ -86,8 +90,12 @@ pub State is saved_state.Stored {
       tx.keeps_rule("only a box's confirmed shipper answers for its mass", by_shipper)
     proved require kept_by_shipper
 
-    by_planner = tx.role >= role.planner or plans.all_changes(before.plans, (_, _, _) => false)
-    tx.guard_rule("only a planner changes a plan", by_planner)
+    // Anyone else's change can at most withdraw an acceptance, as a weighing does.
+    by_planner = tx.role >= role.planner or plans.all_changes(before.plans, (_, was, now) => {
+      was is some(first) and now == some(Plan { ..first, is_accepted: false })
+    })
+
+    tx.guard_rule("only a planner makes, accepts or deletes a plan", by_planner)
 
     // A stack can go out of date by its own change, or by one to a booking.
     is_current = stacks.all_changes(before.stacks, (key, _, _) => after.is_stack_current(key))
@@ -96,10 +104,22 @@ pub State is saved_state.Stored {
       })
 
     tx.guard_rule("a stack counts each box at its current mass", is_current)
+
+    within_limits = plans.all_changes(before.plans, (id, _, _) => after.is_plan_sound(id))
+      and stacks.all_changes(before.stacks, (key, _, _) => after.is_plan_sound(key.0))
+    tx.guard_rule("an accepted plan has no failing stack", within_limits)
   }
 }
 
 fn State.is_stack_current(self, key: StackKey) -> Bool {
   stack = @stacks.get(key) else return true
   stack.slots.all(slot => @bookings.get(slot.number)?.counted_kg() == some(slot.kg))
+}
+
+fn State.is_plan_sound(self, id: Str) -> Bool {
+  @plans.get(id)?.is_accepted != some(true) or @failing_count(id) == 0
+}
+
+pub fn State.failing_count(self, plan_id: Str) -> Int {
+  @stacks.count_by(it => it.failing, plan_id)
 }

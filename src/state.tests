@@ -82,15 +82,6 @@ test "only a box's confirmed shipper answers for its mass" {
   ) == ""
 }
 
-test "only a planner changes a plan" {
-  plan = Plan { vessel: "Aurora" }
-  expect broken_rule("pat", state => state.plans.insert("p", plan)) == ""
-  for user_id in ["ann", "key:1"] {
-    expect broken_rule(user_id, state => state.plans.insert("p", plan))
-      == "only a planner changes a plan"
-  }
-}
-
 fn stack_of_a(kg: Kg, limit_kg: LimitKg) -> Stack {
   Stack { limit_kg, slots: [Slot { number: "A", kg }] }
 }
@@ -111,4 +102,27 @@ test "a stack counts each box at its current mass" {
     == rule
   expect broken_rule("key:1", stowed(), state => state.bookings.put("A", weighed(9_999))) == rule
   expect broken_rule("pat", stowed(), state => state.bookings.remove("A")) == rule
+}
+
+const accepted_plan = Plan { vessel: "Aurora", is_accepted: true }
+
+test "only a planner makes, accepts or deletes a plan" {
+  user_id = each("pat", "ann", "key:1")
+  rule = if user_id == "pat" { "" } else { "only a planner makes, accepts or deletes a plan" }
+  expect broken_rule(user_id, state => state.plans.insert("p", Plan { vessel: "Aurora" })) == rule
+  expect broken_rule(user_id, stowed(), state => state.plans.put("p", accepted_plan)) == rule
+  expect broken_rule(user_id, stowed(), state => state.plans.remove("p")) == rule
+}
+
+test "an accepted plan has no failing stack" {
+  rule = "an accepted plan has no failing stack"
+  var accepted = stowed(), overloaded = stowed()
+  accepted.plans.put("p", accepted_plan)
+  overloaded.stacks.put(("p", "01"), stack_of_a(10_000, 9_999))
+  expect broken_rule("pat", overloaded, state => state.plans.put("p", accepted_plan)) == rule
+  expect broken_rule(
+    "pat",
+    accepted,
+    state => state.stacks.put(("p", "02"), stack_of_a(10_000, 9_999)),
+  ) == rule
 }

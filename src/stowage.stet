@@ -5,7 +5,7 @@ import ./mass { Kg }
 pub type Vessel = Text
   where not unicode.trim(it).is_empty() and it.char_count() <= 100, "must be 1 to 100 characters"
 
-pub data Plan { vessel: Vessel }
+pub data Plan { vessel: Vessel, is_accepted: Bool = false }
 
 pub type StackName = Text
   where 1 <= it.size <= 40
