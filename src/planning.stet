@@ -20,7 +20,7 @@ pub fn put_stack(
 
   stack = Stack { limit_kg, slots: slots_for(state, numbers) }
   state.stacks.put((plan_id, name), stack)
-  withdraw_acceptance(edit state, plan_id)
+  revise(edit state, plan_id, withdraws_acceptance: true)
   if state.stacks.count_under(plan_id) > max_stacks_per_plan {
     fail error.conflict("a plan may have {max_stacks_per_plan} stacks", code: "too_many_stacks")
   }
@@ -46,7 +46,7 @@ fn slots_for(state: State, numbers: [Text]) -> List<Slot> {
 pub fn remove_stack(edit state: State, plan_id: Str, name: Str) {
   if not state.stacks.has((plan_id, name)) { fail error.not_found() }
   state.stacks.remove((plan_id, name))
-  withdraw_acceptance(edit state, plan_id)
+  revise(edit state, plan_id, withdraws_acceptance: true)
 }
 
 pub fn accept(edit state: State, plan_id: Str) -> Plan {
@@ -57,12 +57,17 @@ pub fn accept(edit state: State, plan_id: Str) -> Plan {
   }
 
   plan.is_accepted = true
+  plan.revision += 1
   state.plans.put(plan_id, plan)
   plan
 }
 
-fn withdraw_acceptance(edit state: State, plan_id: Str) {
-  _ = state.plans.update(plan_id, plan => { plan.is_accepted = false })
+// Records that one of the plan's stacks has changed.
+fn revise(edit state: State, plan_id: Str, withdraws_acceptance: Bool) {
+  var plan = state.plans.get(plan_id) else panic("a stack has a plan")
+  plan.revision += 1
+  if withdraws_acceptance { plan.is_accepted = false }
+  state.plans.put(plan_id, plan)
 }
 
 pub fn remove_plan(edit state: State, plan_id: Str) {
@@ -77,7 +82,7 @@ pub fn recheck_stacks(edit state: State, number: Str, kg: Kg) {
   for key in state.stacks.all_with_key(it => it.box, number).keys() {
     var stack = state.stacks.get(key) else panic("the index has just found it")
     stack.recount(number, kg)
-    if stack.is_failing() { withdraw_acceptance(edit state, key.0) }
+    revise(edit state, key.0, withdraws_acceptance: stack.is_failing())
     state.stacks.put(key, stack)
   }
 }

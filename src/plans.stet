@@ -1,7 +1,10 @@
 // The routes by which planners keep stow plans. All planners share all plans.
 import error
 import json { Json }
+import sse
 import server/http { Created, Reply, Request, Response }
+import server/rules
+import server/updates
 import server/verbs { Verbs }
 import ./access { Planner }
 import ./paging { PageQuery }
@@ -13,6 +16,7 @@ pub fn add_routes(edit router: http.Router<Text>) {
   router.write("POST /plans", create)
   router.read("GET /plans", list)
   router.read("GET /plans/:id", show)
+  router.stream("GET /plans/:id/live", watch)
   router.write("POST /plans/:id/accept", accept)
   router.write("DELETE /plans/:id", delete)
 }
@@ -58,6 +62,29 @@ fn list(_: Planner, request: Request, wanted: PageQuery) -> PlanList {
 
 fn show(_: Planner, request: Request, id: Str) -> PlanView {
   database.read(request, state => plan_view(state, id, error.found(state.plans.get(id))))
+}
+
+// Sends the plan as `show` does, at once and after each change. Every event is the whole picture,
+// so a planner who reconnects has missed nothing.
+fn watch(planner: Planner, edit out: http.Stream, request: Request, id: Str) {
+  unsent: Int? = none
+  updates.stream(
+    request,
+    rules.caller(planner.caller),
+    updates.Options {},
+    edit out,
+    unsent,
+    () => (database.state(), database.members()),
+    (state, sent_revision, events) => {
+      plan = error.found(state.plans.get(id))
+      if sent_revision != some(plan.revision) {
+        events.push(sse.Event { name: "plan", data: json.encode(plan_view(state, id, plan)) })
+        sent_revision = plan.revision
+      }
+
+      :wait
+    },
+  )
 }
 
 fn accept(planner: Planner, request: Request, id: Str) -> Response {

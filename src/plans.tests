@@ -1,7 +1,7 @@
 import tasks
 import server/scenarios { TestClient }
 import ./terminal {
-  book, is_refusal, new_plan, planner, put_stack, sign_up, weigh, weighbridge, with_server,
+  admin, book, is_refusal, new_plan, planner, put_stack, sign_up, weigh, weighbridge, with_server,
 }
 
 test "planners share their plans, which are listed newest first" with scenarios {
@@ -21,7 +21,10 @@ test "planners share their plans, which are listed newest first" with scenarios 
 test "a shipper can't see or change a plan" with scenarios {
   with_server(() => {
     (plan, ann) = (new_plan(planner("pat"), "Aurora"), sign_up("ann"))
-    for path in ["/plans", plan] { expect ann.get(path).status() == 403 }
+    for path in ["/plans", plan, "{plan}/live", "{plan}/stacks"] {
+      expect ann.get(path).status() == 403
+    }
+
     expect ann.delete(plan).status() == 403 and ann.post("{plan}/accept", "").status() == 403
     expect ann.post("/plans", `{"vessel":"Mine"}`).status() == 403
   })
@@ -104,5 +107,58 @@ test "whatever fails or races, a saved overload is in every stack and the plan i
     shown = pat.get(plan)
     expect not shows_accepted(shown) and shown.int_at("failing.0.mass_kg") == 12_000
     expect shown.int_at("failing.size") == pat.get("{plan}/stacks").int_at("stacks.size")
+  })
+}
+
+test "every watcher sees a stack fail at once, and sees it mended" with scenarios {
+  with_server(() => {
+    (pat, sam, bridge) = (planner("pat"), planner("sam"), weighbridge())
+    plan = stowed_plan(pat)
+    watchers = [pat.stream("{plan}/live"), sam.stream("{plan}/live")]
+    for live in watchers { expect live.next(100ms).json_at("failing") == "[]" }
+
+    _ = pat.post("{plan}/accept", "")
+    for live in watchers { expect shows_accepted(live.next(100ms)) }
+
+    for kg in [12_000, 13_000] {
+      _ = weigh(bridge, "A", kg)
+      for live in watchers {
+        event = live.next(100ms)
+        expect event.text_at("failing.0.name") == "01" and event.int_at("failing.0.mass_kg") == kg
+        expect not shows_accepted(event)
+      }
+    }
+
+    // Someone who comes late gets the same picture.
+    expect sam.stream("{plan}/live").next(100ms).body == sam.get(plan).body
+
+    _ = pat.delete("{plan}/stacks/01")
+    for live in watchers { expect live.next(100ms).json_at("failing") == "[]" }
+  })
+}
+
+test "a watcher hears only of their plan, until it's deleted" with scenarios {
+  with_server(() => {
+    (pat, bridge) = (planner("pat"), weighbridge())
+    (_, other) = (stowed_plan(pat), new_plan(pat, "Borealis"))
+    live = pat.stream("{other}/live")
+    _ = live.next(100ms)
+    _ = weigh(bridge, "A", 12_000)
+    expect live.read_for(1m).is_empty()
+
+    _ = pat.delete(other)
+    expect live.wait_for_close(1s) is not none
+    expect pat.get("{other}/live").status() == 404
+  })
+}
+
+test "a dismissed planner hears no more" with scenarios {
+  with_server(() => {
+    (boss, pat, bridge) = (admin(), planner("pat"), weighbridge())
+    live = pat.stream("{stowed_plan(pat)}/live")
+    _ = live.next(100ms)
+    _ = boss.delete("/planners/{boss.get("/planners").text_at("planners.0.id")}")
+    _ = weigh(bridge, "A", 12_000)
+    expect live.next(1s).end is :truncated
   })
 }

@@ -92,7 +92,13 @@ pub State is saved_state.Stored {
 
     // Anyone else's change can at most withdraw an acceptance, as a weighing does.
     by_planner = tx.role >= role.planner or plans.all_changes(before.plans, (_, was, now) => {
-      was is some(first) and now == some(Plan { ..first, is_accepted: false })
+      was is some(first)
+        and now is some(last)
+        and last == Plan {
+          ..first,
+          is_accepted: first.is_accepted and last.is_accepted,
+          revision: last.revision,
+        }
     })
 
     tx.guard_rule("only a planner makes, accepts or deletes a plan", by_planner)
@@ -108,6 +114,13 @@ pub State is saved_state.Stored {
     within_limits = plans.all_changes(before.plans, (id, _, _) => after.is_plan_sound(id))
       and stacks.all_changes(before.stacks, (key, _, _) => after.is_plan_sound(key.0))
     tx.guard_rule("an accepted plan has no failing stack", within_limits)
+
+    is_announced = stacks.all_changes(before.stacks, (key, _, _) => {
+      plan = plans.get(key.0) else return not stacks.has(key)
+      before.plans.get(key.0)?.revision != some(plan.revision)
+    })
+
+    tx.guard_rule("a stack changes only along with its plan's revision", is_announced)
   }
 }
 

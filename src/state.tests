@@ -94,12 +94,15 @@ fn stowed() -> State {
   state
 }
 
+fn add_stack(edit state: State, stack: Stack) {
+  state.stacks.insert(("p", "02"), stack)
+  _ = state.plans.update("p", plan => { plan.revision += 1 })
+}
+
 test "a stack counts each box at its current mass" {
   rule = "a stack counts each box at its current mass"
-  expect broken_rule("pat", stowed(), state => state.stacks.put(("p", "02"), stack_of_a(10_000, 1)))
-    == ""
-  expect broken_rule("pat", stowed(), state => state.stacks.put(("p", "02"), stack_of_a(9_999, 1)))
-    == rule
+  expect broken_rule("pat", stowed(), state => add_stack(edit state, stack_of_a(10_000, 1))) == ""
+  expect broken_rule("pat", stowed(), state => add_stack(edit state, stack_of_a(9_999, 1))) == rule
   expect broken_rule("key:1", stowed(), state => state.bookings.put("A", weighed(9_999))) == rule
   expect broken_rule("pat", stowed(), state => state.bookings.remove("A")) == rule
 }
@@ -120,9 +123,11 @@ test "an accepted plan has no failing stack" {
   accepted.plans.put("p", accepted_plan)
   overloaded.stacks.put(("p", "01"), stack_of_a(10_000, 9_999))
   expect broken_rule("pat", overloaded, state => state.plans.put("p", accepted_plan)) == rule
-  expect broken_rule(
-    "pat",
-    accepted,
-    state => state.stacks.put(("p", "02"), stack_of_a(10_000, 9_999)),
-  ) == rule
+  expect broken_rule("pat", accepted, state => add_stack(edit state, stack_of_a(10_000, 1))) == rule
+}
+
+test "a stack changes only along with its plan's revision" {
+  rule = "a stack changes only along with its plan's revision"
+  expect broken_rule("pat", stowed(), state => state.stacks.remove(("p", "01"))) == rule
+  expect broken_rule("pat", state => add_stack(edit state, stack_of_a(10_000, 1))) == rule
 }

@@ -5,7 +5,8 @@ import ./mass { Kg }
 pub type Vessel = Text
   where not unicode.trim(it).is_empty() and it.char_count() <= 100, "must be 1 to 100 characters"
 
-pub data Plan { vessel: Vessel, is_accepted: Bool = false }
+// `revision` rises with each change to the plan or its stacks, which is how a watcher notices one.
+pub data Plan { vessel: Vessel, is_accepted: Bool = false, revision: Int = 0 }
 
 pub type StackName = Text
   where 1 <= it.size <= 40
