@@ -61,3 +61,14 @@ pub fn booking_to_answer(state: State, tx: Tx, number: Str) -> Booking {
 
   booking
 }
+
+// A planner may remove any booking. A shipper may cancel their own until it's weighed, but not
+// afterward, or they could wipe out a verified mass by booking the box again.
+pub fn permit_removal(state: State, tx: Tx, number: Str) {
+  booking = error.found(state.bookings.get(number))
+  if tx.role >= role.planner { return }
+  if booking.shipper_id != tx.user_id { fail error.not_found() }
+  if booking.weighing is not none {
+    fail error.forbidden("only a planner may remove a box that's been weighed", code: "weighed")
+  }
+}

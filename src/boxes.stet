@@ -18,6 +18,7 @@ pub fn add_routes(edit router: http.Router<Text>) {
   router.read("GET /boxes/:number", show)
   router.write("POST /boxes/:number/accept", accept)
   router.write("POST /boxes/:number/dispute", dispute)
+  router.write("DELETE /boxes/:number", remove)
 }
 
 data ShipperView { address: Text, is_confirmed: Bool }
@@ -120,5 +121,18 @@ fn save_answer(
     booking.give_answer(named_kg, answer)
     state.bookings.put(number, booking)
     http.json_of(200, box_view(number, booking, tx.members))
+  })
+}
+
+// This frees the box's number for its next booking.
+fn remove(caller: SignedIn<Text>, request: Request, number: BoxNumber) -> Response {
+  database.write(request, caller, (state, tx) => {
+    access.permit_removal(state, tx, number)
+    if state.stacks.count_by(it => it.box, number) > 0 {
+      fail error.conflict("the box is in a stack", code: "in_a_stack")
+    }
+
+    state.bookings.remove(number)
+    http.empty(204)
   })
 }

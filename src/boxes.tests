@@ -1,8 +1,8 @@
 import tasks
 import server/scenarios { TestClient, anonymous, kill, start }
 import ./terminal {
-  answer, confirmed, is_refusal, mailed_code, planner, send_code, sign_up, status_of, weigh,
-  weighbridge, with_server,
+  answer, confirmed, is_refusal, mailed_code, new_plan, put_stack, planner, send_code, sign_up,
+  status_of, weigh, weighbridge, with_server,
 }
 
 test "a booking survives a crash, and its box can't be booked again" with scenarios {
@@ -156,5 +156,43 @@ test "a shipper lists their own boxes, and a planner everyone's" with scenarios 
 
     next = ann.get("/boxes?limit=1").text_at("next")
     expect listed(ann, "?limit=1") == ["A"] and listed(ann, "?from={next}") == ["C"]
+  })
+}
+
+test "a shipper cancels until the box is weighed, and then only a planner frees its number"
+    with scenarios {
+  with_server(() => {
+    (ann, bo) = (sign_up("ann"), sign_up("bo"))
+    _ = terminal.book(ann, "A", 5_000)
+    expect bo.delete("/boxes/A").status() == 404
+    expect ann.delete("/boxes/A").status() == 204
+
+    _ = weigh_too_heavy(ann)
+    expect is_refusal(ann.delete("/boxes/A"), 403, "weighed")
+    expect planner("pat").delete("/boxes/A").status() == 204
+    expect terminal.book(bo, "A", 7_000).text_at("status") == "awaiting_weighing"
+    expect ann.get("/boxes/A").status() == 404
+  })
+}
+
+test "a box that's in a stack stays booked, even if the two requests race" with scenarios {
+  with_server(() => {
+    (ann, pat) = (sign_up("ann"), planner("pat"))
+    _ = terminal.book(ann, "A", 5_000)
+    plan = new_plan(pat, "Aurora")
+    statuses = simulate(
+      only: [],
+      () => tasks.all(
+        () => put_stack(pat, plan, "01", 5_000, ["A"]).status(),
+        () => ann.delete("/boxes/A").status(),
+      ),
+    )
+
+    expect statuses is (200, 409) | (409, 204)
+    if statuses.0 == 200 {
+      expect is_refusal(pat.delete("/boxes/A"), 409, "in_a_stack")
+      _ = pat.delete(plan)
+      expect ann.delete("/boxes/A").status() == 204
+    }
   })
 }

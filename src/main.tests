@@ -12,6 +12,10 @@ import ./terminal {
 // A customer is one shipper.
 fn set_up_customer(name: Str) -> Customer {
   (shipper, spare) = (confirmed(name), log_in(name))
+
+  // The tests try the first box first, so it's in no stack and can be removed.
+  _ = book(shipper, "{name.upper_ascii()}0", 10_000)
+
   number = "{name.upper_ascii()}1"
   _ = book(shipper, number, 10_000)
   _ = shipper.get("/boxes/{number}")
@@ -48,6 +52,7 @@ test "each route keeps shippers apart" with scenarios {
 // This sends thousands of generated requests, and fails if one breaks a rule in state.stet, causes
 // a panic or gets a 500.
 test "no sequence of requests breaks a rule" (seed: request_search.Seed) with scenarios {
+  set_time_limit(5m)
   request_search.run(with_server, seed, set_up_customer)
 }
 

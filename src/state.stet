@@ -58,11 +58,14 @@ pub State is saved_state.Stored {
   fn rules(before: State, after: State, edit tx: Tx) {
     State { bookings, plans, stacks } = after  // A new table won't compile until it's listed here.
 
+    // Its shipper can cancel it until it's weighed, and a planner can remove it.
     as_declared = bookings.all_changes(before.bookings, (_, was, now) => match (was, now) {
       (none, some(added)) => added.shipper_id == tx.user_id
       (some(first), some(edited)) =>
         edited.shipper_id == first.shipper_id and edited.declared_kg == first.declared_kg
-      (_, none) => true
+      (some(removed), none) =>
+        tx.role >= role.planner or (removed.shipper_id == tx.user_id and removed.weighing is none)
+      (none, none) => true
     })
 
     kept_as_declared = tx.keeps_rule("a booking stays as its shipper declared it", as_declared)

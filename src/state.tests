@@ -43,6 +43,16 @@ test "a booking stays as its shipper declared it" {
   expect broken_rule("bo", state => state.bookings.put("A", taken)) == rule
 }
 
+test "only a planner removes a booking that's weighed, or someone else's" {
+  rule = "a booking stays as its shipper declared it"
+  is_weighed = each(false, true)
+  before = with_booking(if is_weighed { weighed(12_000) } else { anns_booking })
+  expect broken_rule("pat", before, state => state.bookings.remove("A")) == ""
+  expect broken_rule("bo", before, state => state.bookings.remove("A")) == rule
+  expect broken_rule("ann", before, state => state.bookings.remove("A"))
+    == if is_weighed { rule } else { "" }
+}
+
 fn weighed(kg: Kg) -> Booking {
   tolerance = Tolerance { floor_kg: 500, basis_points: 200 }
   weighing = Weighing { verified_kg: kg, tolerance, key_id: "1", at: Moment.epoch() }
