@@ -5,13 +5,15 @@ import server/request_search
 import server/scenarios { anonymous, as_user }
 import server/two_worlds
 import ./terminal {
-  admin, answer, book, confirmed, issue_key, log_in, new_plan, planner, put_stack, weigh,
-  with_server,
+  admin, answer, book, confirmed, issue_key, log_in, new_plan, planner, put_stack, reset_password,
+  weigh, with_server,
 }
 
 // A customer is one shipper.
 fn set_up_customer(name: Str) -> Customer {
-  (shipper, spare) = (confirmed(name), log_in(name))
+  _ = confirmed(name)
+  reset_password(name)
+  (shipper, spare) = (log_in(name), log_in(name))
 
   // The tests try the first box first, so it's in no stack and can be removed.
   _ = book(shipper, "{name.upper_ascii()}0", 10_000)
@@ -62,7 +64,9 @@ test "no other shipper can tell that Ann has booked a box" with scenarios {
   two_worlds.run(
     with_server,
     worlds => {
-      (ann, bo) = (confirmed("ann"), confirmed("bo"))
+      (ann, _) = (confirmed("ann"), confirmed("bo"))
+      reset_password("bo")
+      bo = log_in("bo")
       _ = worlds.secretly(owner: ann, outsiders: [bo, anonymous()], () => book(ann, "A1", 10_000))
       for verb in ["accept", "dispute"] { _ = answer(bo, verb, "A1", 10_000) }
     },

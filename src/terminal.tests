@@ -54,6 +54,14 @@ pub fn confirmed(name: Str) -> TestClient {
   member
 }
 
+// Sets the password that `log_in` uses, by a mailed code.
+pub fn reset_password(name: Str) {
+  forgot = json.object().put("name", address_of(name)).finish()
+  code = code_after(name, () => anonymous().post("/forgot", forgot))
+  reset = json.object().put("code", code).put("password", "{name} password").finish()
+  expect anonymous().post("/reset", reset).status() == 204
+}
+
 pub fn admin() -> TestClient { log_in("boss") }
 
 pub fn appoint(boss: TestClient, name: Str) -> Reply {
