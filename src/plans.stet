@@ -18,7 +18,9 @@ pub fn add_routes(edit router: http.Router<Text>) {
   router.read("GET /plans/:id", show)
   router.stream("GET /plans/:id/live", watch)
   router.write("POST /plans/:id/accept", accept)
-  router.write("DELETE /plans/:id", delete)
+
+  // The largest plan takes over a second to delete, which is more than a change gets by default.
+  router.with(http.Options { time_limit: 60s }, group => group.write("DELETE /plans/:id", delete))
 }
 
 data FailingStack { name: Text, mass_kg: Int, limit_kg: Int }
