@@ -1,7 +1,7 @@
 // The changes to stow plans. Each keeps the stacks in step with the bookings.
 import error
 import ./mass { Kg }
-import ./state { State }
+import ./state { StackKey, State }
 import ./stowage { LimitKg, Plan, Slot, Stack }
 
 // These keep each change short, even the one that deletes a plan or weighs a box.
@@ -33,6 +33,11 @@ pub fn put_stack(
 }
 
 fn slots_for(state: State, numbers: [Text]) -> List<Slot> {
+  claim if succeeds { result.map(slot => slot.number) == numbers }
+  claim if succeeds {
+    every slot in result { state.counts(slot) }
+  }
+
   var slots = List<Slot>()
   for at, number in numbers {
     booking = state.bookings.get(number)
@@ -50,6 +55,11 @@ pub fn remove_stack(edit state: State, plan_id: Str, name: Str) {
 }
 
 pub fn accept(edit state: State, plan_id: Str) -> Plan {
+  claim succeeds == ((old state).plans.has(plan_id) and (old state).is_within_limits(plan_id))
+  claim if succeeds {
+    result.is_accepted and state.plans.row(plan_id) == some(result)
+  }
+
   var plan = error.found(state.plans.get(plan_id))
   failing = state.failing_count(plan_id)
   if failing > 0 {
@@ -79,10 +89,33 @@ pub fn remove_plan(edit state: State, plan_id: Str) {
 // Checks again each stack that a box is in, now that it counts as `kg`. A weighing is a fact,
 // so it's never refused for overloading a stack. The plan loses its acceptance instead.
 pub fn recheck_stacks(edit state: State, number: Str, kg: Kg) {
-  for key in state.stacks.all_with_key(it => it.box, number).keys() {
+  spec needs_only_this = lags_only_for(old state, number, kg)
+  claim if needs_only_this { state.has_current_stacks() }
+
+  keys = state.stacks.all_with_key(it => it.box, number).keys()
+  for done, key in keys {
+    invariant if needs_only_this {
+      every other: StackKey {
+        if state.stacks.row(other) is some(stack) {
+          every slot in stack.slots {
+            state.counts(slot) or (slot.number == number and keys[done..].has(other))
+          }
+        }
+      }
+    }
+
     var stack = state.stacks.get(key) else panic("the index has just found it")
     stack.recount(number, kg)
     revise(edit state, key.0, withdraws_acceptance: stack.is_failing())
     state.stacks.put(key, stack)
+  }
+}
+
+// The box's booking counts as `kg`, and the stacks are up to date for every other box.
+spec fn lags_only_for(state: State, number: Str, kg: Kg) -> Bool {
+  state.counts(Slot { number, kg }) and every key: StackKey {
+    if state.stacks.row(key) is some(stack) {
+      every slot in stack.slots { slot.number == number or state.counts(slot) }
+    }
   }
 }

@@ -4,7 +4,7 @@ import server/saved_state { Tx }
 import server/store
 import ./booking { Booking }
 import ./role
-import ./stowage { Plan, Stack }
+import ./stowage { Plan, Slot, Stack }
 
 pub data BookingIndexes {
   shipper: store.Index<Text>,
@@ -31,6 +31,15 @@ pub data StackIndexes {
 
 pub StackIndexes is store.Indexes<StackKey, Stack> {
   fn add_keys(edit self, key: StackKey, stack: Stack) {
+    claim every number: Text {
+      @box.has(number) == ((old @box).has(number) or stack.has_box(number))
+    }
+
+    claim every plan_id: Text {
+      @failing.has(plan_id)
+        == ((old @failing).has(plan_id) or (plan_id == key.0 and stack.is_failing()))
+    }
+
     if stack.is_failing() { @failing.add(key.0) }
     for slot in stack.slots { @box.add(slot.number) }
   }
@@ -120,10 +129,18 @@ pub State is saved_state.Stored {
 
     is_announced = stacks.all_changes(before.stacks, (key, _, _) => {
       plan = plans.get(key.0) else return not stacks.has(key)
-      before.plans.get(key.0)?.revision != some(plan.revision)
+      first = before.plans.get(key.0) else return true
+      plan.revision > first.revision
     })
 
     tx.guard_rule("a stack changes only along with its plan's revision", is_announced)
+
+    // The three rules above look only at the rows that changed. These say what holds of all the
+    // rows, and are proved of every route. A new store starts out that way.
+    if not tx.skips_proof {
+      proved require if before.has_current_stacks() { after.has_current_stacks() }
+      proved require if before.has_sound_plans() { after.has_sound_plans() }
+    }
   }
 }
 
@@ -138,4 +155,38 @@ fn State.is_plan_sound(self, id: Str) -> Bool {
 
 pub fn State.failing_count(self, plan_id: Str) -> Int {
   @stacks.count_by(it => it.failing, plan_id)
+}
+
+// Each stack counts each of its boxes at the verified mass, or at the declared one if there's none.
+pub spec fn State.has_current_stacks(self) -> Bool {
+  every key: StackKey {
+    if @stacks.row(key) is some(stack) {
+      every slot in stack.slots { @counts(slot) }
+    }
+  }
+}
+
+pub spec fn State.counts(self, slot: Slot) -> Bool {
+  @bookings.row(slot.number) is some(booking)
+    and slot.kg
+      == if booking.weighing is some(latest) { latest.verified_kg } else { booking.declared_kg }
+}
+
+// No accepted plan has a stack that's over its limit.
+pub spec fn State.has_sound_plans(self) -> Bool {
+  every id: Text {
+    if @plans.row(id) is some(plan) and plan.is_accepted { @is_within_limits(id) }
+  }
+}
+
+pub spec fn State.is_within_limits(self, plan_id: Str) -> Bool {
+  every key: StackKey {
+    if key.0 == plan_id and @stacks.row(key) is some(stack) {
+      stack.slots.sum(slot => slot.kg) <= stack.limit_kg
+    }
+  }
+}
+
+pub proof fn new_state_is_valid() {
+  claim State {}.has_current_stacks() and State {}.has_sound_plans()
 }

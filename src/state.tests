@@ -3,7 +3,7 @@
 
 import ./booking { Weighing }
 import ./mass { Kg, Tolerance }
-import ./stowage { LimitKg, Slot }
+import ./stowage { LimitKg }
 
 const anns_booking = Booking { shipper_id: "ann", declared_kg: 10_000 }
 

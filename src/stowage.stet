@@ -25,7 +25,15 @@ pub fn Stack.mass_kg(self) -> Int { @slots.sum(slot => slot.kg) }
 
 pub fn Stack.is_failing(self) -> Bool { @mass_kg() > @limit_kg }
 
+pub spec fn Stack.has_box(self, number: Str) -> Bool {
+  any slot in @slots { slot.number == number }
+}
+
 pub fn Stack.recount(edit self, number: Str, kg: Kg) {
+  claim @limit_kg == old @limit_kg
+  claim @slots
+    == (old @slots).map(slot => if slot.number == number { Slot { ..slot, kg } } else { slot })
+
   for edit slot in @slots {
     if slot.number == number { slot.kg = kg }
   }
