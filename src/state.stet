@@ -54,6 +54,10 @@ pub type State {
 
 pub State is store.Tables
 
+pub fn State.failing_count(self, plan_id: Str) -> Int {
+  @stacks.count_by(it => it.failing, plan_id)
+}
+
 pub const database = saved_state.Database<State>.new()
 
 // A shipper may book before they confirm their address, so an unconfirmed one is allowed.
@@ -67,52 +71,20 @@ pub State is saved_state.Stored {
   fn rules(before: State, after: State, edit tx: Tx) {
     State { bookings, plans, stacks } = after  // A new table won't compile until it's listed here.
 
-    // Its shipper can cancel it until it's weighed, and a planner can remove it.
-    as_declared = bookings.all_changes(before.bookings, (_, was, now) => match (was, now) {
-      (none, some(added)) => added.shipper_id == tx.user_id
-      (some(first), some(edited)) =>
-        edited.shipper_id == first.shipper_id and edited.declared_kg == first.declared_kg
-      (some(removed), none) =>
-        tx.role >= role.planner or (removed.shipper_id == tx.user_id and removed.weighing is none)
-      (none, none) => true
-    })
-
+    as_declared = bookings.all_changes(before.bookings, (_, was, now) => may_declare(tx, was, now))
     kept_as_declared = tx.keeps_rule("a booking stays as its shipper declared it", as_declared)
     proved require kept_as_declared
 
-    by_weighbridge = role.weighbridge_key(tx.user_id) is not none
-      or bookings.all_changes(
-        before.bookings,
-        (_, was, now) => now is none or now?.weighing == was?.weighing,
-      )
+    by_weighbridge = bookings.all_changes(before.bookings, (_, was, now) => may_weigh(tx, was, now))
     kept_by_weighbridge = tx.keeps_rule("only a weighbridge sets a verified mass", by_weighbridge)
     proved require kept_by_weighbridge
 
-    // An answer that's carried over to another mass counts as a new one.
-    by_shipper = bookings.all_changes(before.bookings, (_, was, now) => {
-      booking = now else return true
-      is_unchanged = was is some(first)
-        and first.answer == booking.answer
-        and first.verified_kg() == booking.verified_kg()
-      is_theirs = booking.shipper_id == tx.user_id and role.has_confirmed_address(tx)
-      booking.answer is none or is_unchanged or is_theirs
-    })
-
+    by_shipper = bookings.all_changes(before.bookings, (_, was, now) => may_answer(tx, was, now))
     kept_by_shipper =
       tx.keeps_rule("only a box's confirmed shipper answers for its mass", by_shipper)
     proved require kept_by_shipper
 
-    // Anyone else's change can at most withdraw an acceptance, as a weighing does.
-    by_planner = tx.role >= role.planner or plans.all_changes(before.plans, (_, was, now) => {
-      was is some(first)
-        and now is some(last)
-        and last == Plan {
-          ..first,
-          is_accepted: first.is_accepted and last.is_accepted,
-          revision: last.revision,
-        }
-    })
-
+    by_planner = plans.all_changes(before.plans, (_, was, now) => may_plan(tx, was, now))
     tx.guard_rule("only a planner makes, accepts or deletes a plan", by_planner)
 
     // A stack can go out of date by its own change, or by one to a booking.
@@ -144,6 +116,48 @@ pub State is saved_state.Stored {
   }
 }
 
+// ## Who may change a row from `was` to `now`
+
+// A shipper can cancel their booking until it's weighed, and a planner can remove any.
+fn may_declare(tx: Tx, was: Booking?, now: Booking?) -> Bool {
+  match (was, now) {
+    (none, some(added)) => added.shipper_id == tx.user_id
+    (some(first), some(edited)) =>
+      edited.shipper_id == first.shipper_id and edited.declared_kg == first.declared_kg
+    (some(removed), none) =>
+      tx.role >= role.planner or (removed.shipper_id == tx.user_id and removed.weighing is none)
+    (none, none) => true
+  }
+}
+
+fn may_weigh(tx: Tx, was: Booking?, now: Booking?) -> Bool {
+  now is none or now?.weighing == was?.weighing or role.weighbridge_key(tx.user_id) is not none
+}
+
+// An answer that's carried over to another mass counts as a new one.
+fn may_answer(tx: Tx, was: Booking?, now: Booking?) -> Bool {
+  booking = now else return true
+  is_unchanged = was is some(first)
+    and first.answer == booking.answer
+    and first.verified_kg() == booking.verified_kg()
+  is_theirs = booking.shipper_id == tx.user_id and role.has_confirmed_address(tx)
+  booking.answer is none or is_unchanged or is_theirs
+}
+
+// Anyone but a planner can at most withdraw an acceptance, as a weighing does.
+fn may_plan(tx: Tx, was: Plan?, now: Plan?) -> Bool {
+  if tx.role >= role.planner { return true }
+
+  (some(first), some(last)) = (was, now) else return false
+  last == Plan {
+    ..first,
+    is_accepted: first.is_accepted and last.is_accepted,
+    revision: last.revision,
+  }
+}
+
+// ## What's checked of the stacks and plans that change
+
 fn State.is_stack_current(self, key: StackKey) -> Bool {
   stack = @stacks.get(key) else return true
   stack.slots.all(slot => @bookings.get(slot.number)?.counted_kg() == some(slot.kg))
@@ -153,9 +167,7 @@ fn State.is_plan_sound(self, id: Str) -> Bool {
   @plans.get(id)?.is_accepted != some(true) or @failing_count(id) == 0
 }
 
-pub fn State.failing_count(self, plan_id: Str) -> Int {
-  @stacks.count_by(it => it.failing, plan_id)
-}
+// ## What's proved of them all
 
 // Each stack counts each of its boxes at the verified mass, or at the declared one if there's none.
 pub spec fn State.has_current_stacks(self) -> Bool {
