@@ -14,6 +14,8 @@
 5. **Is a code needed for each answer?** Here an address is confirmed once, and stays confirmed.
 6. **How long must records be kept?** Only a box's latest weighing is kept. Container numbers are
    used again, so a planner removes a booking once the box has left, and that keeps no record.
+7. **Who may be a shipper?** Anyone who signs up. So a stranger can book a number first, and the
+   real shipper is refused until a planner removes that booking.
 
 ## Rules that must always hold
 
@@ -26,3 +28,27 @@
 6. Nobody accepts or disputes a mass but the box's own shipper, once they've confirmed their
    address, and their answer never stands for a mass other than the one that they named.
 7. A shipper never sees another shipper's boxes, or a stow plan.
+
+## Other rules
+
+- Any change to a plan's stacks by a planner withdraws its acceptance, and so does a weighing that
+  overloads one. Only a planner restores it, even if a later weighing mends the stack.
+- A stack that's over its limit can be saved. One that's exactly at its limit is within it.
+- All planners share all plans, and the last one to save a stack wins. A plan with no stacks can be
+  accepted.
+- A weighing is never refused for overloading a stack. One for a box that isn't booked gets 404, and
+  isn't kept.
+- A dispute can be reworded or changed to an acceptance. An acceptance is final for that mass. A
+  weighing that finds another mass clears either, and one that finds the same mass doesn't.
+- Nothing is mailed when a box is out of tolerance. Shippers find those boxes by listing them.
+- A declared mass can't be edited. To correct one before the weighing, cancel and book again.
+- An address can't be changed, and an account can't be deleted. A shipper who mistyped their address
+  joins again, and books again once the old bookings are removed.
+- A code lasts for an hour. A password reset confirms the address too, and ends the old sessions.
+- A revoked key stops working at once, and its weighings stand.
+- A box's number is 1 to 20 capital letters and digits, with no test of a check digit. A stack's
+  name is 1 to 40 ASCII letters, digits and hyphens.
+- A box's mass is 1 to 1,000,000 kg, and a stack's limit is 0 to 100,000,000 kg. A vessel's name may
+  have 100 characters, and a dispute's reason 500.
+- A shipper may have 50,000 bookings, a plan 5,000 stacks, a stack 50 boxes, and a box 100 stacks.
+  Deleting a plan of that size holds up other writes for a second or two.

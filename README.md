@@ -1,3 +1,105 @@
 # Container mass reconciliation
 
-An HTTP service for a container terminal. SPEC.md says what it's for.
+An HTTP service for a container terminal. Shippers book boxes with a declared mass, and weighbridges
+post the verified one. If the two are too far apart, the shipper confirms their email address and
+accepts the verified mass or disputes it. Planners keep stow plans, and watch live for stacks that a
+weighing puts over their limit. NOTES.md has the open questions and the finer rules.
+
+## Running it
+
+    stet build
+    ADMIN_EMAIL=boss@example.com ADMIN_PASSWORD='a long password' \
+      SMTP=log MAIL_FROM=terminal@example.com tmp/main
+
+| Setting | Meaning |
+|-|-|
+| `ADMIN_EMAIL`, `ADMIN_PASSWORD` | The admin, who is added at the first start |
+| `SMTP`, `MAIL_FROM` | Required. The mail relay's `HOST:PORT`, or `log` to print mail instead, and the sender's address |
+| `SMTP_LOGIN` | `user:password@HOST`, if the relay needs it |
+| `TOLERANCE_FLOOR_KG`, `TOLERANCE_BASIS_POINTS` | The tolerance, by default 500 and 200 (2%) |
+| `HOST`, `PORT`, `HOSTS`, `DATA` | Where it listens (127.0.0.1:8080), the names that it answers to, and its data folder (`data`) |
+
+This books a box, stows it, and then finds it too heavy. The admin can do all that a planner can.
+
+```sh
+call() { curl -s -X "$2" "127.0.0.1:8080$3" -H "Authorization: Bearer $1" ${4:+--json "$4"}; echo; }
+field() { sed -E "s/.*\"$1\":\"([^\"]*)\".*/\1/"; }
+
+boss=$(curl -s 127.0.0.1:8080/login --json '{"name":"boss@example.com","password":"a long password"}' | field token)
+ann=$(curl -s 127.0.0.1:8080/join --json '{"name":"ann@example.com","password":"another long one"}' | field token)
+bridge=$(call $boss POST /keys '{"label":"north gate","password":"a long password"}' | field key)
+plan=$(call $boss POST /plans '{"vessel":"Aurora"}' | field id)
+
+call $ann POST /boxes '{"number":"MSCU1234566","declared_kg":20000}'
+call $boss PUT /plans/$plan/stacks/01-02 '{"limit_kg":21000,"boxes":["MSCU1234566"]}'
+call $boss POST /plans/$plan/accept
+curl -sN -m 2 127.0.0.1:8080/plans/$plan/live -H "Authorization: Bearer $boss" &
+call $bridge POST /weighings '{"number":"MSCU1234566","verified_kg":22000}'
+call $ann POST /address/code
+```
+
+The code is now in the server's log. Put it in `code`, and answer:
+
+```sh
+call $ann POST /address/confirm "{\"code\":\"$code\"}"
+call $ann POST /boxes/MSCU1234566/accept '{"verified_kg":22000}'
+```
+
+## Routes
+
+Bodies are JSON, masses are whole kilograms, and a session or a key is sent as a bearer token. An
+error is `{"error": CODE, "message": TEXT}`. A list of boxes, plans or stacks takes `?limit=` (50,
+and at most 200), and `?from=` with the `next` of the page before. **A weighbridge should send an
+`idempotency-key` header with each weighing,** so that a late retry can't replace a newer one.
+
+| Who | Route | Body, and what it does |
+|-|-|-|
+| Anyone | `POST /join`, `POST /login` | `name` (an email address), `password`. Returns a `token` |
+| | `POST /forgot`, then `POST /reset` | `name`, and then the mailed `code` and a new `password` |
+| | `GET /healthz` | |
+| Shipper | `POST /logout` | |
+| | `POST /address/code`, then `POST /address/confirm` | Mails a code, and then takes that `code` |
+| | `POST /boxes` | `number`, `declared_kg` |
+| | `GET /boxes`, `GET /boxes/:number` | Their own boxes, or all of them for a planner. The list takes `?status=` |
+| | `POST /boxes/:number/accept` | `verified_kg`, which has to be the latest |
+| | `POST /boxes/:number/dispute` | The same, and an optional `reason` |
+| | `DELETE /boxes/:number` | Removes a booking that's in no stack. Once it's weighed, only a planner can |
+| Weighbridge | `POST /weighings` | `number`, `verified_kg` |
+| Planner | `POST /plans`, `GET /plans` | `vessel` |
+| | `GET /plans/:id`, `DELETE /plans/:id` | A plan has `is_accepted`, and its `failing` stacks |
+| | `GET /plans/:id/live` | The same as server-sent events named `plan`, at once and after each change |
+| | `POST /plans/:id/accept` | 409 `over_limit` if any stack fails |
+| | `PUT /plans/:id/stacks/:name` | `limit_kg`, and `boxes`, a list of numbers |
+| | `GET /plans/:id/stacks`, `GET` or `DELETE /plans/:id/stacks/:name` | A stack has its mass, and each box's mass and status |
+| Admin | `POST /keys`, `GET /keys`, `DELETE /keys/:id` | `label`, and the admin's `password`. The weighbridge's `key` is shown once |
+| | `POST /planners`, `GET /planners`, `DELETE /planners/:id` | The `address` of a member who has joined and confirmed it |
+
+A box's `status` is `awaiting_weighing`, `within_tolerance`, `out_of_tolerance`, `accepted` or
+`disputed`.
+
+## What's proved, and what isn't
+
+**Proved,** for every input and every route, taking the server library on trust:
+
+- A weighed box has the status `within_tolerance` exactly when SPEC.md's rule says so, for the floor
+  and percentage that were saved with its weighing.
+- Every saved stack counts each of its boxes at the verified mass, or at the declared one until
+  it's weighed.
+- No saved plan is accepted while one of its stacks is over its limit, and a plan whose stacks are
+  all within theirs is never refused for its masses.
+- A booking's shipper and declared mass never change. Only a planner removes one that's been weighed.
+- Only a caller with a key sets a verified mass.
+- Only a box's own shipper accepts or disputes its mass, and only if their account is marked as
+  confirmed. An answer is never carried over to another mass.
+
+**Checked on every change,** which isn't saved if it breaks one: only a planner makes, accepts or
+deletes a plan, and each change to a stack raises the revision that the live feed watches.
+
+**Only tested:**
+
+- That the masses and the tolerance that are saved are the ones that were sent or set, and that
+  replies show what's saved. A plain model is compared with the server over generated steps.
+- That it takes a mailed code to confirm an address, and that only the admin issues keys.
+- That only a planner edits stacks, and that a shipper sees no plan and no other shipper's boxes.
+- That watchers see a failing stack at once.
+- Races, crashes and a failing disk, in simulation, and the largest plan, on the built server.
