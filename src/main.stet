@@ -50,7 +50,11 @@ pub fn main() {
   port = settings.port("PORT") else 8080
   tolerance = read_tolerance()
   sender = addresses.read_sender()
-  http_config = http.Config { max_body: 65_536, staff_role: role.admin, logged_params: ["id"] }
+  http_config = http.Config {
+    max_body: 65_536,
+    staff_role: role.admin,
+    logged_params: ["id", "number", "name"],
+  }
 
   // Check the settings first, since opening the data may upgrade it, and that can't be undone.
   http_config.validate(host)
