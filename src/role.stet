@@ -1,4 +1,5 @@
-// The kinds of caller.
+// The kinds of caller. The routes and `State.rules` both call these functions, so only their own
+// claims would show a proof that one is wrong.
 import server/saved_state { Tx }
 
 // The members' roles. Each includes those below it.
@@ -10,9 +11,15 @@ pub const admin = 2
 const key_prefix = "key:"
 
 // Returns the id of a weighbridge's key, or none for any other caller.
-pub fn weighbridge_key(user_id: Str) -> Str? { user_id.strip_prefix(key_prefix) }
+pub fn weighbridge_key(user_id: Str) -> Str? {
+  claim (result is not none) == user_id.starts_with("key:")
+
+  user_id.strip_prefix(key_prefix)
+}
 
 // Whether a change is made by a member who has shown that their address is theirs.
 pub fn has_confirmed_address(tx: Tx) -> Bool {
+  claim result == (tx.members.get(tx.user_id)?.unconfirmed == some(false))
+
   tx.members.get(tx.user_id) is some(member) and not member.unconfirmed
 }
