@@ -35,6 +35,7 @@ call $boss PUT /plans/$plan/stacks/01-02 '{"limit_kg":21000,"boxes":["MSCU123456
 call $boss POST /plans/$plan/accept
 curl -sN -m 2 127.0.0.1:8080/plans/$plan/live -H "Authorization: Bearer $boss" &
 call $bridge POST /weighings '{"number":"MSCU1234566","verified_kg":22000}'
+call $boss GET /plans/$plan
 call $ann POST /address/code
 ```
 
@@ -67,7 +68,7 @@ and at most 200), and `?from=` with the `next` of the page before. **A weighbrid
 | Weighbridge | `POST /weighings` | `number`, `verified_kg` |
 | Planner | `POST /plans`, `GET /plans` | `vessel` |
 | | `GET /plans/:id`, `DELETE /plans/:id` | A plan has `is_accepted`, and its `failing` stacks |
-| | `GET /plans/:id/live` | The same as server-sent events named `plan`, at once and after each change |
+| | `GET /plans/:id/live` | A server-sent event named `changed`, at once and after each change. Read the plan again at each |
 | | `POST /plans/:id/accept` | 409 `over_limit` if any stack fails |
 | | `PUT /plans/:id/stacks/:name` | `limit_kg`, and `boxes`, a list of numbers |
 | | `GET /plans/:id/stacks`, `GET` or `DELETE /plans/:id/stacks/:name` | A stack has its mass, and each box's mass and status |
@@ -101,5 +102,5 @@ deletes a plan, and each change to a stack raises the revision that the live fee
   replies show what's saved. A plain model is compared with the server over generated steps.
 - That it takes a mailed code to confirm an address, and that only the admin issues keys.
 - That only a planner edits stacks, and that a shipper sees no plan and no other shipper's boxes.
-- That watchers see a failing stack at once.
+- That watchers are told at once when a stack fails.
 - Races, crashes and a failing disk, in simulation, and the largest plan, on the built server.

@@ -1,6 +1,7 @@
 // Who may do what. Handlers don't test the caller themselves.
 import error
 import server/http { SignedIn }
+import server/members { Members }
 import server/saved_state { Tx }
 import server/store
 import server/verbs
@@ -12,6 +13,11 @@ import ./state { State }
 pub type Admin = http.Staff<Text>
 
 pub type Planner = verbs.HasRole<Text, role.planner>
+
+// A stream outlasts the check that let its caller in, so it asks this before each event.
+pub fn is_still_planner(planner: Planner, everyone: Members) -> Bool {
+  everyone.get(planner.caller.id) is some(member) and member.role >= role.planner
+}
 
 // A planner sees every booking. To anyone else, another's gets 404, as if it didn't exist.
 pub fn booking_to_show(state: State, caller: SignedIn<Text>, number: Str) -> Booking {

@@ -1,9 +1,7 @@
 // The routes by which planners keep stow plans. All planners share all plans.
 import error
 import json { Json }
-import sse
 import server/http { Created, Reply, Request, Response }
-import server/rules
 import server/updates
 import server/verbs { Verbs }
 import ./access { Planner }
@@ -66,27 +64,13 @@ fn show(_: Planner, request: Request, id: Str) -> PlanView {
   database.read(request, state => plan_view(state, id, error.found(state.plans.get(id))))
 }
 
-// Sends the plan as `show` does, at once and after each change. Every event is the whole picture,
-// so a planner who reconnects has missed nothing.
+// Sends an event at once and after each change, at which the planner's screen reads the plan again.
+// So one who reconnects has missed nothing.
 fn watch(planner: Planner, edit out: http.Stream, request: Request, id: Str) {
-  unsent: Int? = none
-  updates.stream(
-    request,
-    rules.caller(planner.caller),
-    updates.Options {},
-    edit out,
-    unsent,
-    () => (database.state(), database.members()),
-    (state, sent_revision, events) => {
-      plan = error.found(state.plans.get(id))
-      if sent_revision != some(plan.revision) {
-        events.push(sse.Event { name: "plan", data: json.encode(plan_view(state, id, plan)) })
-        sent_revision = plan.revision
-      }
-
-      :wait
-    },
-  )
+  updates.notify_on_change(request, planner.caller.id, edit out, () => {
+    revision = error.found(database.state().plans.get(id)).revision
+    if access.is_still_planner(planner, database.members()) { some(revision) } else { none }
+  })
 }
 
 fn accept(planner: Planner, request: Request, id: Str) -> Response {

@@ -1,5 +1,5 @@
 import tasks
-import server/scenarios { TestClient }
+import server/scenarios { OpenStream, TestClient }
 import ./terminal {
   admin, book, is_refusal, new_plan, planner, put_stack, sign_up, weigh, weighbridge, with_server,
 }
@@ -110,30 +110,37 @@ test "whatever fails or races, a saved overload is in every stack and the plan i
   })
 }
 
-test "every watcher sees a stack fail at once, and sees it mended" with scenarios {
+fn expect_event(watchers: [OpenStream]) {
+  for live in watchers { expect live.next(100ms).header("event") == "changed" }
+}
+
+test "every watcher learns at once that a stack fails, and that it's mended" with scenarios {
   with_server(() => {
     (pat, sam, bridge) = (planner("pat"), planner("sam"), weighbridge())
     plan = stowed_plan(pat)
     watchers = [pat.stream("{plan}/live"), sam.stream("{plan}/live")]
-    for live in watchers { expect live.next(100ms).json_at("failing") == "[]" }
+    expect_event(watchers)
+    expect sam.get(plan).json_at("failing") == "[]"
 
     _ = pat.post("{plan}/accept", "")
-    for live in watchers { expect shows_accepted(live.next(100ms)) }
+    expect_event(watchers)
+    expect shows_accepted(sam.get(plan))
 
     for kg in [12_000, 13_000] {
       _ = weigh(bridge, "A", kg)
-      for live in watchers {
-        event = live.next(100ms)
-        expect event.text_at("failing.0.name") == "01" and event.int_at("failing.0.mass_kg") == kg
-        expect not shows_accepted(event)
-      }
+      expect_event(watchers)
+
+      shown = sam.get(plan)
+      expect shown.text_at("failing.0.name") == "01" and shown.int_at("failing.0.mass_kg") == kg
+      expect not shows_accepted(shown)
     }
 
-    // Someone who comes late gets the same picture.
-    expect sam.stream("{plan}/live").next(100ms).body == sam.get(plan).body
+    // Someone who comes late is told to look too.
+    expect_event([sam.stream("{plan}/live")])
 
     _ = pat.delete("{plan}/stacks/01")
-    for live in watchers { expect live.next(100ms).json_at("failing") == "[]" }
+    expect_event(watchers)
+    expect sam.get(plan).json_at("failing") == "[]"
   })
 }
 
