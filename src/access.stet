@@ -14,6 +14,12 @@ pub type Admin = http.Staff<Text>
 
 pub type Planner = verbs.HasRole<Text, role.planner>
 
+// Each change that a planner makes begins with this. Its route has tested the role already, but a
+// proof of `State.rules` only knows what the change itself tests.
+pub fn permit_planning(tx: Tx) {
+  if tx.role < role.planner { fail error.forbidden() }
+}
+
 // A stream outlasts the check that let its caller in, so it asks this before each event.
 pub fn is_still_planner(planner: Planner, everyone: Members) -> Bool {
   everyone.get(planner.caller.id) is some(member) and member.role >= role.planner

@@ -37,6 +37,7 @@ data NewPlan is Json { vessel: Vessel }
 
 fn create(planner: Planner, request: Request, new: NewPlan) -> Response {
   database.write(request, planner.caller, (state, tx) => {
+    access.permit_planning(tx)
     (id, plan) = (tx.new_id(), Plan { vessel: new.vessel })
     state.plans.insert(id, plan)
     Created(plan_view(state, id, plan)).respond()
@@ -74,14 +75,16 @@ fn watch(planner: Planner, edit out: http.Stream, request: Request, id: Str) {
 }
 
 fn accept(planner: Planner, request: Request, id: Str) -> Response {
-  database.write(request, planner.caller, (state, _) => {
+  database.write(request, planner.caller, (state, tx) => {
+    access.permit_planning(tx)
     plan = planning.accept(edit state, id)
     http.json_of(200, plan_view(state, id, plan))
   })
 }
 
 fn delete(planner: Planner, request: Request, id: Str) -> Response {
-  database.write(request, planner.caller, (state, _) => {
+  database.write(request, planner.caller, (state, tx) => {
+    access.permit_planning(tx)
     planning.remove_plan(edit state, id)
     http.empty(204)
   })

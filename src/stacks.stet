@@ -70,14 +70,16 @@ data NewStack is Json { limit_kg: LimitKg, boxes: BoxNumbers }
 // A stack that's over its limit is saved too, so that a planner can work on it. The plan
 // can't be accepted meanwhile.
 fn put(planner: Planner, request: Request, id: Str, name: StackName, new: NewStack) -> Response {
-  database.write(request, planner.caller, (state, _) => {
+  database.write(request, planner.caller, (state, tx) => {
+    access.permit_planning(tx)
     stack = planning.put_stack(edit state, id, name, new.limit_kg, new.boxes)
     http.json_of(200, stack_view(state, name, stack))
   })
 }
 
 fn delete(planner: Planner, request: Request, id: Str, name: StackName) -> Response {
-  database.write(request, planner.caller, (state, _) => {
+  database.write(request, planner.caller, (state, tx) => {
+    access.permit_planning(tx)
     planning.remove_stack(edit state, id, name)
     http.empty(204)
   })

@@ -85,7 +85,12 @@ pub State is saved_state.Stored {
     proved require kept_by_shipper
 
     by_planner = plans.all_changes(before.plans, (_, was, now) => may_plan(tx, was, now))
-    tx.guard_rule("only a planner makes, accepts or deletes a plan", by_planner)
+    kept_by_planner = tx.keeps_rule("only a planner makes, accepts or deletes a plan", by_planner)
+    proved require kept_by_planner
+
+    as_stowed = stacks.all_changes(before.stacks, (_, was, now) => may_stow(tx, was, now))
+    kept_as_stowed = tx.keeps_rule("a stack stays as a planner stowed it", as_stowed)
+    proved require kept_as_stowed
 
     // A stack can go out of date by its own change, or by one to a booking.
     is_current = stacks.all_changes(before.stacks, (key, _, _) => after.is_stack_current(key))
@@ -154,6 +159,15 @@ fn may_plan(tx: Tx, was: Plan?, now: Plan?) -> Bool {
     is_accepted: first.is_accepted and last.is_accepted,
     revision: last.revision,
   }
+}
+
+// Only a planner adds or removes a stack, or changes its limit or its boxes. A weighing changes
+// just the masses, and another rule says to what.
+fn may_stow(tx: Tx, was: Stack?, now: Stack?) -> Bool {
+  if tx.role >= role.planner { return true }
+
+  (some(first), some(last)) = (was, now) else return false
+  role.weighbridge_key(tx.user_id) is not none and last.is_stowed_as(first)
 }
 
 // ## What's checked of the stacks and plans that change

@@ -127,6 +127,52 @@ test "only a planner makes, accepts or deletes a plan" {
   expect broken_rule(user_id, stowed(), state => state.plans.remove("p")) == rule
 }
 
+// Replaces the stack 01, or removes it.
+fn restow(edit state: State, stack: Stack?) {
+  if stack is some(new) {
+    state.stacks.put(("p", "01"), new)
+  } else {
+    state.stacks.remove(("p", "01"))
+  }
+
+  _ = state.plans.update("p", plan => { plan.revision += 1 })
+}
+
+test "only a planner adds, edits or removes a stack" {
+  user_id = each("pat", "ann", "key:1")
+  rule = if user_id == "pat" { "" } else { "a stack stays as a planner stowed it" }
+  var before = stowed()
+  before.bookings.insert("B", anns_booking)
+  with_b = Stack { limit_kg: 10_000, slots: [Slot { number: "B", kg: 10_000 }] }
+  for stack in [stack_of_a(10_000, 10_001), Stack { limit_kg: 10_000, slots: [] }, with_b] {
+    expect broken_rule(user_id, before, state => restow(edit state, stack)) == rule
+  }
+
+  expect broken_rule(user_id, before, state => restow(edit state, none)) == rule
+  expect broken_rule(user_id, before, state => add_stack(edit state, with_b)) == rule
+}
+
+// Weighs Ann's box at `kg`, and leaves its stack as `stack`.
+fn reweigh(edit state: State, kg: Kg, stack: Stack?) {
+  state.bookings.put("A", weighed(kg))
+  restow(edit state, stack)
+}
+
+test "a weighing can't keep a plan accepted by making room in a stack" {
+  rule = "a stack stays as a planner stowed it"
+  var before = stowed()
+  before.plans.put("p", accepted_plan)
+  expect broken_rule(
+    "key:1",
+    before,
+    state => reweigh(edit state, 9_000, stack_of_a(9_000, 10_000)),
+  ) == ""
+  ways: List<Stack?> = [stack_of_a(12_000, 12_000), Stack { limit_kg: 10_000, slots: [] }, none]
+  for stack in ways {
+    expect broken_rule("key:1", before, state => reweigh(edit state, 12_000, stack)) == rule
+  }
+}
+
 test "an accepted plan has no failing stack" {
   rule = "an accepted plan has no failing stack"
   var accepted = stowed(), overloaded = stowed()

@@ -29,6 +29,13 @@ pub spec fn Stack.has_box(self, number: Str) -> Bool {
   any slot in @slots { slot.number == number }
 }
 
+// Whether the two have the same limit and the same boxes in the same order, whatever their masses.
+pub fn Stack.is_stowed_as(self, other: Stack) -> Bool {
+  @limit_kg == other.limit_kg
+    and @slots.size == other.slots.size
+    and every at in 0..@slots.size { @slots[at].number == other.slots[at].number }
+}
+
 pub fn Stack.recount(edit self, number: Str, kg: Kg) {
   claim @limit_kg == old @limit_kg
   claim @slots
