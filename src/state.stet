@@ -79,6 +79,10 @@ pub State is saved_state.Stored {
     kept_by_weighbridge = tx.keeps_rule("only a weighbridge sets a verified mass", by_weighbridge)
     proved require kept_by_weighbridge
 
+    answers_stand = bookings.all_changes(before.bookings, (_, was, now) => answer_stands(was, now))
+    kept_answers_stand = tx.keeps_rule("an answer stands until the mass changes", answers_stand)
+    proved require kept_answers_stand
+
     by_shipper = bookings.all_changes(before.bookings, (_, was, now) => may_answer(tx, was, now))
     kept_by_shipper =
       tx.keeps_rule("only a box's confirmed shipper answers for its mass", by_shipper)
@@ -135,8 +139,26 @@ fn may_declare(tx: Tx, was: Booking?, now: Booking?) -> Bool {
   }
 }
 
+// A weighing can only be replaced by another, which names the key that made it.
 fn may_weigh(tx: Tx, was: Booking?, now: Booking?) -> Bool {
-  now is none or now?.weighing == was?.weighing or role.weighbridge_key(tx.user_id) is not none
+  booking = now else return true
+  if booking.weighing == was?.weighing { return true }
+
+  latest = booking.weighing else return false
+  role.weighbridge_key(tx.user_id) is some(key_id) and latest.key_id == key_id
+}
+
+// While the verified mass stays the same, an acceptance is final and a dispute can only be
+// replaced.
+fn answer_stands(was: Booking?, now: Booking?) -> Bool {
+  (some(first), some(last)) = (was, now) else return true
+  if first.verified_kg() != last.verified_kg() { return true }
+
+  match first.answer {
+    none => true
+    some(:accepted) => last.answer is some(:accepted)
+    some(:disputed(_)) => last.answer is not none
+  }
 }
 
 // An answer that's carried over to another mass counts as a new one.

@@ -1,7 +1,7 @@
 // These tests break each rule in `State.rules` on purpose. The routes never do, so nothing else
 // would notice if a rule were weakened or removed.
 
-import ./booking { Weighing }
+import ./booking { Answer, Weighing }
 import ./mass { Kg, Tolerance }
 import ./stowage { LimitKg }
 
@@ -64,6 +64,40 @@ test "only a weighbridge sets a verified mass" {
   expect broken_rule("key:1", state => state.bookings.put("A", weighed(10_000))) == ""
   expect broken_rule("ann", state => state.bookings.put("A", weighed(10_000))) == rule
   expect broken_rule("ann", state => state.bookings.put("B", weighed(10_000))) == rule
+}
+
+test "a weighing is never undone, or put down to another weighbridge" {
+  rule = "only a weighbridge sets a verified mass"
+  before = with_booking(weighed(12_000))
+  for user_id in ["ann", "pat", "key:1"] {
+    expect broken_rule(user_id, before, state => state.bookings.put("A", anns_booking)) == rule
+  }
+
+  expect broken_rule("key:2", before, state => state.bookings.put("A", weighed(13_000))) == rule
+}
+
+fn answered(answer: Answer) -> Booking { Booking { ..weighed(12_000), answer } }
+
+test "nobody wipes out an answer, or reopens an acceptance" {
+  rule = "an answer stands until the mass changes"
+  user_id = each("ann", "bo", "pat", "key:1")
+  (accepted, disputed) = (answered(:accepted), answered(:disputed("wet")))
+  for (was, now) in [
+    (accepted, weighed(12_000)),
+    (disputed, weighed(12_000)),
+    (accepted, disputed),
+  ] {
+    expect broken_rule(user_id, with_booking(was), state => state.bookings.put("A", now)) == rule
+  }
+}
+
+test "nobody else rewords a dispute, or turns it into an acceptance" {
+  rule = "only a box's confirmed shipper answers for its mass"
+  user_id = each("bo", "pat", "key:1")
+  before = with_booking(answered(:disputed("wet")))
+  for now in [answered(:disputed("dry")), answered(:accepted)] {
+    expect broken_rule(user_id, before, state => state.bookings.put("A", now)) == rule
+  }
 }
 
 test "only a box's confirmed shipper answers for its mass" {
