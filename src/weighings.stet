@@ -20,9 +20,20 @@ data NewWeighing is Json { number: BoxNumber, verified_kg: Kg }
 data Receipt is Json { number: Text, verified_kg: Int, status: Status }
 
 fn weigh(device: SignedIn<Text>, request: Request, new: NewWeighing) -> Response {
-  NewWeighing { number, verified_kg } = new
   tolerance = copy settings.Given<Tolerance>.get()
   database.write(request, device, (state, tx) => {
+    // A weighbridge is never refused for a booked box, whatever its mass does to a stack.
+    claim succeeds == (tx.user_id.starts_with("key:") and (old state).bookings.has(new.number))
+
+    // The posted mass is saved for the posted box, and for no other.
+    claim if succeeds {
+      state.bookings.row(new.number)?.weighing is some(saved)
+        and saved.verified_kg == new.verified_kg
+        and saved.tolerance == tolerance
+        and state.bookings.differs_only_at((old state).bookings, new.number)
+    }
+
+    NewWeighing { number, verified_kg } = new
     key_id = access.weighbridge_key(tx)
     var booking = error.found(state.bookings.get(number))
     booking.weigh(Weighing { verified_kg, tolerance, key_id, at: tx.now })
