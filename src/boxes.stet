@@ -8,6 +8,7 @@ import ./access
 import ./booking { Answer, Booking, BoxNumber, Reason, Status }
 import ./mass { Kg }
 import ./paging { PageSize }
+import ./role
 import ./state { database, State }
 
 const max_bookings_per_shipper = 50_000
@@ -57,6 +58,12 @@ data NewBooking is Json { number: BoxNumber, declared_kg: Kg }
 
 fn book(caller: SignedIn<Text>, request: Request, new: NewBooking) -> Response {
   database.write(request, caller, (state, tx) => {
+    claim if succeeds {
+      state.bookings.row(new.number)
+          == some(Booking { shipper_id: tx.user_id, declared_kg: new.declared_kg })
+        and state.bookings.differs_only_at((old state).bookings, new.number)
+    }
+
     booking = Booking { shipper_id: tx.user_id, declared_kg: new.declared_kg }
     add_booking(edit state, new.number, booking, max_bookings_per_shipper)
     Created(box_view(new.number, booking, tx.members)).respond()
@@ -102,10 +109,18 @@ fn accept(
   number: BoxNumber,
   sent: Acceptance,
 ) -> Response {
+  claim before save_answer(_, _, box, kg, answer) {
+    box == number and kg == sent.verified_kg and answer is :accepted
+  }
+
   save_answer(caller, request, number, sent.verified_kg, :accepted)
 }
 
 fn dispute(caller: SignedIn<Text>, request: Request, number: BoxNumber, sent: Dispute) -> Response {
+  claim before save_answer(_, _, box, kg, answer) {
+    box == number and kg == sent.verified_kg and answer == :disputed(sent.reason)
+  }
+
   save_answer(caller, request, number, sent.verified_kg, :disputed(sent.reason))
 }
 
@@ -117,6 +132,22 @@ fn save_answer(
   answer: Answer,
 ) -> Response {
   database.write(request, caller, (state, tx) => {
+    // The box's confirmed shipper can always answer for its latest mass, while that's open.
+    claim succeeds
+      == ((old state).bookings.row(number) is some(was)
+        and was.shipper_id == tx.user_id
+        and role.has_confirmed_address(old tx)
+        and was.verified_kg() == some(named_kg)
+        and was.status() is :out_of_tolerance | :disputed)
+
+    // What's saved is their answer, beside the mass that they named.
+    claim if succeeds {
+      state.bookings.row(number) is some(saved)
+        and saved.answer == some(answer)
+        and saved.verified_kg() == some(named_kg)
+        and state.bookings.differs_only_at((old state).bookings, number)
+    }
+
     var booking = access.booking_to_answer(state, tx, number)
     booking.give_answer(named_kg, answer)
     state.bookings.put(number, booking)

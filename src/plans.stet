@@ -7,6 +7,7 @@ import server/verbs { Verbs }
 import ./access { Planner }
 import ./paging { PageQuery }
 import ./planning
+import ./role
 import ./state { database, State }
 import ./stowage { Plan, Vessel }
 
@@ -76,6 +77,13 @@ fn watch(planner: Planner, edit out: http.Stream, request: Request, id: Str) {
 
 fn accept(planner: Planner, request: Request, id: Str) -> Response {
   database.write(request, planner.caller, (state, tx) => {
+    // A planner is refused exactly when the plan is missing, or has a stack that's over its limit.
+    claim succeeds
+      == (tx.role >= role.planner
+        and (old state).plans.has(id)
+        and (old state).is_within_limits(id))
+    claim if succeeds { state.plans.row(id)?.is_accepted == some(true) }
+
     access.permit_planning(tx)
     plan = planning.accept(edit state, id)
     http.json_of(200, plan_view(state, id, plan))

@@ -71,6 +71,15 @@ data NewStack is Json { limit_kg: LimitKg, boxes: BoxNumbers }
 // can't be accepted meanwhile.
 fn put(planner: Planner, request: Request, id: Str, name: StackName, new: NewStack) -> Response {
   database.write(request, planner.caller, (state, tx) => {
+    // The stack is saved as it was sent, and a planner has to accept its plan again.
+    claim if succeeds {
+      state.stacks.row((id, name)) is some(saved)
+        and saved.limit_kg == new.limit_kg
+        and saved.slots.map(slot => slot.number) == new.boxes
+        and state.stacks.differs_only_at((old state).stacks, (id, name))
+        and state.plans.row(id)?.is_accepted == some(false)
+    }
+
     access.permit_planning(tx)
     stack = planning.put_stack(edit state, id, name, new.limit_kg, new.boxes)
     http.json_of(200, stack_view(state, name, stack))
