@@ -91,6 +91,7 @@ pub fn remove_plan(edit state: State, plan_id: Str) {
 pub fn recheck_stacks(edit state: State, number: Str, kg: Kg) {
   spec needs_only_this = lags_only_for(old state, number, kg)
   claim if needs_only_this { state.has_current_stacks() }
+  claim is_announced(old state, state)
 
   keys = state.stacks.all_with_key(it => it.box, number).keys()
   for done, key in keys {
@@ -103,6 +104,8 @@ pub fn recheck_stacks(edit state: State, number: Str, kg: Kg) {
         }
       }
     }
+
+    invariant is_announced(old state, state)
 
     var stack = state.stacks.get(key) else panic("the index has just found it")
     stack.recount(number, kg)
@@ -118,4 +121,21 @@ spec fn lags_only_for(state: State, number: Str, kg: Kg) -> Bool {
       every slot in stack.slots { slot.number == number or state.counts(slot) }
     }
   }
+}
+
+// No plan's revision has gone back, and it has risen for each stack that has changed.
+spec fn is_announced(before: State, after: State) -> Bool {
+  (every id: Text {
+    match (before.plans.row(id), after.plans.row(id)) {
+      (some(first), some(last)) => last.revision >= first.revision
+      (none, none) => true
+      else => false
+    }
+  })
+    and every key: StackKey {
+      after.stacks.row(key) == before.stacks.row(key)
+        or (before.plans.row(key.0) is some(first)
+          and after.plans.row(key.0) is some(last)
+          and last.revision > first.revision)
+    }
 }

@@ -2,6 +2,7 @@
 import error
 import json { Json }
 import server/http { Created, Reply, Request, Response }
+import server/saved_state
 import server/updates
 import server/verbs { Verbs }
 import ./access { Planner }
@@ -70,6 +71,13 @@ fn show(_: Planner, request: Request, id: Str) -> PlanView {
 // So one who reconnects has missed nothing.
 fn watch(planner: Planner, edit out: http.Stream, request: Request, id: Str) {
   updates.notify_on_change(request, planner.caller.id, edit out, () => {
+    // What's watched is this plan's own revision.
+    claim if succeeds and result is some(watched) {
+      any saved_state.Database<State>.state(_) returned state {
+        state.plans.row(id)?.revision == some(watched)
+      }
+    }
+
     revision = error.found(database.state().plans.get(id)).revision
     if access.is_still_planner(planner, database.members()) { some(revision) } else { none }
   })

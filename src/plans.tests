@@ -144,6 +144,44 @@ test "every watcher learns at once that a stack fails, and that it's mended" wit
   })
 }
 
+test "a weighing reaches the watchers of each plan that has its box" with scenarios {
+  with_server(() => {
+    (pat, sam, bridge) = (planner("pat"), planner("sam"), weighbridge())
+    (tight, roomy) = (stowed_plan(pat), new_plan(sam, "Borealis"))
+    for name in ["01", "02"] { _ = put_stack(sam, roomy, name, 12_000, ["A"]) }
+    for plan in [tight, roomy] { _ = pat.post("{plan}/accept", "") }
+    watchers = [pat.stream("{tight}/live"), sam.stream("{roomy}/live")]
+    expect_event(watchers)
+
+    // Only the plan that's overloaded loses its acceptance.
+    _ = weigh(bridge, "A", 12_000)
+    expect_event(watchers)
+    expect pat.get(tight).json_at("failing") == `[{"name":"01","mass_kg":12000,"limit_kg":10100}]`
+    expect sam.get(roomy).json_at("failing") == "[]"
+    expect not shows_accepted(pat.get(tight)) and shows_accepted(sam.get(roomy))
+
+    _ = weigh(bridge, "A", 12_001)
+    expect_event(watchers)
+    expect pat.get(tight).int_at("failing.size") == 1 and sam.get(roomy).int_at("failing.size") == 2
+    expect not shows_accepted(sam.get(roomy))
+  })
+}
+
+// A stream that many saves have brought no news goes to sleep, and the overload has to wake it.
+test "a watcher who has long heard nothing is still told at once" with scenarios {
+  with_server(() => {
+    (pat, bridge) = (planner("pat"), weighbridge())
+    live = pat.stream("{stowed_plan(pat)}/live")
+    expect_event([live])
+    _ = book(pat, "B", 10_000)
+    for kg in 1..=50 { _ = weigh(bridge, "B", kg) }
+    expect live.read_for(10m + 300ms).is_empty()
+
+    _ = weigh(bridge, "A", 12_000)
+    expect_event([live])
+  })
+}
+
 test "a watcher hears only of their plan, until it's deleted" with scenarios {
   with_server(() => {
     (pat, bridge) = (planner("pat"), weighbridge())

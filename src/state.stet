@@ -114,7 +114,17 @@ pub State is saved_state.Stored {
       plan.revision > first.revision
     })
 
-    tx.guard_rule("a stack changes only along with its plan's revision", is_announced)
+    kept_is_announced =
+      tx.keeps_rule("a stack changes only along with its plan's revision", is_announced)
+    proved require kept_is_announced
+
+    is_revised = plans.all_changes(before.plans, (_, was, now) => {
+      (some(first), some(last)) = (was, now) else return true
+      last.revision > first.revision
+    })
+
+    kept_is_revised = tx.keeps_rule("each change to a plan raises its revision", is_revised)
+    proved require kept_is_revised
 
     // The three rules above look only at the rows that changed. These say what holds of all the
     // rows, and are proved of every route. A new store starts out that way.

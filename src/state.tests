@@ -151,7 +151,7 @@ test "a stack counts each box at its current mass" {
   expect broken_rule("pat", stowed(), state => state.bookings.remove("A")) == rule
 }
 
-const accepted_plan = Plan { vessel: "Aurora", is_accepted: true }
+const accepted_plan = Plan { vessel: "Aurora", is_accepted: true, revision: 1 }
 
 test "only a planner makes, accepts or deletes a plan" {
   user_id = each("pat", "ann", "key:1")
@@ -220,4 +220,13 @@ test "a stack changes only along with its plan's revision" {
   rule = "a stack changes only along with its plan's revision"
   expect broken_rule("pat", stowed(), state => state.stacks.remove(("p", "01"))) == rule
   expect broken_rule("pat", state => add_stack(edit state, stack_of_a(10_000, 1))) == rule
+}
+
+test "each change to a plan raises its revision" {
+  rule = "each change to a plan raises its revision"
+  var before = stowed()
+  before.plans.put("p", Plan { vessel: "Aurora", revision: 1 })
+  expect broken_rule("pat", before, state => state.plans.put("p", accepted_plan)) == rule
+  expect broken_rule("pat", before, state => state.plans.put("p", Plan { vessel: "Aurora" }))
+    == rule
 }
