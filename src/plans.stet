@@ -9,7 +9,7 @@ import ./access { Planner }
 import ./paging { PageQuery }
 import ./planning
 import ./role
-import ./state { database, State }
+import ./state { database, StackKey, State }
 import ./stowage { Plan, Vessel }
 
 pub fn add_routes(edit router: http.Router<Text>) {
@@ -26,10 +26,38 @@ pub fn add_routes(edit router: http.Router<Text>) {
 data FailingStack { name: Text, mass_kg: Int, limit_kg: Int }
 data PlanView is Json { id: Text, vessel: Text, is_accepted: Bool, failing: List<FailingStack> }
 
+// The list has each of the plan's stacks that's over its limit, once and with its own mass and
+// limit, and has nothing else.
+spec fn lists_failing(failing: [FailingStack], state: State, id: Str) -> Bool {
+  has_each = every key: StackKey {
+    if key.0 == id
+        and state.stacks.row(key) is some(stack)
+        and stack.slots.sum(slot => slot.kg) > stack.limit_kg {
+      any shown in failing { shown.name == key.1 }
+    }
+  }
+
+  has_no_other = every shown in failing {
+    state.stacks.row((id, shown.name)) is some(stack)
+      and shown.mass_kg == stack.slots.sum(slot => slot.kg)
+      and shown.limit_kg == stack.limit_kg
+      and shown.mass_kg > shown.limit_kg
+  }
+
+  has_no_repeat = every j in 0..failing.size {
+    every i in 0..j { failing[i].name != failing[j].name }
+  }
+
+  has_each and has_no_other and has_no_repeat
+}
+
 fn plan_view(state: State, id: Str, plan: Plan) -> PlanView {
-  failing = state.stacks.all_with_key(it => it.failing, id).map(row => {
-    stack = row.value()
-    FailingStack { name: row.key().1, mass_kg: stack.mass_kg(), limit_kg: stack.limit_kg }
+  claim lists_failing(result.failing, state, id)
+
+  keys = state.stacks.all_with_key(it => it.failing, id).keys()
+  failing = keys.map(key => {
+    stack = state.stacks.get(key) else panic("the index has just found it")
+    FailingStack { name: key.1, mass_kg: stack.mass_kg(), limit_kg: stack.limit_kg }
   })
 
   PlanView { id, vessel: plan.vessel, is_accepted: plan.is_accepted, failing }
@@ -64,7 +92,15 @@ fn list(_: Planner, request: Request, wanted: PageQuery) -> PlanList {
 }
 
 fn show(_: Planner, request: Request, id: Str) -> PlanView {
-  database.read(request, state => plan_view(state, id, error.found(state.plans.get(id))))
+  database.read(request, state => {
+    claim succeeds == state.plans.has(id)
+    claim if succeeds {
+      lists_failing(result.failing, state, id)
+        and state.plans.row(id)?.is_accepted == some(result.is_accepted)
+    }
+
+    plan_view(state, id, error.found(state.plans.get(id)))
+  })
 }
 
 // Sends an event at once and after each change, at which the planner's screen reads the plan again.
