@@ -92,6 +92,10 @@ pub fn recheck_stacks(edit state: State, number: Str, kg: Kg) {
   spec needs_only_this = lags_only_for(old state, number, kg)
   claim if needs_only_this { state.has_current_stacks() }
   claim is_announced(old state, state)
+  claim every id: Text {
+    is_left_alone(old state, state, id)
+      or (is_withdrawn(old state, state, id) and state.failing_count(id) > 0)
+  }
 
   keys = state.stacks.all_with_key(it => it.box, number).keys()
   for done, key in keys {
@@ -106,6 +110,12 @@ pub fn recheck_stacks(edit state: State, number: Str, kg: Kg) {
     }
 
     invariant is_announced(old state, state)
+    invariant every id: Text {
+      is_left_alone(old state, state, id)
+        or (is_withdrawn(old state, state, id) and any at in 0..done {
+          keys[at].0 == id and state.stacks.row(keys[at]) is some(stack) and stack.is_failing()
+        })
+    }
 
     var stack = state.stacks.get(key) else panic("the index has just found it")
     stack.recount(number, kg)
@@ -138,4 +148,17 @@ spec fn is_announced(before: State, after: State) -> Bool {
           and after.plans.row(key.0) is some(last)
           and last.revision > first.revision)
     }
+}
+
+// The plan is as it was, apart from its revision.
+spec fn is_left_alone(before: State, after: State, plan_id: Str) -> Bool {
+  (first, last) = (before.plans.row(plan_id), after.plans.row(plan_id))
+  last?.vessel == first?.vessel and last?.is_accepted == first?.is_accepted
+}
+
+// The plan has lost its acceptance, and is otherwise as it was, apart from its revision.
+spec fn is_withdrawn(before: State, after: State, plan_id: Str) -> Bool {
+  (some(first), some(last)) =
+    (before.plans.row(plan_id), after.plans.row(plan_id)) else return false
+  last.vessel == first.vessel and first.is_accepted and not last.is_accepted
 }

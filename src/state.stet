@@ -88,13 +88,16 @@ pub State is saved_state.Stored {
       tx.keeps_rule("only a box's confirmed shipper answers for its mass", by_shipper)
     proved require kept_by_shipper
 
-    by_planner = plans.all_changes(before.plans, (_, was, now) => may_plan(tx, was, now))
-    kept_by_planner = tx.keeps_rule("only a planner makes, accepts or deletes a plan", by_planner)
-    proved require kept_by_planner
-
     as_stowed = stacks.all_changes(before.stacks, (_, was, now) => may_stow(tx, was, now))
     kept_as_stowed = tx.keeps_rule("a stack stays as a planner stowed it", as_stowed)
     proved require kept_as_stowed
+
+    by_planner = plans.all_changes(before.plans, (id, was, now) => {
+      may_plan(tx, was, now, is_overloaded: after.failing_count(id) > 0)
+    })
+
+    kept_by_planner = tx.keeps_rule("only a planner makes, accepts or deletes a plan", by_planner)
+    proved require kept_by_planner
 
     // A stack can go out of date by its own change, or by one to a booking.
     is_current = stacks.all_changes(before.stacks, (key, _, _) => after.is_stack_current(key))
@@ -107,6 +110,14 @@ pub State is saved_state.Stored {
     within_limits = plans.all_changes(before.plans, (id, _, _) => after.is_plan_sound(id))
       and stacks.all_changes(before.stacks, (key, _, _) => after.is_plan_sound(key.0))
     tx.guard_rule("an accepted plan has no failing stack", within_limits)
+
+    // A stack that's left behind would keep its boxes booked, and make their weighings fail.
+    none_left = plans.all_changes(
+      before.plans,
+      (id, _, now) => now is not none or stacks.count_under(id) == 0,
+    )
+    kept_none_left = tx.keeps_rule("a plan's stacks are deleted with it", none_left)
+    proved require kept_none_left
 
     is_announced = stacks.all_changes(before.stacks, (key, _, _) => {
       plan = plans.get(key.0) else return not stacks.has(key)
@@ -126,8 +137,8 @@ pub State is saved_state.Stored {
     kept_is_revised = tx.keeps_rule("each change to a plan raises its revision", is_revised)
     proved require kept_is_revised
 
-    // The three rules above look only at the rows that changed. These say what holds of all the
-    // rows, and are proved of every route. A new store starts out that way.
+    // The two `guard_rule`s above look only at the rows that changed. These say what holds of all
+    // the rows, and are proved of every route. A new store starts out that way.
     if not tx.skips_proof {
       proved require if before.has_current_stacks() { after.has_current_stacks() }
       proved require if before.has_sound_plans() { after.has_sound_plans() }
@@ -181,16 +192,14 @@ fn may_answer(tx: Tx, was: Booking?, now: Booking?) -> Bool {
   booking.answer is none or is_unchanged or is_theirs
 }
 
-// Anyone but a planner can at most withdraw an acceptance, as a weighing does.
-fn may_plan(tx: Tx, was: Plan?, now: Plan?) -> Bool {
+// A weighbridge can raise a plan's revision, and withdraw its acceptance if it's now overloaded.
+fn may_plan(tx: Tx, was: Plan?, now: Plan?, is_overloaded: Bool) -> Bool {
   if tx.role >= role.planner { return true }
 
   (some(first), some(last)) = (was, now) else return false
-  last == Plan {
-    ..first,
-    is_accepted: first.is_accepted and last.is_accepted,
-    revision: last.revision,
-  }
+  is_accepted = first.is_accepted and (last.is_accepted or not is_overloaded)
+  role.weighbridge_key(tx.user_id) is not none
+    and last == Plan { ..first, is_accepted, revision: last.revision }
 }
 
 // Only a planner adds or removes a stack, or changes its limit or its boxes. A weighing changes

@@ -158,7 +158,29 @@ test "only a planner makes, accepts or deletes a plan" {
   rule = if user_id == "pat" { "" } else { "only a planner makes, accepts or deletes a plan" }
   expect broken_rule(user_id, state => state.plans.insert("p", Plan { vessel: "Aurora" })) == rule
   expect broken_rule(user_id, stowed(), state => state.plans.put("p", accepted_plan)) == rule
-  expect broken_rule(user_id, stowed(), state => state.plans.remove("p")) == rule
+
+  var emptied = stowed()
+  emptied.stacks.remove(("p", "01"))
+  expect broken_rule(user_id, emptied, state => state.plans.remove("p")) == rule
+}
+
+test "a plan's stacks are deleted with it" {
+  rule = "a plan's stacks are deleted with it"
+  expect broken_rule("pat", stowed(), state => state.plans.remove("p")) == rule
+}
+
+test "anyone but a planner withdraws an acceptance only by a weighing that overloads the plan" {
+  rule = "only a planner makes, accepts or deletes a plan"
+  var before = stowed()
+  before.plans.put("p", accepted_plan)
+  withdrawn = Plan { vessel: "Aurora", revision: 2 }
+  expect broken_rule("ann", before, state => state.plans.put("p", withdrawn)) == rule
+  for (kg, broken) in [(10_000, rule), (10_001, "")] {
+    expect broken_rule("key:1", before, state => {
+      reweigh(edit state, kg, stack_of_a(kg, 10_000))
+      state.plans.put("p", withdrawn)
+    }) == broken
+  }
 }
 
 // Replaces the stack 01, or removes it.
