@@ -1,14 +1,24 @@
 // Compares the whole server with a plain model, which is written from SPEC.md and NOTES.md and
-// calls none of the server's code. The masses and limits are few, and lie on each side of the
-// boundaries.
-import server/scenarios { TestClient }
+// calls none of the server's code. The masses, tolerances and limits are few, and lie on each side
+// of the boundaries.
+import json { Json }
+import server/scenarios { OpenStream, TestClient, kill, start }
 import ./terminal {
-  answer, book, confirmed, new_plan, planner, put_stack, weigh, weighbridge, with_server,
+  address_of, answer, book, confirmed, new_plan, planner, put_stack, weigh, weighbridge,
+  with_server,
 }
 
-table Crate | number: Str | declared_kg: Int {
-  light     | "A"         | 10_000
-  heavy     | "B"         | 30_049
+// Pat is a planner, and may book boxes too.
+type Person = ann | bo | pat
+
+table Crate | number: Str {
+  a         | "A"
+  b         | "B"
+}
+
+table Load | kg: Int {
+  light    | 10_000
+  heavy    | 30_049
 }
 
 table Gap    | kg: Int {
@@ -20,103 +30,356 @@ table Gap    | kg: Int {
   past_share | 601
 }
 
+// 167 basis points of a heavy load are 501.8 kg.
+table Setting | floor_kg: Int | basis_points: Int {
+  usual       | 500           | 200
+  floor_only  | 600           | 0
+  share_only  | 0             | 167
+}
+
 table Limit | kg: Int {
   for_light | 10_000
   for_heavy | 30_649
   for_both  | 40_049
 }
 
+type Ship = aurora | borealis
 type Row = aft | fore
 
+// A `stale` answer names a mass that isn't the latest.
+type Verdict = accept | dispute | stale
+
 type Step =
+  | book(Person, Crate, Load)
+  | remove(Person, Crate)
   | weigh(Crate, Gap)
-  | answer(Crate, is_acceptance: Bool)
-  | stow(Row, Limit, has_light: Bool, has_heavy: Bool)
-  | unstow(Row)
-  | accept
+  | answer(Person, Crate, Verdict)
+  | stow(Ship, Row, Limit, has_a: Bool, has_b: Bool)
+  | unstow(Ship, Row)
+  | accept(Ship)
+  | replace_plan(Ship)
+  | restart(Setting)
+
+// ## The model
+
+data Booked {
+  shipper: Person,
+  declared_kg: Int,
+  verified_kg: Int? = none,
+  allowed_kg: Int = 0,
+  answer: Text? = none,
+}
+
+fn Booked.kg(self) -> Int { @verified_kg else @declared_kg }
+
+fn Booked.status(self) -> Text {
+  kg = @verified_kg else return "awaiting_weighing"
+  if (kg - @declared_kg).abs() <= @allowed_kg { return "within_tolerance" }
+  @answer else "out_of_tolerance"
+}
 
 type Model {
-  verified: Map<Crate, Int> = Map(),
-  answers: Map<Crate, Text> = Map(),
-  stacks: Map<Row, (Int, List<Crate>)> = Map(),
-  is_accepted: Bool = false,
+  setting: Setting = :usual,
+  boxes: Map<Crate, Booked> = Map(),
+  stacks: Map<(Ship, Row), (Int, List<Crate>)> = Map(),
+  accepted: Set<Ship> = Set(),
 }
 
-fn Model.status(self, crate: Crate) -> Text {
-  kg = @verified.get(crate) else return "awaiting_weighing"
-  allowed = max(500, crate.declared_kg * 2 / 100)
-  if (kg - crate.declared_kg).abs() <= allowed { return "within_tolerance" }
-  @answers.get(crate) else "out_of_tolerance"
-}
-
-// The failing stacks, as the server should list them.
-fn Model.failing(self) -> List<Text> {
-  Row.all.filter_map(row => {
-    (limit, crates) = try @stacks.get(row)
-    mass = crates.sum(crate => @verified.get(crate) else crate.declared_kg)
-    if mass > limit {
-      "\{\"name\":\"{row.name}\",\"mass_kg\":{mass},\"limit_kg\":{limit}}"
-    } else {
-      none
-    }
-  })
-}
-
-type Clients { ann: TestClient, pat: TestClient, bridge: TestClient, plan: Text }
-
-// Takes the step on the server and in the model, and checks that they agree on whether it works.
-fn Model.take_step(edit self, step: Step, clients: Clients) {
-  Clients { ann, pat, bridge, plan } = clients
+// Takes the step, and returns the status that the server should reply with.
+fn Model.take_step(edit self, step: Step) -> Int {
   match step {
+    :book(shipper, crate, load) => {
+      if @boxes.has(crate) { return 409 }
+      @boxes[crate] = Booked { shipper, declared_kg: load.kg }
+      201
+    }
+    :remove(person, crate) => {
+      booked = @boxes.get(crate) else return 404
+      if person != :pat and person != booked.shipper { return 404 }
+      if person != :pat and booked.verified_kg is not none { return 403 }
+      if @stacks.any((_, stack) => stack.1.has(crate)) { return 409 }
+      _ = @boxes.swap_remove(crate)
+      204
+    }
     :weigh(crate, gap) => {
-      kg = crate.declared_kg + gap.kg
-      expect weigh(bridge, crate.number, kg).status() == 201
-      if @verified.get(crate) != some(kg) { _ = @answers.swap_remove(crate) }
-      @verified[crate] = kg
-      if not @failing().is_empty() { @is_accepted = false }
+      var booked = @boxes.get(crate) else return 404
+      kg = booked.declared_kg + gap.kg
+      if booked.verified_kg != some(kg) { booked.answer = none }
+      booked.verified_kg = kg
+      booked.allowed_kg =
+        max(@setting.floor_kg, booked.declared_kg * @setting.basis_points / 10_000)
+      @boxes[crate] = booked
+      for ship in Ship.all {
+        if not @plan(ship).failing.is_empty() { _ = @accepted.swap_remove(ship) }
+      }
+
+      201
     }
-    :answer(crate, is_acceptance) => {
-      (verb, status) = if is_acceptance { ("accept", "accepted") } else { ("dispute", "disputed") }
-      is_open = @status(crate) is "out_of_tolerance" | "disputed"
-      reply = answer(ann, verb, crate.number, @verified.get(crate) else crate.declared_kg)
-      expect reply.status() == if is_open { 200 } else { 409 }
-      if is_open { @answers[crate] = status }
+    :answer(person, crate, verdict) => {
+      edit booked = @boxes.get(crate) else return 404
+      if person != booked.shipper { return 404 }
+      if verdict is :stale or booked.status() is not "out_of_tolerance" | "disputed" { return 409 }
+      booked.answer = if verdict is :accept { "accepted" } else { "disputed" }
+      200
     }
-    :stow(row, limit, has_light, has_heavy) => {
-      crates = Crate.all.filter(crate => if crate is :light { has_light } else { has_heavy })
-      numbers = crates.map(crate => "{crate.number}")
-      expect put_stack(pat, plan, row.name, limit.kg, numbers).status() == 200
-      @stacks[row] = (limit.kg, crates)
-      @is_accepted = false
+    :stow(ship, row, limit, has_a, has_b) => {
+      crates = chosen(has_a, has_b)
+      if not crates.all(crate => @boxes.has(crate)) { return 409 }
+      @stacks[(ship, row)] = (limit.kg, crates)
+      _ = @accepted.swap_remove(ship)
+      200
     }
-    :unstow(row) => {
-      was_there = @stacks.swap_remove(row) is not none
-      expect pat.delete("{plan}/stacks/{row.name}").status() == if was_there { 204 } else { 404 }
-      if was_there { @is_accepted = false }
+    :unstow(ship, row) => {
+      if @stacks.swap_remove((ship, row)) is none { return 404 }
+      _ = @accepted.swap_remove(ship)
+      204
     }
-    :accept => {
-      @is_accepted = @failing().is_empty()
-      expect pat.post("{plan}/accept", "").status() == if @is_accepted { 200 } else { 409 }
+    :accept(ship) => {
+      if not @plan(ship).failing.is_empty() { return 409 }
+      @accepted.add(ship)
+      200
+    }
+    :replace_plan(ship) => {
+      @stacks.retain((key, _) => key.0 != ship)
+      _ = @accepted.swap_remove(ship)
+      204
+    }
+    :restart(setting) => {
+      @setting = setting
+      200
     }
   }
 }
 
-test "the server agrees with a plain model" (steps: List<Step>) with scenarios {
-  set_time_limit(120s)
-  with_server(() => {
-    (ann, pat) = (confirmed("ann"), planner("pat"))
-    clients = Clients { ann, pat, bridge: weighbridge(), plan: new_plan(pat, "Aurora") }
-    for crate in Crate.all { _ = book(ann, crate.number, crate.declared_kg) }
+fn chosen(has_a: Bool, has_b: Bool) -> List<Crate> {
+  Crate.all.filter(crate => if crate is :a { has_a } else { has_b })
+}
 
-    var model = Model {}
-    for step in steps {
-      model.take_step(step, clients)
-      shown = pat.get(clients.plan)
-      expect shown.json_at("failing") == "[{model.failing().join(",")}]"
-      expect shown.json_at("is_accepted") == "{model.is_accepted}"
-      for crate in Crate.all {
-        expect terminal.status_of(ann, crate.number) == model.status(crate)
-      }
+// ## What the server should show
+
+data ShownShipper { address: Text }
+data ShownWeighing { verified_kg: Int, allowed_gap_kg: Int }
+
+data ShownBox {
+  number: Text,
+  shipper: ShownShipper,
+  status: Text,
+  declared_kg: Int,
+  weighing: ShownWeighing?,
+}
+
+data ShownSlot { number: Text, kg: Int, status: Text }
+
+data ShownStack {
+  name: Text,
+  mass_kg: Int,
+  limit_kg: Int,
+  is_failing: Bool,
+  boxes: List<ShownSlot>,
+}
+
+data ShownFailure { name: Text, mass_kg: Int, limit_kg: Int }
+data ShownSummary { vessel: Text, is_accepted: Bool, failing_count: Int }
+
+data BoxesPage is Json { boxes: List<ShownBox> }
+data StacksPage is Json { stacks: List<ShownStack> }
+data PlanPage is Json { is_accepted: Bool, failing: List<ShownFailure> }
+data PlansPage is Json { plans: List<ShownSummary> }
+
+fn Model.boxes_for(self, person: Person) -> List<ShownBox> {
+  Crate.all.filter_map(crate => {
+    booked = try @boxes.get(crate)
+    if person != :pat and person != booked.shipper { return none }
+    ShownBox {
+      number: crate.number,
+      shipper: ShownShipper { address: address_of(booked.shipper.name) },
+      status: booked.status(),
+      declared_kg: booked.declared_kg,
+      weighing: booked.verified_kg.map(kg => ShownWeighing {
+        verified_kg: kg,
+        allowed_gap_kg: booked.allowed_kg,
+      }),
     }
   })
+}
+
+fn Model.stacks_of(self, ship: Ship) -> List<ShownStack> {
+  Row.all.filter_map(row => {
+    (limit_kg, crates) = try @stacks.get((ship, row))
+    boxes = crates.map(crate => {
+      ShownSlot { number: crate.number, kg: @boxes[crate].kg(), status: @boxes[crate].status() }
+    })
+
+    mass_kg = boxes.sum(slot => slot.kg)
+    ShownStack { name: row.name, mass_kg, limit_kg, is_failing: mass_kg > limit_kg, boxes }
+  })
+}
+
+fn Model.plan(self, ship: Ship) -> PlanPage {
+  failing = @stacks_of(ship).filter(stack => stack.is_failing).map(stack => {
+    ShownFailure { name: stack.name, mass_kg: stack.mass_kg, limit_kg: stack.limit_kg }
+  })
+
+  PlanPage { is_accepted: @accepted.has(ship), failing }
+}
+
+// ## The server
+
+// `people` has a client for each Person. `plans` and `watchers` have a path and a stream for each
+// Ship.
+type Clients {
+  people: List<TestClient>,
+  bridge: TestClient,
+  plans: List<Text>,
+  watchers: List<OpenStream> = [],
+}
+
+fn Clients.watch(edit self) {
+  pat = @people[Int(Person.pat)]
+  @watchers = @plans.map(plan => pat.stream("{plan}/live"))
+}
+
+// Takes the step, and returns the reply's status. `model` only supplies the masses to send.
+fn Clients.take_step(edit self, step: Step, model: Model) -> Int {
+  pat = copy @people[Int(Person.pat)]
+  reply = match step {
+    :book(shipper, crate, load) => book(@people[Int(shipper)], crate.number, load.kg)
+    :remove(person, crate) => @people[Int(person)].delete("/boxes/{crate.number}")
+    :weigh(crate, gap) =>
+      weigh(@bridge, crate.number, (model.boxes.get(crate)?.declared_kg else 1_000) + gap.kg)
+    :answer(person, crate, verdict) => {
+      kg = model.boxes.get(crate)?.kg() else 1_000
+      (verb, named_kg) = if verdict is :stale { ("accept", kg + 1) } else { (verdict.name, kg) }
+      answer(@people[Int(person)], verb, crate.number, named_kg)
+    }
+    :stow(ship, row, limit, has_a, has_b) => {
+      numbers = chosen(has_a, has_b).map(crate => "{crate.number}")
+      put_stack(pat, @plans[Int(ship)], row.name, limit.kg, numbers)
+    }
+    :unstow(ship, row) => pat.delete("{@plans[Int(ship)]}/stacks/{row.name}")
+    :accept(ship) => pat.post("{@plans[Int(ship)]}/accept", "")
+    :replace_plan(ship) => {
+      deleted = pat.delete(@plans[Int(ship)])
+      @plans[Int(ship)] = new_plan(pat, ship.name)
+      @watchers[Int(ship)] = pat.stream("{@plans[Int(ship)]}/live")
+      deleted
+    }
+    :restart(setting) => {
+      kill()
+      start([
+        "TOLERANCE_FLOOR_KG={setting.floor_kg}",
+        "TOLERANCE_BASIS_POINTS={setting.basis_points}",
+      ])
+      @watch()
+      pat.get("/healthz")
+    }
+  }
+
+  Int(reply.status())
+}
+
+fn Clients.expect_to_show(self, model: Model) {
+  for person in Person.all {
+    (client, boxes) = (@people[Int(person)], model.boxes_for(person))
+    expect json.decode<BoxesPage>(client.get("/boxes").body).boxes == boxes
+    expect json.decode<BoxesPage>(client.get("/boxes?status=out_of_tolerance").body).boxes
+      == boxes.filter(shown => shown.status == "out_of_tolerance")
+  }
+
+  pat = @people[Int(Person.pat)]
+  summaries = json.decode<PlansPage>(pat.get("/plans").body).plans
+  expect summaries.size == Ship.all.size
+  for ship in Ship.all {
+    (path, plan) = (@plans[Int(ship)], model.plan(ship))
+    expect json.decode<PlanPage>(pat.get(path).body) == plan
+    expect json.decode<StacksPage>(pat.get("{path}/stacks").body).stacks == model.stacks_of(ship)
+    expect summaries.has(ShownSummary {
+      vessel: ship.name,
+      is_accepted: plan.is_accepted,
+      failing_count: plan.failing.size,
+    })
+  }
+}
+
+fn expect_agreement(steps: [Step]) {
+  with_server(() => {
+    (ann, bo, pat) = (confirmed("ann"), confirmed("bo"), planner("pat"))
+    plans = Ship.all.map(ship => new_plan(pat, ship.name))
+    var clients = Clients { people: [ann, bo, pat], bridge: weighbridge(), plans }
+    var model = Model {}
+    clients.watch()
+    for live in clients.watchers { _ = live.next(100ms) }
+
+    for step in steps {
+      before = copy model
+      expect clients.take_step(step, before) == model.take_step(step)
+      for ship in Ship.all {
+        events = clients.watchers[Int(ship)].read_for(100ms)
+        if model.plan(ship) != before.plan(ship) { expect not events.is_empty() }
+      }
+
+      clients.expect_to_show(model)
+    }
+  })
+}
+
+// ## The tests
+
+// Random steps seldom get far from an empty terminal, so they follow one of these.
+type Opening = booked | stowed | answered
+
+fn Opening.steps(self) -> List<Step> {
+  match self {
+    :booked => [:book(:ann, :a, :light), :book(:bo, :b, :heavy)]
+    :stowed => Opening.booked.steps() + [
+      Step.stow(:aurora, :aft, :for_both, true, true),
+      :stow(:borealis, :aft, :for_heavy, false, true),
+      :accept(:aurora),
+      :accept(:borealis),
+    ]
+    :answered => Opening.booked.steps()
+      + [Step.weigh(:a, :past_floor), :weigh(:b, :past_share), :answer(:ann, :a, :dispute)]
+  }
+}
+
+test "the server agrees with a plain model" (opening: Opening, steps: List<Step>) with scenarios {
+  set_time_limit(5m)
+  expect_agreement(opening.steps() + steps)
+}
+
+test "a number that's booked again keeps nothing of its last booking" with scenarios {
+  expect_agreement(
+    Opening.answered.steps() + [
+      Step.stow(:aurora, :aft, :for_light, true, false),
+      :stow(:borealis, :fore, :for_both, true, true),
+      :remove(:pat, :a),
+      :unstow(:aurora, :aft),
+      :remove(:pat, :a),
+      :replace_plan(:borealis),
+      :remove(:ann, :a),
+      :remove(:pat, :a),
+      :weigh(:a, :exact),
+      :book(:bo, :a, :light),
+      :stow(:aurora, :aft, :for_light, true, false),
+      :accept(:aurora),
+      :weigh(:a, :past_floor),
+      :answer(:ann, :a, :accept),
+      :answer(:bo, :a, :accept),
+    ]
+  )
+}
+
+test "an answer outlasts a change of tolerance, and a change back" with scenarios {
+  expect_agreement(
+    Opening.answered.steps() + [
+      Step.answer(:bo, :b, :accept),
+      :restart(:floor_only),
+      :weigh(:a, :past_floor),
+      :answer(:ann, :a, :accept),
+      :restart(:share_only),
+      :weigh(:a, :past_floor),
+      :weigh(:b, :past_share),
+      :weigh(:b, :past_floor),
+    ]
+  )
 }
