@@ -27,7 +27,9 @@
 5. Only a weighbridge sets a verified mass, and nobody rewrites a declared one.
 6. Nobody accepts or disputes a mass but the box's own shipper, once they've confirmed their
    address, and their answer never stands for a mass other than the one that they named.
-7. A shipper never sees another shipper's boxes, or a stow plan.
+7. A shipper never sees another shipper's boxes, or a stow plan. Two refusals tell them something,
+   and are meant to: `already_booked` that a number is taken, and `in_a_stack` that an unweighed box
+   of their own is stowed. Neither says whose the number is, or where the box is.
 
 ## Other rules
 

@@ -2,8 +2,7 @@
 import json
 import server/access_test { Customer }
 import server/request_search
-import server/scenarios { anonymous, as_user }
-import server/two_worlds
+import server/scenarios { as_user }
 import ./terminal {
   admin, answer, book, confirmed, issue_key, log_in, new_plan, planner, put_stack, reset_password,
   weigh, with_server,
@@ -56,20 +55,4 @@ test "each route keeps shippers apart" with scenarios {
 test "no sequence of requests breaks a rule" (seed: request_search.Seed) with scenarios {
   set_time_limit(5m)
   request_search.run(with_server, seed, set_up_customer)
-}
-
-// This runs in two worlds, and Ann books in only one. Then Bo and a guest try every route, and the
-// test fails if they're sent anything different. Booking the same box is meant to be refused.
-test "no other shipper can tell that Ann has booked a box" with scenarios {
-  two_worlds.run(
-    with_server,
-    worlds => {
-      (ann, _) = (confirmed("ann"), confirmed("bo"))
-      reset_password("bo")
-      bo = log_in("bo")
-      _ = worlds.secretly(owner: ann, outsiders: [bo, anonymous()], () => book(ann, "A1", 10_000))
-      for verb in ["accept", "dispute"] { _ = answer(bo, verb, "A1", 10_000) }
-    },
-    except: ["POST /boxes"],
-  )
 }

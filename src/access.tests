@@ -1,0 +1,136 @@
+// Each of these runs in two worlds that differ only in a secret. Then Bo and a guest try every
+// route, and the test fails if they're sent anything different.
+import json
+import server/scenarios { Reply, TestClient, anonymous }
+import server/two_worlds { Worlds }
+import ./terminal {
+  answer, book, confirmed, log_in, new_plan, planner, put_stack, reset_password, weigh, weighbridge,
+  with_server,
+}
+
+// Bo's box B1 isn't weighed yet, and B2 is out of tolerance.
+fn set_up_bo(bridge: TestClient) -> TestClient {
+  _ = confirmed("bo")
+  reset_password("bo")
+  bo = log_in("bo")
+  for number in ["B1", "B2"] { _ = book(bo, number, 10_000) }
+  _ = weigh(bridge, "B2", 12_000)
+  bo
+}
+
+// An answer needs both the box and its mass to be right, which the made-up requests wouldn't get.
+fn pry(edit worlds: Worlds, bo: TestClient) {
+  for verb in ["dispute", "accept"] {
+    for kg in [10_000, 12_000] { _ = answer(bo, verb, "A1", kg) }
+    expect answer(bo, verb, "B2", 12_000).status() == 200
+  }
+
+  statuses = ["awaiting_weighing", "within_tolerance", "out_of_tolerance", "accepted", "disputed"]
+  worlds.also_get(statuses.map(status => "/boxes?limit=1&status={status}") + ["/boxes?limit=1"])
+}
+
+fn dispute(ann: TestClient) -> Reply {
+  disputed = ann.post("/boxes/A1/dispute", `{"verified_kg":12000,"reason":"it was raining"}`)
+  expect disputed.status() == 200
+  disputed
+}
+
+// Booking the same box is meant to be refused.
+test "no other shipper can tell that Ann has booked a box" with scenarios {
+  is_disputed = each(false, true)
+  two_worlds.run(
+    with_server,
+    worlds => {
+      (ann, bridge) = (confirmed("ann"), weighbridge())
+      bo = set_up_bo(bridge)
+      _ = worlds.secretly(owner: ann, outsiders: [bo, anonymous()], () => {
+        booked = book(ann, "A1", 10_000)
+        if not is_disputed { return booked }
+        _ = weigh(bridge, "A1", 12_000)
+        dispute(ann)
+      })
+
+      pry(edit worlds, bo)
+    },
+    except: ["POST /boxes"],
+  )
+}
+
+type Fate = weighed | disputed | accepted
+
+// Bo knows of the booking here, so even the refusal to book it again has to be the same.
+test "no other shipper can tell what has become of Ann's box, even from a stack that they share"
+    with scenarios {
+  fate = each(Fate.all)
+  two_worlds.run(with_server, worlds => {
+    (ann, pat, bridge) = (confirmed("ann"), planner("pat"), weighbridge())
+    bo = set_up_bo(bridge)
+    _ = book(ann, "A1", 10_000)
+    plan = new_plan(pat, "Aurora")
+    _ = put_stack(pat, plan, "01", 32_000, ["A1", "B1", "B2"])
+    expect pat.post("{plan}/accept", "").status() == 200
+
+    _ = worlds.secretly(owner: ann, outsiders: [bo, anonymous()], () => {
+      weighed = weigh(bridge, "A1", 12_000)
+      match fate {
+        :weighed => weighed
+        :disputed => dispute(ann)
+        :accepted => answer(ann, "accept", "A1", 12_000)
+      }
+    })
+
+    expect book(bo, "A1", 10_000).status() == 409 and bo.delete("/boxes/B1").status() == 409
+    pry(edit worlds, bo)
+  })
+}
+
+// Returns the reply that made the plan, so that the outsiders try its id.
+fn stow(pat: TestClient, vessel: Str, stacks: [(Text, Int)], boxes: List<Text>) -> Reply {
+  made = pat.post("/plans", json.object().put("vessel", vessel).finish())
+  plan = "/plans/{made.text_at("id")}"
+  for (name, limit_kg) in stacks {
+    expect put_stack(pat, plan, name, limit_kg, boxes).status() == 200
+  }
+
+  _ = pat.post("{plan}/accept", "")
+  made
+}
+
+// Canceling a box of their own that's stowed is meant to be refused.
+test "a shipper can't tell that there's a plan, even one that has their boxes" with scenarios {
+  limit_kg = each(0, 50_000)
+  two_worlds.run(
+    with_server,
+    worlds => {
+      (ann, pat) = (confirmed("ann"), planner("pat"))
+      bo = set_up_bo(weighbridge())
+      _ = book(ann, "A1", 10_000)
+      _ = worlds.secretly(owner: pat, outsiders: [bo, anonymous()], () => {
+        stow(pat, "Aurora", [("01", limit_kg)], ["A1", "B1", "B2"])
+      })
+
+      // It's refused only for their own boxes that they could otherwise cancel.
+      for number in ["A1", "B2"] { _ = bo.delete("/boxes/{number}") }
+      pry(edit worlds, bo)
+    },
+    except: ["DELETE /boxes/:number"],
+  )
+}
+
+test "a shipper whose box is stowed can't tell where, or with what, or whether it fits"
+    with scenarios {
+  two_worlds.run(with_server, worlds => {
+    (ann, pat) = (confirmed("ann"), planner("pat"))
+    bo = set_up_bo(weighbridge())
+    _ = book(ann, "A1", 10_000)
+    _ = worlds.secretly_either(
+      owner: pat,
+      outsiders: [bo, anonymous()],
+      () => stow(pat, "Aurora", [("01", 10_000)], ["B1"]),
+      () => stow(pat, "Borealis", [("02", 0), ("03", 0)], ["A1", "B2", "B1"]),
+    )
+
+    expect terminal.is_refusal(bo.delete("/boxes/B1"), 409, "in_a_stack")
+    pry(edit worlds, bo)
+  })
+}
