@@ -45,6 +45,12 @@ pub fn bookings_to_list(
   from: Str,
   limit: Int,
 ) -> store.Page<(Text, Booking)> {
+  claim if succeeds and caller.role < role.planner {
+    every (number, booking) in result.items {
+      state.bookings.row(number) == some(booking) and booking.shipper_id == caller.id
+    }
+  }
+
   rows = match (caller.role >= role.planner, status) {
     (true, none) => return state.bookings.all().page(from, limit, numbered)
     (true, some(wanted)) => state.bookings.all_with_key(it => it.status, wanted.name)

@@ -1,8 +1,11 @@
 // The routes by which shippers book boxes, and answer for those that are out of tolerance.
+part privacy
+
 import error
 import json { Json }
 import server/http { Created, Reply, Request, Response, SignedIn }
 import server/members { Members }
+import server/saved_state { Tx }
 import server/verbs { Verbs }
 import ./access
 import ./booking { Answer, Booking, BoxNumber, Reason, Status }
@@ -64,10 +67,14 @@ fn book(caller: SignedIn<Text>, request: Request, new: NewBooking) -> Response {
         and state.bookings.differs_only_at((old state).bookings, new.number)
     }
 
-    booking = Booking { shipper_id: tx.user_id, declared_kg: new.declared_kg }
-    add_booking(edit state, new.number, booking, max_bookings_per_shipper)
-    Created(box_view(new.number, booking, tx.members)).respond()
+    book_box(edit state, tx, new)
   })
+}
+
+fn book_box(edit state: State, tx: Tx, new: NewBooking) -> Response {
+  booking = Booking { shipper_id: tx.user_id, declared_kg: new.declared_kg }
+  add_booking(edit state, new.number, booking, max_bookings_per_shipper)
+  Created(box_view(new.number, booking, tx.members)).respond()
 }
 
 fn add_booking(edit state: State, number: Str, booking: Booking, quota: Int) {
@@ -148,22 +155,28 @@ fn save_answer(
         and state.bookings.differs_only_at((old state).bookings, number)
     }
 
-    var booking = access.booking_to_answer(state, tx, number)
-    booking.give_answer(named_kg, answer)
-    state.bookings.put(number, booking)
-    http.json_of(200, box_view(number, booking, tx.members))
+    answer_box(edit state, tx, number, named_kg, answer)
   })
+}
+
+fn answer_box(edit state: State, tx: Tx, number: Str, named_kg: Kg, answer: Answer) -> Response {
+  var booking = access.booking_to_answer(state, tx, number)
+  booking.give_answer(named_kg, answer)
+  state.bookings.put(number, booking)
+  http.json_of(200, box_view(number, booking, tx.members))
 }
 
 // This frees the box's number for its next booking.
 fn remove(caller: SignedIn<Text>, request: Request, number: BoxNumber) -> Response {
-  database.write(request, caller, (state, tx) => {
-    access.permit_removal(state, tx, number)
-    if state.stacks.count_by(it => it.box, number) > 0 {
-      fail error.conflict("the box is in a stack", code: "in_a_stack")
-    }
+  database.write(request, caller, (state, tx) => remove_box(edit state, tx, number))
+}
 
-    state.bookings.remove(number)
-    http.empty(204)
-  })
+fn remove_box(edit state: State, tx: Tx, number: Str) -> Response {
+  access.permit_removal(state, tx, number)
+  if state.stacks.count_by(it => it.box, number) > 0 {
+    fail error.conflict("the box is in a stack", code: "in_a_stack")
+  }
+
+  state.bookings.remove(number)
+  http.empty(204)
 }
