@@ -168,7 +168,14 @@ fn answer_box(edit state: State, tx: Tx, number: Str, named_kg: Kg, answer: Answ
 
 // This frees the box's number for its next booking.
 fn remove(caller: SignedIn<Text>, request: Request, number: BoxNumber) -> Response {
-  database.write(request, caller, (state, tx) => remove_box(edit state, tx, number))
+  database.write(request, caller, (state, tx) => {
+    claim if succeeds {
+      not state.bookings.has(number)
+        and state.bookings.differs_only_at((old state).bookings, number)
+    }
+
+    remove_box(edit state, tx, number)
+  })
 }
 
 fn remove_box(edit state: State, tx: Tx, number: Str) -> Response {

@@ -136,6 +136,15 @@ fn accept(planner: Planner, request: Request, id: Str) -> Response {
 
 fn delete(planner: Planner, request: Request, id: Str) -> Response {
   database.write(request, planner.caller, (state, tx) => {
+    // Other plans keep their stacks.
+    claim if succeeds {
+      not state.plans.has(id)
+        and state.plans.differs_only_at((old state).plans, id)
+        and every key: StackKey {
+          key.0 == id or state.stacks.row(key) == (old state).stacks.row(key)
+        }
+    }
+
     access.permit_planning(tx)
     planning.remove_plan(edit state, id)
     http.empty(204)

@@ -88,6 +88,12 @@ fn put(planner: Planner, request: Request, id: Str, name: StackName, new: NewSta
 
 fn delete(planner: Planner, request: Request, id: Str, name: StackName) -> Response {
   database.write(request, planner.caller, (state, tx) => {
+    claim if succeeds {
+      not state.stacks.has((id, name))
+        and state.stacks.differs_only_at((old state).stacks, (id, name))
+        and state.plans.row(id)?.is_accepted == some(false)
+    }
+
     access.permit_planning(tx)
     planning.remove_stack(edit state, id, name)
     http.empty(204)
