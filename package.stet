@@ -9,3 +9,5 @@ limits src/main.stet
   may connect to $SMTP
   // This would let a change out of the proofs in State.rules.
   nobody may use saved_state.Tx.skip_proof
+  // So a route that's added for plans, stacks, keys or planners has to name a role.
+  only src/accounts, src/addresses, src/boxes, src/weighings may use http.SignedIn.admit, http.Anyone.admit
