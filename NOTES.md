@@ -24,12 +24,16 @@
 2. A stack counts each box at its verified mass, or at its declared mass until it's weighed.
 3. No plan stands accepted while one of its stacks is over its limit.
 4. Planners see a stack fail as soon as the weighing that overloads it is saved.
-5. Only a weighbridge sets a verified mass, and nobody rewrites a declared one.
+5. Only a weighbridge sets a verified mass, nobody undoes a weighing, and nobody rewrites a declared
+   mass.
 6. Nobody accepts or disputes a mass but the box's own shipper, once they've confirmed their
-   address, and their answer never stands for a mass other than the one that they named.
+   address, and their answer never stands for a mass other than the one that they named. It
+   stands until a weighing finds another mass, they replace a dispute, or the booking is removed.
 7. A shipper never sees another shipper's boxes, or a stow plan. Two refusals tell them something,
    and are meant to: `already_booked` that a number is taken, and `in_a_stack` that an unweighed box
    of their own is stowed. Neither says whose the number is, or where the box is.
+8. Only a planner makes or accepts a plan, or changes which stacks it has, their limits or their
+   boxes. A weighing changes only their masses, and the acceptance of a plan that it overloads.
 
 ## Other rules
 

@@ -80,27 +80,59 @@ A box's `status` is `awaiting_weighing`, `within_tolerance`, `out_of_tolerance`,
 
 ## What's proved, and what isn't
 
-**Proved,** for every input and every route, taking the server library on trust:
+The proofs take the server library on trust, including its word for who the caller is. They say
+nothing of a request that panics or runs out of time, which saves nothing.
+
+**Proved of the saved data,** for every route, including one that's added later (src/state.stet).
+These are also checked on every change:
+
+- Every stack counts each of its boxes at the verified mass, or at the declared one until it's
+  weighed.
+- No plan is accepted while one of its stacks is over its limit.
+- Only a planner makes, accepts or deletes a plan, adds or removes a stack, or changes a stack's
+  limit or its boxes. A weighbridge can withdraw an acceptance, but only of a plan that's then
+  overloaded. A deleted plan leaves no stacks behind.
+- Each change to a plan or to one of its stacks raises that plan's revision.
+- A booking's shipper and declared mass never change. Only a planner removes one that's been
+  weighed, and its weighing and answer go with it.
+- Only a caller with a key sets a verified mass, and nobody puts a box back to unweighed.
+- Only a box's own shipper accepts or disputes its mass, and only if their account is marked as
+  confirmed. While the verified mass stays the same, nobody clears an answer or changes an
+  acceptance. An answer is never carried over to another mass.
+
+**Proved of today's routes,** from the request as it was parsed to the rows that are saved or read:
 
 - A weighed box has the status `within_tolerance` exactly when SPEC.md's rule says so, for the floor
   and percentage that were saved with its weighing.
-- Every saved stack counts each of its boxes at the verified mass, or at the declared one until
-  it's weighed.
-- No saved plan is accepted while one of its stacks is over its limit, and a plan whose stacks are
-  all within theirs is never refused for its masses.
-- A booking's shipper and declared mass never change. Only a planner removes one that's been weighed.
-- Only a caller with a key sets a verified mass.
-- Only a box's own shipper accepts or disputes its mass, and only if their account is marked as
-  confirmed. An answer is never carried over to another mass.
+- A weighing, a booking or an answer is saved as it was sent, and changes no other booking. A stack
+  is saved as it was sent, and changes no other stack. Removing a booking, a stack or a plan removes
+  no other, apart from that plan's stacks. Saving or removing a stack withdraws its plan's acceptance.
+- A weighing of a booked box is never refused for what it does to a stack, nor a plan whose stacks
+  are all within their limits, nor a confirmed shipper's answer for their box's latest mass while
+  it's out of tolerance or disputed. A request can still fail in the library, as on a full disk.
+- A plan's `failing` list has each of its stacks that's over its limit, once and with its mass and
+  limit, and has nothing else. What the live feed watches is that plan's revision. Sending the event
+  is only tested.
 
-**Checked on every change,** which isn't saved if it breaks one: only a planner makes, accepts or
-deletes a plan, and each change to a stack raises the revision that the live feed watches.
+**Proved of what a shipper learns** from the `/boxes` routes (src/privacy.stet). It covers refusals
+too, but not timing, and trusts each handler to pass on its real caller and to add nothing:
+
+- Showing, answering for or canceling a box depends only on their own booking of that number. The
+  exception is that canceling an unweighed one tells them whether it's in any stack.
+- Booking depends only on whether the number is taken, and on how many bookings they have.
+- Their list has only their own boxes, and doesn't depend on any plan. That its pages don't depend
+  on other shippers' boxes is only tested.
 
 **Only tested:**
 
-- That the masses and the tolerance that are saved are the ones that were sent or set, and that
-  replies show what's saved. A plain model is compared with the server over generated steps.
-- That it takes a mailed code to confirm an address, and that only the admin issues keys.
-- That only a planner edits stacks, and that a shipper sees no plan and no other shipper's boxes.
-- That watchers are told at once when a stack fails.
+- That requests are read and replies are written correctly, that the tolerance is the one that was
+  set, that lists leave nothing out, and that valid bookings, stacks and removals are accepted. A
+  plain model with three people, two plans and three tolerances is compared with the server over
+  generated steps, which include removing a booking and booking its number again.
+- That it takes a mailed code to confirm an address, and that only the admin issues keys and
+  appoints planners.
+- That a shipper is refused when they try to read a plan, and that no other route gives anything
+  away. The whole server is run with and without a booking, a weighing, an answer or a plan, and an
+  outsider's replies have to be the same (src/access.tests).
+- That watchers are told at once when a stack fails, in each plan that has the box.
 - Races, crashes and a failing disk, in simulation, and the largest plan, on the built server.
