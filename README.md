@@ -106,7 +106,8 @@ These are also checked on every change:
   and percentage that were saved with its weighing.
 - A weighing, a booking or an answer is saved as it was sent, and changes no other booking. A stack
   is saved as it was sent, and changes no other stack. Removing a booking, a stack or a plan removes
-  no other, apart from that plan's stacks. Saving or removing a stack withdraws its plan's acceptance.
+  no other, apart from that plan's stacks. Saving or removing a stack withdraws its plan's
+  acceptance.
 - A weighing of a booked box is never refused for what it does to a stack, nor a plan whose stacks
   are all within their limits, nor a confirmed shipper's answer for their box's latest mass while
   it's out of tolerance or disputed. A request can still fail in the library, as on a full disk.

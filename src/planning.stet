@@ -109,6 +109,8 @@ pub fn recheck_stacks(edit state: State, number: Str, kg: Kg) {
       }
     }
 
+    // Each pass raises its plan's revision, and withdraws an acceptance only for a stack that no
+    // later pass touches.
     invariant is_announced(old state, state)
     invariant every id: Text {
       is_left_alone(old state, state, id)
