@@ -1,48 +1,19 @@
 // Runs the built server with the largest plan that the limits allow, on real sockets and files.
-import error
 import exec
 import json { Json }
-import settings
-import tasks
 import web
+import ./built { in_parallel }
 
 const stack_count = 5_000
 const boxes_per_stack = 50
 const stacks_per_box = 100
 const box_count = stack_count * boxes_per_stack / stacks_per_box
 const box_kg = 999_999
-const clients = 25
 
-data Session is Json { token: Text }
-data IssuedKey is Json { key: Text }
 data FailingStack { mass_kg: Int }
 data Plan is Json { id: Text, is_accepted: Bool, failing: List<FailingStack> }
 data Stack { mass_kg: Int }
 data Stacks is Json { stacks: List<Stack> }
-
-// Starts the server, and waits until it says that it's ready.
-fn start() -> exec.Child {
-  program = settings.program("PROGRAM") else panic("PROGRAM isn't set")
-  options = exec.Start {
-    output: :pipe,
-    settings: [
-      exec.EnvVar { name: "ADMIN_EMAIL", value: "boss@example.com" },
-      exec.EnvVar { name: "ADMIN_PASSWORD", value: "a long password" },
-      exec.EnvVar { name: "SMTP", value: "log" },
-      exec.EnvVar { name: "MAIL_FROM", value: "terminal@example.com" },
-    ],
-    overrides: exec.any_environment(),
-  }
-
-  :started(server) = exec.start(program, options) else panic("the server didn't start")
-  if Exec.stream(server, :output)?.next() is none { panic("the server didn't start") }
-  server
-}
-
-// Calls `step` with each number below `count`, from several clients at once.
-fn in_parallel(count: Int, step: concurrent fn(Int) fails error.Error) {
-  _ = tasks.map_index(clients, client => for i in client..count by clients { step(i) })
-}
 
 // Fills each stack exactly to its limit.
 fn fill(boss: web.Client, plan_id: Str) {
@@ -71,12 +42,9 @@ fn overload(bridge: web.Client) {
 }
 
 fn main() {
-  url = settings.url("URL") else panic("URL isn't set")
-  var boss = web.Client { site: web.site(url) }, server = start()
-  login = `{"name":"boss@example.com","password":"a long password"}`
-  boss.auth = web.bearer_from_secret(boss.post_json<Session>("/login", login).token, url)
-  key = boss.post_json<IssuedKey>("/keys", `{"label":"gate","password":"a long password"}`).key
-  bridge = web.Client { site: web.site(url), auth: web.bearer_from_secret(key, url) }
+  var server = built.start()
+  boss = built.admin()
+  bridge = built.weighbridge(boss)
 
   id = boss.post_json<Plan>("/plans", `{"vessel":"Aurora"}`).id
   fill(boss, id)
@@ -85,7 +53,7 @@ fn main() {
 
   // The weighings are really on the disk.
   _ = exec.stop(server, :kill, 0s)
-  server = start()
+  server = built.start()
   plan = boss.get_json<Plan>("/plans/{id}")
   overloaded = plan.failing.count(stack => stack.mass_kg == boxes_per_stack * box_kg + 1)
   if plan.is_accepted or overloaded != stack_count { panic("an overload is lost") }

@@ -1,0 +1,50 @@
+// What the scripts share: the built server, and its clients.
+import error
+import exec
+import json { Json }
+import settings
+import tasks
+import web
+
+const clients = 25
+
+// Starts the server, and waits until it says that it's ready.
+pub fn start(more: [exec.EnvVar] = []) -> exec.Child {
+  program = settings.program("PROGRAM") else panic("PROGRAM isn't set")
+  usual = [
+    exec.EnvVar { name: "ADMIN_EMAIL", value: "boss@example.com" },
+    exec.EnvVar { name: "ADMIN_PASSWORD", value: "a long password" },
+    exec.EnvVar { name: "SMTP", value: "log" },
+    exec.EnvVar { name: "MAIL_FROM", value: "terminal@example.com" },
+  ]
+
+  options = exec.Start { output: :pipe, settings: usual + more, overrides: exec.any_environment() }
+  :started(server) = exec.start(program, options) else panic("the server didn't start")
+  if Exec.stream(server, :output)?.next() is none { panic("the server didn't start") }
+  server
+}
+
+fn client_with(token: Str?) -> web.Client {
+  url = settings.url("URL") else panic("URL isn't set")
+  web.Client { site: web.site(url), auth: token.map(secret => web.bearer_from_secret(secret, url)) }
+}
+
+data Session is Json { token: Text }
+data IssuedKey is Json { key: Text }
+
+fn sign_in(path: Url, name: Str) -> web.Client {
+  login = json.object().put("name", "{name}@example.com").put("password", "a long password")
+  client_with(client_with(none).post_json<Session>(path, login.finish()).token)
+}
+
+pub fn admin() -> web.Client { sign_in("/login", "boss") }
+
+pub fn weighbridge(boss: web.Client) -> web.Client {
+  issued = boss.post_json<IssuedKey>("/keys", `{"label":"gate","password":"a long password"}`)
+  client_with(issued.key)
+}
+
+// Calls `step` with each number below `count`, from several clients at once.
+pub fn in_parallel(count: Int, step: concurrent fn(Int) fails error.Error) {
+  _ = tasks.map_index(clients, client => for i in client..count by clients { step(i) })
+}
