@@ -1,12 +1,14 @@
 // What the scripts share: the built server, and its clients.
 import error
 import exec
+import io
 import json { Json }
 import settings
 import tasks
 import web
 
 const clients = 25
+const log_file = "log"
 
 // Starts the server, and waits until it says that it's ready.
 pub fn start(more: [exec.EnvVar] = []) -> exec.Child {
@@ -18,7 +20,13 @@ pub fn start(more: [exec.EnvVar] = []) -> exec.Child {
     exec.EnvVar { name: "MAIL_FROM", value: "terminal@example.com" },
   ]
 
-  options = exec.Start { output: :pipe, settings: usual + more, overrides: exec.any_environment() }
+  options = exec.Start {
+    output: :pipe,
+    error: :file(log_file, :append),
+    settings: usual + more,
+    overrides: exec.any_environment(),
+  }
+
   :started(server) = exec.start(program, options) else panic("the server didn't start")
   if Exec.stream(server, :output)?.next() is none { panic("the server didn't start") }
   server
@@ -38,6 +46,29 @@ fn sign_in(path: Url, name: Str) -> web.Client {
 }
 
 pub fn admin() -> web.Client { sign_in("/login", "boss") }
+
+pub fn sign_up(name: Str) -> web.Client { sign_in("/join", name) }
+
+// The mail is printed in the log, so this finds the code of the first member who asks for one.
+fn first_code() -> Text {
+  for _ in 0..300 {
+    if io.read_text(log_file).cut_text("within an hour: ").1 is some(rest) {
+      return rest.cut('"').0
+    }
+
+    _ = tasks.sleep(100ms)
+  }
+
+  panic("no code was mailed")
+}
+
+pub fn planner(boss: web.Client) -> web.Client {
+  pat = sign_up("pat")
+  _ = pat.post("/address/code", :empty)
+  _ = pat.post("/address/confirm", :json(json.object().put("code", first_code()).finish()))
+  _ = boss.post("/planners", :json(`{"address":"pat@example.com"}`))
+  pat
+}
 
 pub fn weighbridge(boss: web.Client) -> web.Client {
   issued = boss.post_json<IssuedKey>("/keys", `{"label":"gate","password":"a long password"}`)

@@ -1,0 +1,101 @@
+// Strangers book boxes until the built server's memory is full. The weighbridges and the planners
+// have to be able to go on working.
+import exec
+import json { Json }
+import tasks
+import web
+import ./built { in_parallel }
+
+const stranger_count = 20
+
+// The library rations the idempotency keys of a caller who has 1,000, so the weighbridge passes
+// that number before the flood, as it would in a busy day.
+const earlier_weighings = 1_100
+
+// A few writes may fit in what's left over, so each kind is made this many times.
+const rounds = 200
+
+data FailingStack { mass_kg: Int }
+data Plan is Json { id: Text, is_accepted: Bool, failing: List<FailingStack> }
+
+fn write(client: web.Client, method: Str, path: Url, body: Str, key: Str) -> web.Response {
+  client.request(path, web.Request {
+    method,
+    headers: [("idempotency-key", key)],
+    body: :bytes("application/json", body),
+  })
+}
+
+fn booking(number: Str) -> Text {
+  json.object().put("number", number).put("declared_kg", 10_000).finish()
+}
+
+fn weigh(bridge: web.Client, number: Str, kg: Int, key: Str) {
+  weighing = json.object().put("number", number).put("verified_kg", kg).finish()
+  _ = write(bridge, "POST", "/weighings", weighing, key)
+}
+
+// Books boxes until they've gone on being refused for lack of room.
+fn book_until_full(stranger: web.Client, prefix: Str, sends_keys: Bool) {
+  var refusals = 0
+  for i in 0..50_000 {
+    key = "{i}"
+    headers: List<(Str, Str)> = if sends_keys { [("idempotency-key", key)] } else { [] }
+    request = web.Request { method: "POST", headers, body: :json(booking("{prefix}{i}")) }
+    match stranger.send("/boxes", request).status() {
+      some(201) => continue
+      some(507) => refusals += 1
+      else => panic("a booking failed for another reason")
+    }
+
+    if refusals == 20 { return }
+    _ = tasks.sleep(100ms)
+  }
+
+  panic("the memory never filled")
+}
+
+// An idempotency key fills memory faster than a booking, but it's refused a little sooner.
+fn flood(strangers: [web.Client]) {
+  _ = tasks.map_index(strangers.size, at => {
+    book_until_full(strangers[at], "K{at}X", sends_keys: true)
+    book_until_full(strangers[at], "N{at}X", sends_keys: false)
+  })
+}
+
+// Stows a box in a new plan, and finds it too heavy. Returns the plan's id.
+fn overload(pat: web.Client, bridge: web.Client, number: Str) -> Text {
+  made = write(pat, "POST", "/plans", `{"vessel":"Aurora"}`, "make-{number}")
+  id = json.decode<Plan>(made.body).id
+  stack = json.object().put("limit_kg", 10_000).put("boxes", [number]).finish()
+  _ = write(pat, "PUT", "/plans/{id}/stacks/01", stack, "stow-{number}")
+  _ = write(pat, "POST", "/plans/{id}/accept", `{}`, "accept-{number}")
+  weigh(bridge, number, 12_000, "heavy-{number}")
+  id
+}
+
+fn main() {
+  server = built.start([exec.EnvVar { name: "STET_MEMORY", value: "48M" }])
+  boss = built.admin()
+  (pat, bridge, ann) = (built.planner(boss), built.weighbridge(boss), built.sign_up("ann"))
+  in_parallel(earlier_weighings, i => {
+    _ = ann.post("/boxes", :json(booking("BOX{i}")))
+    weigh(bridge, "BOX{i}", 10_000, "first-BOX{i}")
+  })
+
+  flood(List.filled_by(stranger_count, i => built.sign_up("stranger{i}")))
+
+  for i in 0..rounds {
+    id = overload(pat, bridge, "BOX{i}")
+
+    // A late retry of a weighing from before the flood is still known for what it is.
+    weigh(bridge, "BOX{i}", 10_000, "first-BOX{i}")
+
+    plan = pat.get_json<Plan>("/plans/{id}")
+    if plan.is_accepted or plan.failing != [FailingStack { mass_kg: 12_000 }] {
+      panic("an overload is lost")
+    }
+  }
+
+  if exec.stop(server, :term, 10s) is not :exited(0) { panic("the server didn't stop cleanly") }
+}
