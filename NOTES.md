@@ -44,6 +44,9 @@
   accepted.
 - A weighing is never refused for overloading a stack. One for a box that isn't booked gets 404, and
   isn't kept.
+- Once three quarters of the memory is used, new bookings and sign-ups get 507. Weighbridges and
+  planners go on, from a small reserve. A busy weighbridge's new idempotency keys then aren't kept,
+  so a retry of such a weighing is saved again.
 - A dispute can be reworded or changed to an acceptance. An acceptance is final for that mass. A
   weighing that finds another mass clears either, and one that finds the same mass doesn't.
 - Nothing is mailed when a box is out of tolerance. Shippers find those boxes by listing them.

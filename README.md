@@ -18,6 +18,7 @@ weighing puts over their limit. NOTES.md has the open questions and the finer ru
 | `SMTP_LOGIN` | `user:password@HOST`, if the relay needs it |
 | `TOLERANCE_FLOOR_KG`, `TOLERANCE_BASIS_POINTS` | The tolerance, by default 500 and 200 (2%) |
 | `HOST`, `PORT`, `HOSTS`, `DATA` | Where it listens (127.0.0.1:8080), the names that it answers to, and its data folder (`data`) |
+| `STET_MEMORY` | The memory that it may use, by default all of the machine's. Under `112M`, nobody can log in once it's full |
 
 This books a box, stows it, and then finds it too heavy. The admin can do all that a planner can.
 
@@ -136,4 +137,6 @@ too, but not timing, and trusts each handler to pass on its real caller and to a
   away. The whole server is run with and without a booking, a weighing, an answer or a plan, and an
   outsider's replies have to be the same (src/access.tests).
 - That watchers are told at once when a stack fails, in each plan that has the box.
-- Races, crashes and a failing disk, in simulation, and the largest plan, on the built server.
+- Races, crashes and a failing disk, in simulation.
+- On the built server, the largest plan, and that weighbridges and planners can go on working once
+  strangers have filled the memory with bookings.

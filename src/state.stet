@@ -67,6 +67,13 @@ pub State is saved_state.Stored {
   keeps_members = true
   keeps_jobs = true  // for the codes that are waiting to be mailed
 
+  // Anyone can sign up and fill the store, which mustn't stop the planners or the weighbridges.
+  fn add_to_change(_before: State, edit _after: State, edit tx: Tx) {
+    if tx.role >= role.planner or role.weighbridge_key(tx.user_id) is not none {
+      tx.allow_when_full()
+    }
+  }
+
   // This runs after every change, whichever route made it. If a rule is broken, nothing is saved.
   fn rules(before: State, after: State, edit tx: Tx) {
     State { bookings, plans, stacks } = after  // A new table won't compile until it's listed here.

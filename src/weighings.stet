@@ -3,12 +3,14 @@ import error
 import json { Json }
 import settings
 import server/http { Created, Reply, Request, Response, SignedIn }
+import server/rules
+import server/saved_state
 import server/verbs { Verbs }
 import ./access
 import ./booking { BoxNumber, Status, Weighing }
 import ./mass { Kg, Tolerance }
 import ./planning
-import ./state { database }
+import ./state { database, State }
 
 pub fn add_routes(edit router: http.Router<Text>) {
   // A device may hang up and never retry, so even a busy server finishes its write.
@@ -21,7 +23,7 @@ data Receipt is Json { number: Text, verified_kg: Int, status: Status }
 
 fn weigh(device: SignedIn<Text>, request: Request, new: NewWeighing) -> Response {
   tolerance = copy settings.Given<Tolerance>.get()
-  database.write(request, device, (state, tx) => {
+  write_even_if_full(request, device, (state, tx) => {
     // A weighbridge is never refused for a booked box, whatever its mass does to a stack.
     claim succeeds == (tx.user_id.starts_with("key:") and (old state).bookings.has(new.number))
 
@@ -41,4 +43,17 @@ fn weigh(device: SignedIn<Text>, request: Request, new: NewWeighing) -> Response
     planning.recheck_stacks(edit state, number, booking.counted_kg())
     Created(Receipt { number, verified_kg, status: booking.status() }).respond()
   })
+}
+
+// When memory is short, the library refuses a busy device's new idempotency keys, even in a change
+// that's allowed when full. The mass matters more than its key, so it's then saved without one.
+inline fn write_even_if_full(
+  request: Request,
+  device: SignedIn<Text>,
+  change: saved_state.Edit<State, Response>,
+) -> Response {
+  database.write(request, device, change) catch refusal {
+    if refusal.cause is not :no_memory or not refusal.had_no_effect() { fail refusal }
+    database.change(rules.caller(device), change)
+  }
 }

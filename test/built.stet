@@ -45,7 +45,9 @@ fn sign_in(path: Url, name: Str) -> web.Client {
   client_with(client_with(none).post_json<Session>(path, login.finish()).token)
 }
 
-pub fn admin() -> web.Client { sign_in("/login", "boss") }
+pub fn log_in(name: Str) -> web.Client { sign_in("/login", name) }
+
+pub fn admin() -> web.Client { log_in("boss") }
 
 pub fn sign_up(name: Str) -> web.Client { sign_in("/join", name) }
 

@@ -6,6 +6,9 @@ import tasks
 import web
 import ./built { in_parallel }
 
+// This is about the least at which the library keeps memory aside for logins.
+const memory_limit = "120M"
+
 const stranger_count = 20
 
 // The library rations the idempotency keys of a caller who has 1,000, so the weighbridge passes
@@ -75,7 +78,7 @@ fn overload(pat: web.Client, bridge: web.Client, number: Str) -> Text {
 }
 
 fn main() {
-  server = built.start([exec.EnvVar { name: "STET_MEMORY", value: "48M" }])
+  server = built.start([exec.EnvVar { name: "STET_MEMORY", value: memory_limit }])
   boss = built.admin()
   (pat, bridge, ann) = (built.planner(boss), built.weighbridge(boss), built.sign_up("ann"))
   in_parallel(earlier_weighings, i => {
@@ -85,6 +88,7 @@ fn main() {
 
   flood(List.filled_by(stranger_count, i => built.sign_up("stranger{i}")))
 
+  _ = built.log_in("pat")
   for i in 0..rounds {
     id = overload(pat, bridge, "BOX{i}")
 
