@@ -109,6 +109,9 @@ These are also checked on every change:
   is saved as it was sent, and changes no other stack. Removing a booking, a stack or a plan removes
   no other, apart from that plan's stacks. Saving or removing a stack withdraws its plan's
   acceptance.
+- Booking, answering or removing a booking changes no plan or stack. A change to a plan or its stacks
+  by a planner changes no booking and no other plan. A new plan isn't accepted, and accepting one
+  changes no stack.
 - A weighing of a booked box is never refused for what it does to a stack, nor a plan whose stacks
   are all within their limits, nor a confirmed shipper's answer for their box's latest mass while
   it's out of tolerance or disputed. A request can still fail in the library, as on a full disk.

@@ -64,7 +64,7 @@ fn book(caller: SignedIn<Text>, request: Request, new: NewBooking) -> Response {
     claim if succeeds {
       state.bookings.row(new.number)
           == some(Booking { shipper_id: tx.user_id, declared_kg: new.declared_kg })
-        and state.bookings.differs_only_at((old state).bookings, new.number)
+        and state.differs_only_in_booking(old state, new.number)
     }
 
     book_box(edit state, tx, new)
@@ -152,7 +152,7 @@ fn save_answer(
       state.bookings.row(number) is some(saved)
         and saved.answer == some(answer)
         and saved.verified_kg() == some(named_kg)
-        and state.bookings.differs_only_at((old state).bookings, number)
+        and state.differs_only_in_booking(old state, number)
     }
 
     answer_box(edit state, tx, number, named_kg, answer)
@@ -170,8 +170,7 @@ fn answer_box(edit state: State, tx: Tx, number: Str, named_kg: Kg, answer: Answ
 fn remove(caller: SignedIn<Text>, request: Request, number: BoxNumber) -> Response {
   database.write(request, caller, (state, tx) => {
     claim if succeeds {
-      not state.bookings.has(number)
-        and state.bookings.differs_only_at((old state).bookings, number)
+      not state.bookings.has(number) and state.differs_only_in_booking(old state, number)
     }
 
     remove_box(edit state, tx, number)

@@ -67,6 +67,14 @@ data NewPlan is Json { vessel: Vessel }
 
 fn create(planner: Planner, request: Request, new: NewPlan) -> Response {
   database.write(request, planner.caller, (state, tx) => {
+    claim if succeeds {
+      any id: Text {
+        not (old state).plans.has(id)
+          and state.plans.row(id) == some(Plan { vessel: new.vessel })
+          and state.differs_only_in_plan(old state, id)
+      }
+    }
+
     access.permit_planning(tx)
     (id, plan) = (tx.new_id(), Plan { vessel: new.vessel })
     state.plans.insert(id, plan)
@@ -126,7 +134,13 @@ fn accept(planner: Planner, request: Request, id: Str) -> Response {
       == (tx.role >= role.planner
         and (old state).plans.has(id)
         and (old state).is_within_limits(id))
-    claim if succeeds { state.plans.row(id)?.is_accepted == some(true) }
+
+    // The stacks are accepted as they stand, and no other plan is.
+    claim if succeeds {
+      state.plans.row(id)?.is_accepted == some(true)
+        and state.differs_only_in_plan(old state, id)
+        and state.stacks.contents() == (old state).stacks.contents()
+    }
 
     access.permit_planning(tx)
     plan = planning.accept(edit state, id)
@@ -136,13 +150,8 @@ fn accept(planner: Planner, request: Request, id: Str) -> Response {
 
 fn delete(planner: Planner, request: Request, id: Str) -> Response {
   database.write(request, planner.caller, (state, tx) => {
-    // Other plans keep their stacks.
     claim if succeeds {
-      not state.plans.has(id)
-        and state.plans.differs_only_at((old state).plans, id)
-        and every key: StackKey {
-          key.0 == id or state.stacks.row(key) == (old state).stacks.row(key)
-        }
+      not state.plans.has(id) and state.differs_only_in_plan(old state, id)
     }
 
     access.permit_planning(tx)

@@ -7,6 +7,9 @@ pub const shipper = 0
 pub const planner = 1
 pub const admin = 2
 
+// The library gives role 0 to each new member and to each key, so that has to be below a planner's.
+claim shipper == 0 and shipper < planner < admin
+
 // server/api_keys names a caller "key:" and the id of their key, and only weighbridges have keys.
 const key_prefix = "key:"
 

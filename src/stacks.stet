@@ -77,6 +77,7 @@ fn put(planner: Planner, request: Request, id: Str, name: StackName, new: NewSta
         and saved.limit_kg == new.limit_kg
         and saved.slots.map(slot => slot.number) == new.boxes
         and state.stacks.differs_only_at((old state).stacks, (id, name))
+        and state.differs_only_in_plan(old state, id)
         and state.plans.row(id)?.is_accepted == some(false)
     }
 
@@ -91,6 +92,7 @@ fn delete(planner: Planner, request: Request, id: Str, name: StackName) -> Respo
     claim if succeeds {
       not state.stacks.has((id, name))
         and state.stacks.differs_only_at((old state).stacks, (id, name))
+        and state.differs_only_in_plan(old state, id)
         and state.plans.row(id)?.is_accepted == some(false)
     }
 

@@ -264,3 +264,21 @@ pub spec fn State.is_within_limits(self, plan_id: Str) -> Bool {
 pub proof fn new_state_is_valid() {
   claim State {}.has_current_stacks() and State {}.has_sound_plans()
 }
+
+// ## What a route leaves alone
+// The rules let a planner change any plan and remove any booking, so each route claims one of
+// these.
+
+// The two have the same rows, apart from the booking of this number.
+pub spec fn State.differs_only_in_booking(self, other: State, number: Str) -> Bool {
+  @bookings.differs_only_at(other.bookings, number)
+    and @plans.contents() == other.plans.contents()
+    and @stacks.contents() == other.stacks.contents()
+}
+
+// The two have the same rows, apart from this plan and its stacks.
+pub spec fn State.differs_only_in_plan(self, other: State, id: Str) -> Bool {
+  @bookings.contents() == other.bookings.contents()
+    and @plans.differs_only_at(other.plans, id)
+    and every key: StackKey { key.0 == id or @stacks.row(key) == other.stacks.row(key) }
+}
