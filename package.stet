@@ -11,3 +11,4 @@ limits src/main.stet
   nobody may use saved_state.Tx.skip_proof
   // So a route that's added for plans, stacks, keys or planners has to name a role.
   only src/accounts, src/addresses, src/boxes, src/weighings may use http.SignedIn.admit, http.Anyone.admit
+  nobody may use http.IfSignedIn.admit, http.MaybeStaff.admit, http.Visitor.admit
