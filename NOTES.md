@@ -11,11 +11,24 @@
    the mass differs, or when the shipper accepts after all. Meanwhile stacks count the disputed mass.
 4. **Should an unweighed or disputed box hold up a plan?** SPEC.md's only condition is the limits,
    so it doesn't. Planners see each box's status in its stack, and nothing here records loading.
+   So a shipper can cancel just before the weighing, book again, and be stowed at the declared mass.
 5. **Is a code needed for each answer?** Here an address is confirmed once, and stays confirmed.
 6. **How long must records be kept?** Only a box's latest weighing is kept. Container numbers are
-   used again, so a planner removes a booking once the box has left, and that keeps no record.
+   used again, so a planner removes a booking once the box has left, and that keeps no record, even
+   of a dispute. Until then, the box's next shipper is refused, and its next weighing goes to the old
+   booking, where the old shipper sees it and it clears their answer.
 7. **Who may be a shipper?** Anyone who signs up. So a stranger can book a number first, and the
-   real shipper is refused until a planner removes that booking.
+   real shipper is refused until a planner removes that booking, which the stranger can make again.
+   Strangers can also fill the memory, at about 1,300 bookings for each MB, and then nobody can book.
+   Nothing bars an account, or removes its bookings together. The alternative is for the terminal
+   to approve each shipper.
+8. **Which of two weighings is the later?** Here it's the one that's saved last. So if a weighing
+   doesn't get through, and is retried after the box has been weighed again, the older mass wins.
+   The alternative is for each weighbridge to send the time of its weighing.
+9. **Who removes an admin?** Nobody can. Starting with a new `ADMIN_EMAIL` adds a second admin, and
+   the first keeps every right.
+10. **Must a planner have seen what they accept?** Here a plan is accepted as it stands, even if
+    another planner has just changed it. The alternative is to name the revision that they saw.
 
 ## Rules that must always hold
 
@@ -54,10 +67,15 @@
 - An address can't be changed, and an account can't be deleted. A shipper who mistyped their address
   joins again, and books again once the old bookings are removed.
 - A code lasts for an hour. A password reset confirms the address too, and ends the old sessions.
-- A revoked key stops working at once, and its weighings stand.
+- A revoked key stops working at once, and its weighings stand. There may be 100 keys. Revoked ones
+  stay listed, until a new key needs their room.
+- A shipper's answer sends no live event. A planner's feed ends when they're dismissed, and within
+  30 seconds when their session ends.
+- If a box is weighed at the same mass under a looser tolerance, it may become `within_tolerance`.
+  It keeps its answer, and still shows a dispute's reason.
 - A box's number is 1 to 20 capital letters and digits, with no test of a check digit. A stack's
   name is 1 to 40 ASCII letters, digits and hyphens.
 - A box's mass is 1 to 1,000,000 kg, and a stack's limit is 0 to 100,000,000 kg. A vessel's name may
   have 100 characters, and a dispute's reason 500.
 - A shipper may have 50,000 bookings, a plan 5,000 stacks, a stack 50 boxes, and a box 100 stacks.
-  Deleting a plan of that size holds up other writes for a second or two.
+  Deleting a plan of that size holds up other writes, even weighings, for a second or two.

@@ -13,11 +13,12 @@ weighing puts over their limit. NOTES.md has the open questions and the finer ru
 
 | Setting | Meaning |
 |-|-|
-| `ADMIN_EMAIL`, `ADMIN_PASSWORD` | The admin, who is added at the first start |
+| `ADMIN_EMAIL`, `ADMIN_PASSWORD` | The admin, who is added at the first start. A later start with a new address adds another |
 | `SMTP`, `MAIL_FROM` | Required. The mail relay's `HOST:PORT`, or `log` to print mail instead, and the sender's address |
 | `SMTP_LOGIN` | `user:password@HOST`, if the relay needs it |
 | `TOLERANCE_FLOOR_KG`, `TOLERANCE_BASIS_POINTS` | The tolerance, by default 500 and 200 (2%) |
 | `HOST`, `PORT`, `HOSTS`, `DATA` | Where it listens (127.0.0.1:8080), the names that it answers to, and its data folder (`data`) |
+| `STET_BEHIND_PROXY` | Set it to `https` behind a proxy. Otherwise all callers share one address's limits on sign-ups and mailed codes, and one can use them up |
 | `STET_MEMORY` | The memory that it may use, by default all of the machine's. Under `112M`, nobody can log in once it's full |
 
 This books a box, stows it, and then finds it too heavy. The admin can do all that a planner can.
@@ -52,7 +53,8 @@ call $ann POST /boxes/MSCU1234566/accept '{"verified_kg":22000}'
 Bodies are JSON, masses are whole kilograms, and a session or a key is sent as a bearer token. An
 error is `{"error": CODE, "message": TEXT}`. A list of boxes, plans or stacks takes `?limit=` (50,
 and at most 200), and `?from=` with the `next` of the page before. **A weighbridge should send an
-`idempotency-key` header with each weighing,** so that a late retry can't replace a newer one.
+`idempotency-key` header with each weighing,** so that for a day, a retry of one that was saved can't
+replace a newer one. A retry of one that wasn't saved still can (NOTES.md, question 8).
 
 | Who | Route | Body, and what it does |
 |-|-|-|
@@ -69,7 +71,7 @@ and at most 200), and `?from=` with the `next` of the page before. **A weighbrid
 | Weighbridge | `POST /weighings` | `number`, `verified_kg` |
 | Planner | `POST /plans`, `GET /plans` | `vessel` |
 | | `GET /plans/:id`, `DELETE /plans/:id` | A plan has `is_accepted`, and its `failing` stacks |
-| | `GET /plans/:id/live` | A server-sent event named `changed`, at once and after each change. Read the plan again at each |
+| | `GET /plans/:id/live` | A server-sent event named `changed`, at once and after each change to the plan or its stacks, or weighing of one of its boxes. Read the plan again at each |
 | | `POST /plans/:id/accept` | 409 `over_limit` if any stack fails |
 | | `PUT /plans/:id/stacks/:name` | `limit_kg`, and `boxes`, a list of numbers |
 | | `GET /plans/:id/stacks`, `GET` or `DELETE /plans/:id/stacks/:name` | A stack has its mass, and each box's mass and status |

@@ -34,7 +34,8 @@ pub fn add_routes(edit router: http.Router<Text>) {
   )
 }
 
-// The code goes to the address that the caller signed up with, so they can't mail anyone else.
+// The code goes to the address that the caller signed up with. That may be someone else's, so the
+// library limits the mail to each address.
 fn request_code(caller: SignedIn<Text>, request: Request) -> Response {
   member = error.found(database.members().get(caller.id))
   email_codes.request(request, member.name, database)

@@ -39,7 +39,8 @@ fn list_keys(_: Admin) -> KeyList {
   KeyList { keys: api_keys.list(database.members(), :team(team)) }
 }
 
-// A revoked key stays in the list, so that its weighings can still be traced to a label.
+// A revoked key stays in the list until its room is needed, so that its weighings can still be
+// traced to a label.
 fn revoke_key(admin: Admin, request: Request, id: Str) -> Response {
   database.write(request, admin, (_, tx) => {
     api_keys.revoke(edit tx, :team(team), id, keep_listed: true)
