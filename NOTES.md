@@ -19,7 +19,7 @@
    booking, where the old shipper sees it and it clears their answer.
 7. **Who may be a shipper?** Anyone who signs up. So a stranger can book a number first, and the
    real shipper is refused until a planner removes that booking, which the stranger can make again.
-   Strangers can also fill the memory, at about 1,300 bookings for each MB, and then nobody can book.
+   Strangers can also fill the memory, with as few as 1,300 bookings a MB, and then nobody can book.
    Nothing bars an account, or removes its bookings together. The alternative is for the terminal
    to approve each shipper.
 8. **Which of two weighings is the later?** Here it's the one that's saved last. So if a weighing
