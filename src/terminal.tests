@@ -90,6 +90,14 @@ pub fn weigh(bridge: TestClient, number: Str, kg: Int) -> Reply {
   bridge.post("/weighings", json.object().put("number", number).put("verified_kg", kg).finish())
 }
 
+// `time` is sent as it is, so that it may be malformed.
+pub fn weigh_at(bridge: TestClient, number: Str, kg: Int, time: Str) -> Reply {
+  weighing = json.object().put("number", number).put("verified_kg", kg).put("weighed_at", time)
+  bridge.post("/weighings", weighing.finish())
+}
+
+pub fn server_time() -> Moment { Moment.from_ms(checkpoint().at) }
+
 // `verb` is "accept" or "dispute".
 pub fn answer(shipper: TestClient, verb: Str, number: Str, kg: Int) -> Reply {
   shipper.post("/boxes/{number}/{verb}", json.object().put("verified_kg", kg).finish())

@@ -1,5 +1,8 @@
-import server/scenarios { anonymous, kill, start }
-import ./terminal { admin, book, issue_key, sign_up, status_of, weighbridge, with_server }
+import server/scenarios { TestClient, anonymous, kill, start }
+import ./terminal {
+  admin, answer, book, confirmed, is_refusal, issue_key, new_plan, planner, put_stack, server_time,
+  sign_up, status_of, weigh_at, weighbridge, with_server,
+}
 
 test "a weighing sets the box's status, and a later one replaces it" with scenarios {
   with_server(() => {
@@ -53,6 +56,58 @@ test "a late retry doesn't undo a newer weighing" with scenarios {
     _ = terminal.weigh(bridge, "A", 12_000)
     expect terminal.weigh(retrying, "A", 10_000).status() == 201
     expect ann.get("/boxes/A").int_at("weighing.verified_kg") == 12_000
+  })
+}
+
+const box = "MSCU1234566"
+
+// Ann's box overloads its stack when it's weighed at this time, and she disputes the mass. Returns
+// the plan.
+fn disputed_overload(ann: TestClient, pat: TestClient, bridge: TestClient, at: Moment) -> Text {
+  _ = book(ann, box, 20_000)
+  plan = new_plan(pat, "Aurora")
+  _ = put_stack(pat, plan, "01", 21_000, [box])
+  expect weigh_at(bridge, box, 22_000, "{at}").status() == 201
+  expect ann.get("/boxes/{box}").text_at("weighing.at") == "{at}"
+  expect answer(ann, "dispute", box, 22_000).status() == 200
+  plan
+}
+
+test "a weighing that arrives late doesn't hide an overload" with scenarios {
+  with_server(() => {
+    (ann, pat, bridge) = (confirmed("ann"), planner("pat"), weighbridge())
+    (earlier, later) = (server_time() - 20m, server_time() - 10m)
+    plan = disputed_overload(ann, pat, bridge, later)
+    live = pat.stream("{plan}/live")
+    _ = live.next(100ms)
+
+    expect is_refusal(weigh_at(bridge, box, 20_100, "{earlier}"), 409, "superseded")
+    shown = ann.get("/boxes/{box}")
+    expect shown.text_at("status") == "disputed" and shown.int_at("weighing.verified_kg") == 22_000
+    expect live.read_for(10s).is_empty()
+    expect is_refusal(pat.post("{plan}/accept", ""), 409, "over_limit")
+
+    kill()
+    start([])
+    expect is_refusal(weigh_at(bridge, box, 20_100, "{earlier}"), 409, "superseded")
+  })
+}
+
+test "a weighing with the same time or with none is saved, and a bad time is refused"
+    with scenarios {
+  with_server(() => {
+    (ann, pat, bridge) = (confirmed("ann"), planner("pat"), weighbridge())
+    at = server_time() - 10m
+    _ = disputed_overload(ann, pat, bridge, at)
+    expect weigh_at(bridge, box, 22_000, "{at}").status() == 201
+    expect status_of(ann, box) == "disputed"
+
+    expect weigh_at(bridge, box, 20_100, "{server_time() + 1h}").status() == 400
+    expect weigh_at(bridge, box, 20_100, "yesterday").status() == 400
+
+    untimed = terminal.weigh(bridge, box, 20_100)
+    expect untimed.status() == 201 and untimed.text_at("status") == "within_tolerance"
+    expect is_refusal(weigh_at(bridge, box, 22_000, "{at}"), 409, "superseded")
   })
 }
 
