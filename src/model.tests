@@ -4,8 +4,8 @@
 import json { Json }
 import server/scenarios { OpenStream, TestClient, kill, start }
 import ./terminal {
-  address_of, answer, book, confirmed, new_plan, planner, put_stack, weigh, weighbridge,
-  with_server,
+  address_of, answer, book, confirmed, new_plan, planner, put_stack, server_time, weigh, weigh_at,
+  weighbridge, with_server,
 }
 
 // Pat is a planner, and may book boxes too.
@@ -30,6 +30,16 @@ table Gap    | kg: Int {
   past_share | 601
 }
 
+// When a weighing says that it was made, counted from the start of the scene, which lasts for
+// seconds. One that's `untimed` doesn't say.
+table Timing | minutes: Int {
+  untimed    | 0
+  earlier    | -20
+  later      | -10
+  ahead      | 4
+  far_ahead  | 60
+}
+
 // 167 basis points of a heavy load are 501.8 kg.
 table Setting | floor_kg: Int | basis_points: Int {
   usual       | 500           | 200
@@ -52,7 +62,7 @@ type Verdict = accept | dispute | stale
 type Step =
   | book(Person, Crate, Load)
   | remove(Person, Crate)
-  | weigh(Crate, Gap)
+  | weigh(Crate, Gap, Timing)
   | answer(Person, Crate, Verdict)
   | stow(Ship, Row, Limit, has_a: Bool, has_b: Bool)
   | unstow(Ship, Row)
@@ -66,6 +76,7 @@ data Booked {
   shipper: Person,
   declared_kg: Int,
   verified_kg: Int? = none,
+  timing: Timing? = none,
   allowed_kg: Int = 0,
   answer: Text? = none,
 }
@@ -101,8 +112,14 @@ fn Model.take_step(edit self, step: Step) -> Int {
       _ = @boxes.swap_remove(crate)
       204
     }
-    :weigh(crate, gap) => {
+    :weigh(crate, gap, timing) => {
+      if timing.minutes > 5 { return 400 }
       var booked = @boxes.get(crate) else return 404
+      if timing is not :untimed and booked.timing is some(last) and timing.minutes < last.minutes {
+        return 409
+      }
+
+      booked.timing = timing
       kg = booked.declared_kg + gap.kg
       if booked.verified_kg != some(kg) { booked.answer = none }
       booked.verified_kg = kg
@@ -231,6 +248,7 @@ type Clients {
   people: List<TestClient>,
   bridge: TestClient,
   plans: List<Text>,
+  began: Moment,
   watchers: List<OpenStream> = [],
 }
 
@@ -245,8 +263,14 @@ fn Clients.take_step(edit self, step: Step, model: Model) -> Int {
   reply = match step {
     :book(shipper, crate, load) => book(@people[Int(shipper)], crate.number, load.kg)
     :remove(person, crate) => @people[Int(person)].delete("/boxes/{crate.number}")
-    :weigh(crate, gap) =>
-      weigh(@bridge, crate.number, (model.boxes.get(crate)?.declared_kg else 1_000) + gap.kg)
+    :weigh(crate, gap, timing) => {
+      kg = (model.boxes.get(crate)?.declared_kg else 1_000) + gap.kg
+      if timing is :untimed {
+        weigh(@bridge, crate.number, kg)
+      } else {
+        weigh_at(@bridge, crate.number, kg, "{@began + 1m * timing.minutes}")
+      }
+    }
     :answer(person, crate, verdict) => {
       kg = model.boxes.get(crate)?.kg() else 1_000
       (verb, named_kg) = if verdict is :stale { ("accept", kg + 1) } else { (verdict.name, kg) }
@@ -305,7 +329,13 @@ fn expect_agreement(steps: [Step]) {
   with_server(() => {
     (ann, bo, pat) = (confirmed("ann"), confirmed("bo"), planner("pat"))
     plans = Ship.all.map(ship => new_plan(pat, ship.name))
-    var clients = Clients { people: [ann, bo, pat], bridge: weighbridge(), plans }
+    var clients = Clients {
+      people: [ann, bo, pat],
+      bridge: weighbridge(),
+      plans,
+      began: server_time(),
+    }
+
     var model = Model {}
     clients.watch()
     for live in clients.watchers { _ = live.next(100ms) }
@@ -337,8 +367,11 @@ fn Opening.steps(self) -> List<Step> {
       :accept(:aurora),
       :accept(:borealis),
     ]
-    :answered => Opening.booked.steps()
-      + [Step.weigh(:a, :past_floor), :weigh(:b, :past_share), :answer(:ann, :a, :dispute)]
+    :answered => Opening.booked.steps() + [
+      Step.weigh(:a, :past_floor, :untimed),
+      :weigh(:b, :past_share, :untimed),
+      :answer(:ann, :a, :dispute),
+    ]
   }
 }
 
@@ -358,11 +391,11 @@ test "a number that's booked again keeps nothing of its last booking" with scena
       :replace_plan(:borealis),
       :remove(:ann, :a),
       :remove(:pat, :a),
-      :weigh(:a, :exact),
+      :weigh(:a, :exact, :untimed),
       :book(:bo, :a, :light),
       :stow(:aurora, :aft, :for_light, true, false),
       :accept(:aurora),
-      :weigh(:a, :past_floor),
+      :weigh(:a, :past_floor, :untimed),
       :answer(:ann, :a, :accept),
       :answer(:bo, :a, :accept),
     ]
@@ -374,12 +407,24 @@ test "an answer outlasts a change of tolerance, and a change back" with scenario
     Opening.answered.steps() + [
       Step.answer(:bo, :b, :accept),
       :restart(:floor_only),
-      :weigh(:a, :past_floor),
+      :weigh(:a, :past_floor, :untimed),
       :answer(:ann, :a, :accept),
       :restart(:share_only),
-      :weigh(:a, :past_floor),
-      :weigh(:b, :past_share),
-      :weigh(:b, :past_floor),
+      :weigh(:a, :past_floor, :untimed),
+      :weigh(:b, :past_share, :untimed),
+      :weigh(:b, :past_floor, :untimed),
+    ]
+  )
+}
+
+test "each pair of times is put in order" with scenarios {
+  (first, second) = (each(Timing.all), each(Timing.all))
+  expect_agreement(
+    Opening.stowed.steps() + [
+      Step.weigh(:a, :past_floor, first),
+      :answer(:ann, :a, :dispute),
+      :weigh(:a, :exact, second),
+      :accept(:aurora),
     ]
   )
 }

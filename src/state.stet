@@ -86,6 +86,10 @@ pub State is saved_state.Stored {
     kept_by_weighbridge = tx.keeps_rule("only a weighbridge sets a verified mass", by_weighbridge)
     proved require kept_by_weighbridge
 
+    in_order = bookings.all_changes(before.bookings, (_, was, now) => is_in_order(tx, was, now))
+    kept_in_order = tx.keeps_rule("a weighing that gives its time replaces no later one", in_order)
+    proved require kept_in_order
+
     answers_stand = bookings.all_changes(before.bookings, (_, was, now) => answer_stands(was, now))
     kept_answers_stand = tx.keeps_rule("an answer stands until the mass changes", answers_stand)
     proved require kept_answers_stand
@@ -174,6 +178,13 @@ fn may_weigh(tx: Tx, was: Booking?, now: Booking?) -> Bool {
 
   latest = booking.weighing else return false
   role.weighbridge_key(tx.user_id) is some(key_id) and latest.key_id == key_id
+}
+
+// A box's time of weighing goes back only to the server's own, which is what a weighing has if it
+// gives none.
+fn is_in_order(tx: Tx, was: Booking?, now: Booking?) -> Bool {
+  (some(first), some(last)) = (was?.weighing, now?.weighing) else return true
+  last.at >= first.at or last.at == tx.now
 }
 
 // While the verified mass stays the same, an acceptance is final and a dispute can only be

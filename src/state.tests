@@ -53,9 +53,10 @@ test "only a planner removes a booking that's weighed, or someone else's" {
     == if is_weighed { rule } else { "" }
 }
 
-fn weighed(kg: Kg) -> Booking {
+// The change is made at the epoch, so `after` is how far the weighing is from the server's time.
+fn weighed(kg: Kg, after: Duration = 0s) -> Booking {
   tolerance = Tolerance { floor_kg: 500, basis_points: 200 }
-  weighing = Weighing { verified_kg: kg, tolerance, key_id: "1", at: Moment.epoch() }
+  weighing = Weighing { verified_kg: kg, tolerance, key_id: "1", at: Moment.epoch() + after }
   Booking { ..anns_booking, weighing }
 }
 
@@ -74,6 +75,16 @@ test "a weighing is never undone, or put down to another weighbridge" {
   }
 
   expect broken_rule("key:2", before, state => state.bookings.put("A", weighed(13_000))) == rule
+}
+
+test "a weighing that gives its time replaces no later one" {
+  rule = "a weighing that gives its time replaces no later one"
+  before = with_booking(weighed(12_000, after: 2m))
+  kg = each(10_000, 12_000)
+  for (after, broken) in [(-1m, rule), (0s, ""), (2m - 1us, rule), (2m, ""), (3m, "")] {
+    expect broken_rule("key:1", before, state => state.bookings.put("A", weighed(kg, after)))
+      == broken
+  }
 }
 
 fn answered(answer: Answer) -> Booking { Booking { ..weighed(12_000), answer } }

@@ -18,27 +18,34 @@ pub fn add_routes(edit router: http.Router<Text>) {
   router.with(for_devices, group => group.write("POST /weighings", weigh))
 }
 
-data NewWeighing is Json { number: BoxNumber, verified_kg: Kg }
+data NewWeighing is Json { number: BoxNumber, verified_kg: Kg, weighed_at: Moment? }
 data Receipt is Json { number: Text, verified_kg: Int, status: Status }
 
 fn weigh(device: SignedIn<Text>, request: Request, new: NewWeighing) -> Response {
   tolerance = copy settings.Given<Tolerance>.get()
   write_even_if_full(request, device, (state, tx) => {
-    // A weighbridge is never refused for a booked box, whatever its mass does to a stack.
-    claim succeeds == (tx.user_id.starts_with("key:") and (old state).bookings.has(new.number))
+    // A weighing of a booked box is refused only for the time that it gives, whatever its mass does
+    // to a stack.
+    claim succeeds
+      == (tx.user_id.starts_with("key:")
+        and (old state).bookings.row(new.number) is some(was)
+        and if new.weighed_at is some(given) {
+          given <= tx.now + 5m and not (was.weighing is some(latest) and latest.at > given)
+        })
 
-    // The posted mass is saved for the posted box, and for no other.
+    // The posted mass and time are saved for the posted box, and for no other.
     claim if succeeds {
       state.bookings.row(new.number)?.weighing is some(saved)
         and saved.verified_kg == new.verified_kg
+        and saved.at == (new.weighed_at else tx.now)
         and saved.tolerance == tolerance
         and state.bookings.differs_only_at((old state).bookings, new.number)
     }
 
-    NewWeighing { number, verified_kg } = new
+    NewWeighing { number, verified_kg, weighed_at } = new
     key_id = access.weighbridge_key(tx)
     var booking = error.found(state.bookings.get(number))
-    booking.weigh(Weighing { verified_kg, tolerance, key_id, at: tx.now })
+    booking.weigh(Weighing { verified_kg, tolerance, key_id, at: weighed_at else tx.now })
     state.bookings.put(number, booking)
     planning.recheck_stacks(edit state, number, booking.counted_kg())
     Created(Receipt { number, verified_kg, status: booking.status() }).respond()
