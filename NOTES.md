@@ -22,9 +22,6 @@
    Strangers can also fill the memory, with as few as 1,300 bookings a MB, and then nobody can book.
    Nothing bars an account, or removes its bookings together. The alternative is for the terminal
    to approve each shipper.
-8. **Which of two weighings is the later?** Here it's the one that's saved last. So if a weighing
-   doesn't get through, and is retried after the box has been weighed again, the older mass wins.
-   The alternative is for each weighbridge to send the time of its weighing.
 9. **Who removes an admin?** Nobody can. Starting with a new `ADMIN_EMAIL` adds a second admin, and
    the first keeps every right.
 10. **Must a planner have seen what they accept?** Here a plan is accepted as it stands, even if
@@ -47,6 +44,7 @@
    of their own is stowed. Neither says whose the number is, or where the box is.
 8. Only a planner makes or accepts a plan, or changes which stacks it has, their limits or their
    boxes. A weighing changes only their masses, and the acceptance of a plan that it overloads.
+9. A weighing that gives its time never replaces a later one.
 
 ## Other rules
 
@@ -57,6 +55,8 @@
   accepted.
 - A weighing is never refused for overloading a stack. One for a box that isn't booked gets 404, and
   isn't kept.
+- Of two weighings with the same time, to the microsecond, the last to arrive stands. One with no
+  time replaces even one that's timed ahead of the server's clock.
 - Once three quarters of the memory is used, new bookings and sign-ups get 507. Weighbridges and
   planners go on, from a small reserve. A busy weighbridge's new idempotency keys then aren't kept,
   so a retry of such a weighing is saved again.

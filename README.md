@@ -52,9 +52,14 @@ call $ann POST /boxes/MSCU1234566/accept '{"verified_kg":22000}'
 
 Bodies are JSON, masses are whole kilograms, and a session or a key is sent as a bearer token. An
 error is `{"error": CODE, "message": TEXT}`. A list of boxes, plans or stacks takes `?limit=` (50,
-and at most 200), and `?from=` with the `next` of the page before. **A weighbridge should send an
-`idempotency-key` header with each weighing,** so that for a day, a retry of one that was saved can't
-replace a newer one. A retry of one that wasn't saved still can (NOTES.md, question 8).
+and at most 200), and `?from=` with the `next` of the page before.
+
+**A weighbridge should send `weighed_at` with each weighing,** as in `2027-01-07T10:38:52Z`, and the
+same time with each retry. One that's earlier than the box's latest weighing gets 409 `superseded`
+and changes nothing, so it needn't be sent again. **The order is only as good as the weighbridges'
+clocks,** so keep them set. A time that's more than five minutes ahead of the server's gets 400. A
+weighing with no time is always saved, at the server's time, so a late one replaces a newer one. An
+`idempotency-key` header prevents that for a day, but only if the first try was saved.
 
 | Who | Route | Body, and what it does |
 |-|-|-|
@@ -68,7 +73,7 @@ replace a newer one. A retry of one that wasn't saved still can (NOTES.md, quest
 | | `POST /boxes/:number/accept` | `verified_kg`, which has to be the latest |
 | | `POST /boxes/:number/dispute` | The same, and an optional `reason` |
 | | `DELETE /boxes/:number` | Removes a booking that's in no stack. Once it's weighed, only a planner can |
-| Weighbridge | `POST /weighings` | `number`, `verified_kg` |
+| Weighbridge | `POST /weighings` | `number`, `verified_kg`, and an optional `weighed_at`, which becomes the weighing's `at` |
 | Planner | `POST /plans`, `GET /plans` | `vessel` |
 | | `GET /plans/:id`, `DELETE /plans/:id` | A plan has `is_accepted`, and its `failing` stacks |
 | | `GET /plans/:id/live` | A server-sent event named `changed`, at once and after each change to the plan or its stacks, or weighing of one of its boxes. Read the plan again at each |
@@ -98,7 +103,8 @@ These are also checked on every change:
 - Each change to a plan or to one of its stacks raises that plan's revision.
 - A booking's shipper and declared mass never change. Only a planner removes one that's been
   weighed, and its weighing and answer go with it.
-- Only a caller with a key sets a verified mass, and nobody puts a box back to unweighed.
+- Only a caller with a key sets a verified mass, and nobody puts a box back to unweighed. A box's
+  time of weighing never goes back, except to the server's own time.
 - Only a box's own shipper accepts or disputes its mass, and only if their account is marked as
   confirmed. While the verified mass stays the same, nobody clears an answer or changes an
   acceptance. An answer is never carried over to another mass.
@@ -114,9 +120,11 @@ These are also checked on every change:
 - Booking, answering or removing a booking changes no plan or stack. A change to a plan or its stacks
   by a planner changes no booking and no other plan. A new plan isn't accepted, and accepting one
   changes no stack.
-- A weighing of a booked box is never refused for what it does to a stack, nor a plan whose stacks
-  are all within their limits, nor a confirmed shipper's answer for their box's latest mass while
-  it's out of tolerance or disputed. A request can still fail in the library, as on a full disk.
+- A weighing that gives its time never replaces a later one. A weighing of a booked box is refused
+  only for that, or for a time over five minutes ahead, and never for what it does to a stack.
+- A plan whose stacks are all within their limits is never refused, nor a confirmed shipper's answer
+  for their box's latest mass while it's out of tolerance or disputed. A request can still fail in
+  the library, as on a full disk.
 - A plan's `failing` list has each of its stacks that's over its limit, once and with its mass and
   limit, and has nothing else. What the live feed watches is that plan's revision. Sending the event
   is only tested.

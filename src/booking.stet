@@ -24,6 +24,10 @@ pub data Booking {
 
 pub fn Booking.verified_kg(self) -> Kg? { @weighing?.verified_kg }
 
+pub fn Booking.was_weighed_after(self, time: Moment) -> Bool {
+  @weighing is some(latest) and latest.at > time
+}
+
 // What the box adds to a stack. Whether the shipper agrees with it makes no difference.
 pub fn Booking.counted_kg(self) -> Kg {
   claim if @weighing is some(latest) {

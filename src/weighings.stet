@@ -12,6 +12,9 @@ import ./mass { Kg, Tolerance }
 import ./planning
 import ./state { database, State }
 
+// How far a weighbridge's clock may be ahead of the server's.
+const max_clock_lead = 5m
+
 pub fn add_routes(edit router: http.Router<Text>) {
   // A device may hang up and never retry, so even a busy server finishes its write.
   for_devices = http.Options { caller_kinds: ["team_key"], slow: :finish }
@@ -44,7 +47,15 @@ fn weigh(device: SignedIn<Text>, request: Request, new: NewWeighing) -> Response
 
     NewWeighing { number, verified_kg, weighed_at } = new
     key_id = access.weighbridge_key(tx)
+    if weighed_at is some(given) and given > tx.now + max_clock_lead {
+      fail error.with_field(error.bad_request("is ahead of the server's clock"), "weighed_at")
+    }
+
     var booking = error.found(state.bookings.get(number))
+    if weighed_at is some(given) and booking.was_weighed_after(given) {
+      fail error.conflict("the box has been weighed since", code: "superseded")
+    }
+
     booking.weigh(Weighing { verified_kg, tolerance, key_id, at: weighed_at else tx.now })
     state.bookings.put(number, booking)
     planning.recheck_stacks(edit state, number, booking.counted_kg())

@@ -1,3 +1,4 @@
+import tasks
 import server/scenarios { TestClient, anonymous, kill, start }
 import ./terminal {
   admin, answer, book, confirmed, is_refusal, issue_key, new_plan, planner, put_stack, server_time,
@@ -108,6 +109,36 @@ test "a weighing with the same time or with none is saved, and a bad time is ref
     untimed = terminal.weigh(bridge, box, 20_100)
     expect untimed.status() == 201 and untimed.text_at("status") == "within_tolerance"
     expect is_refusal(weigh_at(bridge, box, 22_000, "{at}"), 409, "superseded")
+  })
+}
+
+test "a time may be five minutes ahead, in any zone, and counts to the microsecond" with scenarios {
+  with_server(() => {
+    (ann, bridge) = (sign_up("ann"), weighbridge())
+    _ = book(ann, "A", 10_000)
+    for malformed in ["", "2027-01-07", "2027-01-07T10:38:52", "2027-02-30T10:38:52Z"] {
+      expect weigh_at(bridge, "A", 1, malformed).status() == 400
+    }
+
+    expect weigh_at(bridge, "A", 1, "2027-01-07T12:38:52.000001+02:00").status() == 201
+    expect ann.get("/boxes/A").text_at("weighing.at") == "2027-01-07T10:38:52.000001Z"
+    expect is_refusal(weigh_at(bridge, "A", 1, "2027-01-07T10:38:52Z"), 409, "superseded")
+
+    expect weigh_at(bridge, "A", 1, "{server_time() + 5m + 1s}").status() == 400
+    expect weigh_at(bridge, "A", 1, "{server_time() + 5m}").status() == 201
+  })
+}
+
+test "when timed weighings race, the latest stands" with scenarios {
+  with_server(() => {
+    (ann, bridge) = (sign_up("ann"), weighbridge())
+    _ = book(ann, "A", 10_000)
+    began = server_time() - 1h
+    _ = simulate(only: [], () => {
+      tasks.map_index(3, i => weigh_at(bridge, "A", 10_000 + i, "{began + 1m * i}"))
+    })
+
+    expect ann.get("/boxes/A").int_at("weighing.verified_kg") == 10_002
   })
 }
 
