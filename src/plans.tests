@@ -55,6 +55,29 @@ test "a plan is accepted only once every stack is within its limit" with scenari
   })
 }
 
+test "a plan isn't accepted with a box in two of its stacks" with scenarios {
+  with_server(() => {
+    (ann, pat) = (sign_up("ann"), planner("pat"))
+    for number in ["A1", "B2"] { _ = book(ann, number, 10_000) }
+    plan = new_plan(pat, "Aurora")
+    expect put_stack(pat, plan, "01", 20_000, ["B2", "A1"]).status() == 200
+    expect put_stack(pat, plan, "02", 20_000, ["A1", "B2"]).status() == 200
+    refused = pat.post("{plan}/accept", "")
+    expect is_refusal(refused, 409, "stowed_twice") and not shows_accepted(pat.get(plan))
+    expect refused.text_at("message") == "box A1 is in more than one stack: 01, 02"
+
+    _ = put_stack(pat, plan, "02", 19_999, ["A1", "B2"])
+    expect is_refusal(pat.post("{plan}/accept", ""), 409, "over_limit")
+
+    _ = put_stack(pat, plan, "02", 19_999, [])
+    expect pat.post("{plan}/accept", "").status() == 200
+
+    second = new_plan(pat, "Borealis")
+    _ = put_stack(pat, second, "01", 20_000, ["A1"])
+    expect pat.post("{second}/accept", "").status() == 200 and shows_accepted(pat.get(plan))
+  })
+}
+
 test "an overload withdraws the acceptance, and only a planner restores it" with scenarios {
   with_server(() => {
     (pat, bridge) = (planner("pat"), weighbridge())
