@@ -153,6 +153,10 @@ fn Model.take_step(edit self, step: Step) -> Int {
     }
     :accept(ship) => {
       if not @plan(ship).failing.is_empty() { return 409 }
+      for crate in Crate.all {
+        if @stacks.count((key, stack) => key.0 == ship and stack.1.has(crate)) > 1 { return 409 }
+      }
+
       @accepted.add(ship)
       200
     }
@@ -427,4 +431,10 @@ test "each pair of times is put in order" with scenarios {
       :accept(:aurora),
     ]
   )
+}
+
+test "each way of filling two stacks is accepted or refused" with scenarios {
+  stow_in =
+    Row.all.map(row => Step.stow(:aurora, row, :for_both, each(false, true), each(false, true)))
+  expect_agreement(Opening.stowed.steps() + stow_in + [Step.accept(:aurora)])
 }

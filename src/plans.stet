@@ -129,11 +129,13 @@ fn watch(planner: Planner, edit out: http.Stream, request: Request, id: Str) {
 
 fn accept(planner: Planner, request: Request, id: Str) -> Response {
   database.write(request, planner.caller, (state, tx) => {
-    // A planner is refused exactly when the plan is missing, or has a stack that's over its limit.
+    // A planner is refused exactly when the plan is missing, has a stack that's over its limit, or
+    // has a box in two stacks.
     claim succeeds
       == (tx.role >= role.planner
         and (old state).plans.has(id)
-        and (old state).is_within_limits(id))
+        and (old state).is_within_limits(id)
+        and (old state).stows_each_once(id))
 
     // The stacks are accepted as they stand, and no other plan is.
     claim if succeeds {

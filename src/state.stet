@@ -153,6 +153,11 @@ pub State is saved_state.Stored {
     if not tx.skips_proof {
       proved require if before.has_current_stacks() { after.has_current_stacks() }
       proved require if before.has_sound_plans() { after.has_sound_plans() }
+
+      // This is said plan by plan, since saved data may have an accepted one that breaks it.
+      proved require every id: Text {
+        if after.accepts_double_stowage(id) { before.accepts_double_stowage(id) }
+      }
     }
   }
 }
@@ -270,6 +275,29 @@ pub spec fn State.is_within_limits(self, plan_id: Str) -> Bool {
       stack.slots.sum(slot => slot.kg) <= stack.limit_kg
     }
   }
+}
+
+// The plan is accepted, though it has a box in two of its stacks.
+spec fn State.accepts_double_stowage(self, id: Str) -> Bool {
+  @plans.row(id) is some(plan) and plan.is_accepted and not @stows_each_once(id)
+}
+
+pub spec fn State.stows_each_once(self, plan_id: Str) -> Bool {
+  every number: Text { not @stows_twice(plan_id, number) }
+}
+
+pub spec fn State.stows_twice(self, plan_id: Str, number: Str) -> Bool {
+  any one: StackKey, other: StackKey {
+    one != other
+      and one.0 == plan_id
+      and other.0 == plan_id
+      and @stows(one, number)
+      and @stows(other, number)
+  }
+}
+
+pub spec fn State.stows(self, key: StackKey, number: Str) -> Bool {
+  @stacks.row(key) is some(stack) and stack.has_box(number)
 }
 
 pub proof fn new_state_is_valid() {
