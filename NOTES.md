@@ -4,9 +4,6 @@
 
 1. **What are the floor and the percentage?** SPEC.md gives neither. They're settings, and default
    to 500 kg and 200 basis points. A box is judged by the ones in force when it was last weighed.
-2. **Can one box be in several stacks?** SPEC.md says "the stacks it's in", so it can, in one plan
-   or in several. It counts in full in each. The cost is that a box that's put in two stacks by
-   mistake isn't refused.
 3. **What settles a dispute?** SPEC.md doesn't say. Here it ends when the box is weighed again and
    the mass differs, or when the shipper accepts after all. Meanwhile stacks count the disputed mass.
 4. **Should an unweighed or disputed box hold up a plan?** SPEC.md's only condition is the limits,
@@ -45,12 +42,16 @@
 8. Only a planner makes or accepts a plan, or changes which stacks it has, their limits or their
    boxes. A weighing changes only their masses, and the acceptance of a plan that it overloads.
 9. A weighing that gives its time never replaces a later one.
+10. No plan becomes accepted with a box in two of its stacks.
 
 ## Other rules
 
 - Any change to a plan's stacks by a planner withdraws its acceptance, and so does a weighing that
   overloads one. Only a planner restores it, even if a later weighing mends the stack.
 - A stack that's over its limit can be saved. One that's exactly at its limit is within it.
+- A box can be saved in several stacks, of one plan or of several, and counts in full in each. A
+  plan that was saved as accepted with a box in two stacks stays so until something withdraws that.
+  Accepting it again gets `stowed_twice`, and changes nothing.
 - All planners share all plans, and the last one to save a stack wins. A plan with no stacks can be
   accepted.
 - A weighing is never refused for overloading a stack. One for a box that isn't booked gets 404, and

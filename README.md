@@ -77,7 +77,7 @@ weighing with no time is always saved, at the server's time, so a late one repla
 | Planner | `POST /plans`, `GET /plans` | `vessel` |
 | | `GET /plans/:id`, `DELETE /plans/:id` | A plan has `is_accepted`, and its `failing` stacks |
 | | `GET /plans/:id/live` | A server-sent event named `changed`, at once and after each change to the plan or its stacks, or weighing of one of its boxes. Read the plan again at each |
-| | `POST /plans/:id/accept` | 409 `over_limit` if any stack fails |
+| | `POST /plans/:id/accept` | 409 `over_limit` if any stack fails. Otherwise 409 `stowed_twice` if a box is in two of its stacks, with the lowest such number and its stacks in the message |
 | | `PUT /plans/:id/stacks/:name` | `limit_kg`, and `boxes`, a list of numbers |
 | | `GET /plans/:id/stacks`, `GET` or `DELETE /plans/:id/stacks/:name` | A stack has its mass, and each box's mass and status |
 | Admin | `POST /keys`, `GET /keys`, `DELETE /keys/:id` | `label`, and the admin's `password`. The weighbridge's `key` is shown once |
@@ -109,6 +109,9 @@ These are also checked on every change:
   confirmed. While the verified mass stays the same, nobody clears an answer or changes an
   acceptance. An answer is never carried over to another mass.
 
+It's proved too, for every route, that no plan becomes accepted with a box in two of its stacks, and
+that an accepted plan never gets its first such box. Only the route that accepts a plan checks that.
+
 **Proved of today's routes,** from the request as it was parsed to the rows that are saved or read:
 
 - A weighed box has the status `within_tolerance` exactly when SPEC.md's rule says so, for the floor
@@ -122,9 +125,11 @@ These are also checked on every change:
   changes no stack.
 - A weighing that gives its time never replaces a later one. A weighing of a booked box is refused
   only for that, or for a time over five minutes ahead, and never for what it does to a stack.
-- A plan whose stacks are all within their limits is never refused, nor a confirmed shipper's answer
-  for their box's latest mass while it's out of tolerance or disputed. A request can still fail in
-  the library, as on a full disk.
+- A plan is never refused if its stacks are all within their limits and share no box, nor is a
+  confirmed shipper's answer for their box's latest mass while it's out of tolerance or disputed. A
+  request can still fail in the library, as on a full disk.
+- The box that's found in two stacks is the lowest such number. The message that names it and its
+  stacks is only tested.
 - A plan's `failing` list has each of its stacks that's over its limit, once and with its mass and
   limit, and has nothing else. What the live feed watches is that plan's revision. Sending the event
   is only tested.
@@ -151,5 +156,5 @@ too, but not timing, and trusts each handler to pass on its real caller and to a
   outsider's replies have to be the same (src/access.tests).
 - That watchers are told at once when a stack fails, in each plan that has the box.
 - Races, crashes and a failing disk, in simulation.
-- On the built server, the largest plan, and that weighbridges and planners can go on working once
+- On the built server, the largest plans, and that weighbridges and planners can go on working once
   strangers have filled the memory with bookings.

@@ -55,7 +55,10 @@ pub fn remove_stack(edit state: State, plan_id: Str, name: Str) {
 }
 
 pub fn accept(edit state: State, plan_id: Str) -> Plan {
-  claim succeeds == ((old state).plans.has(plan_id) and (old state).is_within_limits(plan_id))
+  claim succeeds
+    == ((old state).plans.has(plan_id)
+      and (old state).is_within_limits(plan_id)
+      and (old state).stows_each_once(plan_id))
   claim if succeeds {
     result.is_accepted and state.plans.row(plan_id) == some(result)
   }
@@ -66,10 +69,59 @@ pub fn accept(edit state: State, plan_id: Str) -> Plan {
     fail error.conflict("stacks over their limit: {failing}", code: "over_limit")
   }
 
+  if lowest_stowed_twice(state, plan_id) is some(number) {
+    names = state.stacks.all_with_key(it => it.box, number).under(plan_id).keys().map(key => key.1)
+    fail error.with_sentence(
+      error.conflict("a box is in more than one stack", code: "stowed_twice"),
+      `box {number} is in more than one stack: {stacks}`,
+      [("number", number), ("stacks", names.join(", "))],
+    )
+  }
+
   plan.is_accepted = true
   plan.revision += 1
   state.plans.put(plan_id, plan)
   plan
+}
+
+// Returns the lowest number, in byte order, of a box that's in two of the plan's stacks.
+fn lowest_stowed_twice(state: State, plan_id: Str) -> Text? {
+  claim (result is none) == state.stows_each_once(plan_id)
+  claim if result is some(lowest) {
+    state.stows_twice(plan_id, lowest) and every number: Text {
+      if state.stows_twice(plan_id, number) { not number < lowest }
+    }
+  }
+
+  var seen = Set<Text>(), repeated = Set<Text>()
+  keys = state.stacks.keys_in(:under(plan_id))
+  for done, key in keys {
+    invariant every number: Text {
+      seen.has(number) == any at in 0..done { state.stows(keys[at], number) }
+    }
+
+    invariant every number: Text {
+      repeated.has(number) == any j in 0..done {
+        state.stows(keys[j], number) and any i in 0..j { state.stows(keys[i], number) }
+      }
+    }
+
+    stack = state.stacks.get(key) else panic("the table has just listed it")
+    numbers = stack.numbers()
+    prove every number: Text { numbers.has(number) == state.stows(key, number) }
+    repeated.add_all(numbers.intersection(seen))
+    seen.add_all(numbers)
+  }
+
+  prove every number: Text {
+    if repeated.has(number) { state.stows_twice(plan_id, number) }
+  }
+
+  prove every number: Text {
+    if state.stows_twice(plan_id, number) { repeated.has(number) }
+  }
+
+  repeated.keys().min()
 }
 
 // Records that one of the plan's stacks has changed.

@@ -17,7 +17,7 @@ pub fn add_routes(edit router: http.Router<Text>) {
   router.read("GET /plans", list)
   router.read("GET /plans/:id", show)
   router.stream("GET /plans/:id/live", watch)
-  router.write("POST /plans/:id/accept", accept)
+  router.with_errors(name_the_box, group => group.write("POST /plans/:id/accept", accept))
 
   // The largest plan takes over a second to delete, which is more than a change gets by default.
   router.with(http.Options { time_limit: 60s }, group => group.write("DELETE /plans/:id", delete))
@@ -148,6 +148,17 @@ fn accept(planner: Planner, request: Request, id: Str) -> Response {
     plan = planning.accept(edit state, id)
     http.json_of(200, plan_view(state, id, plan))
   })
+}
+
+// An error's own message can't hold stored text, so `stowed_twice` brings its box and stacks in a
+// sentence.
+fn name_the_box(_: Request, refusal: error.Error) -> Response {
+  if refusal.client_code() != "stowed_twice" { fail refusal }
+
+  (sentence, values) = refusal.sentence() else panic("planning.accept gives it one")
+  var message = sentence
+  for (name, value) in values { message = message.replace("\{{name}}", value) }
+  http.json(409, json.object().put("error", "stowed_twice").put("message", message).finish())
 }
 
 fn delete(planner: Planner, request: Request, id: Str) -> Response {

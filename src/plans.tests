@@ -44,13 +44,14 @@ test "a plan is accepted only once every stack is within its limit" with scenari
   with_server(() => {
     pat = planner("pat")
     plan = stowed_plan(pat)
-    _ = put_stack(pat, plan, "02", 9_999, ["A"])
+    _ = book(pat, "B", 10_000)
+    _ = put_stack(pat, plan, "02", 9_999, ["B"])
     expect is_refusal(pat.post("{plan}/accept", ""), 409, "over_limit")
     expect pat.get(plan).json_at("failing") == `[{"name":"02","mass_kg":10000,"limit_kg":9999}]`
     expect pat.get("/plans").int_at("plans.0.failing_count") == 1
     expect not shows_accepted(pat.get(plan))
 
-    _ = put_stack(pat, plan, "02", 10_000, ["A"])
+    _ = put_stack(pat, plan, "02", 10_000, ["B"])
     expect shows_accepted(pat.post("{plan}/accept", "")) and shows_accepted(pat.get(plan))
   })
 }
@@ -75,6 +76,20 @@ test "a plan isn't accepted with a box in two of its stacks" with scenarios {
     second = new_plan(pat, "Borealis")
     _ = put_stack(pat, second, "01", 20_000, ["A1"])
     expect pat.post("{second}/accept", "").status() == 200 and shows_accepted(pat.get(plan))
+  })
+}
+
+test "the refusal names the lowest box in byte order, and all its stacks in that plan alone"
+    with scenarios {
+  with_server(() => {
+    pat = planner("pat")
+    for number in ["1", "A10", "A9"] { _ = book(pat, number, 1) }
+    (plan, other) = (new_plan(pat, "Aurora"), new_plan(pat, "Borealis"))
+    for name in ["x", "y"] { _ = put_stack(pat, other, name, 9, ["1", "A10"]) }
+    _ = put_stack(pat, plan, "a", 9, ["A9", "1"])
+    for name in ["d", "b", "c"] { _ = put_stack(pat, plan, name, 9, ["A9", "A10"]) }
+    expect pat.post("{plan}/accept", "").text_at("message")
+      == "box A10 is in more than one stack: b, c, d"
   })
 }
 
@@ -113,6 +128,7 @@ test "an edit withdraws the acceptance" with scenarios {
 test "whatever fails or races, a saved overload is in every stack and the plan isn't accepted"
     with scenarios {
   set_time_limit(120s)
+  name = each("01", "02")  // The box is stowed again where it is, or in a second stack.
   with_server(() => {
     (pat, bridge) = (planner("pat"), weighbridge().with_header("idempotency-key", "ticket-1"))
     plan = stowed_plan(pat)
@@ -120,7 +136,7 @@ test "whatever fails or races, a saved overload is in every stack and the plan i
       () => tasks.all(
         () => weigh(bridge, "A", 12_000),
         () => pat.post("{plan}/accept", ""),
-        () => put_stack(pat, plan, "02", 10_100, ["A"]),
+        () => put_stack(pat, plan, name, 10_100, ["A"]),
       )
     )
 
@@ -171,8 +187,8 @@ test "a weighing reaches the watchers of each plan that has its box" with scenar
   with_server(() => {
     (pat, sam, bridge) = (planner("pat"), planner("sam"), weighbridge())
     (tight, roomy) = (stowed_plan(pat), new_plan(sam, "Borealis"))
-    for name in ["01", "02"] { _ = put_stack(sam, roomy, name, 12_000, ["A"]) }
-    for plan in [tight, roomy] { _ = pat.post("{plan}/accept", "") }
+    _ = put_stack(sam, roomy, "01", 12_000, ["A"])
+    for plan in [tight, roomy] { expect shows_accepted(pat.post("{plan}/accept", "")) }
     watchers = [pat.stream("{tight}/live"), sam.stream("{roomy}/live")]
     expect_event(watchers)
 
@@ -185,7 +201,7 @@ test "a weighing reaches the watchers of each plan that has its box" with scenar
 
     _ = weigh(bridge, "A", 12_001)
     expect_event(watchers)
-    expect pat.get(tight).int_at("failing.size") == 1 and sam.get(roomy).int_at("failing.size") == 2
+    expect pat.get(tight).int_at("failing.size") == 1 and sam.get(roomy).int_at("failing.size") == 1
     expect not shows_accepted(sam.get(roomy))
   })
 }

@@ -3,6 +3,7 @@
 
 import ./booking { Answer, Weighing }
 import ./mass { Kg, Tolerance }
+import ./planning
 import ./stowage { LimitKg }
 
 const anns_booking = Booking { shipper_id: "ann", declared_kg: 10_000 }
@@ -247,6 +248,18 @@ test "an accepted plan has no failing stack" {
   overloaded.stacks.put(("p", "01"), stack_of_a(10_000, 9_999))
   expect broken_rule("pat", overloaded, state => state.plans.put("p", accepted_plan)) == rule
   expect broken_rule("pat", accepted, state => add_stack(edit state, stack_of_a(10_000, 1))) == rule
+}
+
+// The rule against accepting such a plan is proved and never run, so no test can break it.
+test "a plan that was saved as accepted with a box in two stacks stays so when the box is weighed" {
+  var before = stowed()
+  add_stack(edit before, stack_of_a(10_000, 10_000))
+  before.plans.put("p", accepted_plan)
+  expect broken_rule("key:1", before, state => {
+    state.bookings.put("A", weighed(9_000))
+    planning.recheck_stacks(edit state, "A", 9_000)
+    expect state.plans.get("p")?.is_accepted == some(true)
+  }) == ""
 }
 
 test "a stack changes only along with its plan's revision" {

@@ -1,4 +1,4 @@
-// Runs the built server with the largest plan that the limits allow, on real sockets and files.
+// Runs the built server with the largest plans that the limits allow, on real sockets and files.
 import exec
 import json { Json }
 import web
@@ -6,39 +6,68 @@ import ./built { in_parallel }
 
 const stack_count = 5_000
 const boxes_per_stack = 50
-const stacks_per_box = 100
-const box_count = stack_count * boxes_per_stack / stacks_per_box
+const bookings_per_shipper = 50_000
 const box_kg = 999_999
 
 data FailingStack { mass_kg: Int }
 data Plan is Json { id: Text, is_accepted: Bool, failing: List<FailingStack> }
 data Stack { mass_kg: Int }
 data Stacks is Json { stacks: List<Stack> }
+data Refusal is Json { message: Text }
 
-// Fills each stack exactly to its limit.
-fn fill(boss: web.Client, plan_id: Str) {
-  in_parallel(box_count, i => {
-    booking = json.object().put("number", "BOX{i}").put("declared_kg", box_kg).finish()
-    _ = boss.post("/boxes", :json(booking))
+// A full plan's boxes, whose numbers begin with `prefix`.
+data Cargo { prefix: Text, stacks_per_box: Int }
+
+fn Cargo.box_count(self) -> Int { stack_count * boxes_per_stack / @stacks_per_box }
+
+fn stack_name(i: Int) -> Text { i.zero_pad(40) }
+
+// Makes a plan, fills each stack exactly to its limit, and returns the plan's id.
+fn fill(boss: web.Client, cargo: Cargo) -> Text {
+  box_count = cargo.box_count()
+  shippers = List.filled_by(box_count.ceil_div(bookings_per_shipper), i => {
+    built.sign_up("{cargo.prefix}{i}")
   })
 
+  in_parallel(box_count, i => {
+    booking = json.object().put("number", "{cargo.prefix}{i}").put("declared_kg", box_kg).finish()
+    _ = shippers[i / bookings_per_shipper].post("/boxes", :json(booking))
+  })
+
+  id = boss.post_json<Plan>("/plans", `{"vessel":"Aurora"}`).id
   in_parallel(stack_count, i => {
-    boxes = List.filled_by(boxes_per_stack, tier => "BOX{(i * boxes_per_stack + tier) % box_count}")
+    boxes = List.filled_by(boxes_per_stack, tier => {
+      "{cargo.prefix}{(i * boxes_per_stack + tier) % box_count}"
+    })
+
     stack = json.object().put("limit_kg", boxes_per_stack * box_kg).put("boxes", boxes).finish()
-    _ = boss.request("/plans/{plan_id}/stacks/{i}", web.Request {
+    _ = boss.request("/plans/{id}/stacks/{stack_name(i)}", web.Request {
       method: "PUT",
       body: :json(stack),
     })
   })
+
+  id
 }
 
 // Finds one box of each stack a kilogram too heavy.
-fn overload(bridge: web.Client) {
-  in_parallel(box_count / boxes_per_stack, i => {
-    weighing =
-      json.object().put("number", "BOX{i * boxes_per_stack}").put("verified_kg", box_kg + 1)
+fn overload(bridge: web.Client, cargo: Cargo) {
+  in_parallel(cargo.box_count() / boxes_per_stack, i => {
+    number = "{cargo.prefix}{i * boxes_per_stack}"
+    weighing = json.object().put("number", number).put("verified_kg", box_kg + 1)
     _ = bridge.post("/weighings", :json(weighing.finish()))
   })
+}
+
+fn expect_stowed_twice(boss: web.Client, id: Str, cargo: Cargo) {
+  reply = boss.send("/plans/{id}/accept", web.Request { method: "POST" })
+  :response(refused) = reply else panic("there's no reply")
+  step = stack_count / cargo.stacks_per_box
+  names = List.filled_by(cargo.stacks_per_box, i => stack_name(i * step)).join(", ")
+  expected = "box {cargo.prefix}0 is in more than one stack: {names}"
+  if refused.status != 409 or json.decode<Refusal>(refused.body).message != expected {
+    panic("the refusal doesn't name the box and all its stacks")
+  }
 }
 
 fn main() {
@@ -46,20 +75,31 @@ fn main() {
   boss = built.admin()
   bridge = built.weighbridge(boss)
 
-  id = boss.post_json<Plan>("/plans", `{"vessel":"Aurora"}`).id
-  fill(boss, id)
-  if not boss.post_json<Plan>("/plans/{id}/accept", `{}`).is_accepted { panic("it's not accepted") }
-  overload(bridge)
+  // The first plan has the most boxes, and the second has each in the most stacks.
+  single = Cargo { prefix: "ONE", stacks_per_box: 1 }
+  repeated = Cargo { prefix: "BOX", stacks_per_box: 100 }
+  (sound, unsound) = (fill(boss, single), fill(boss, repeated))
+  if not boss.post_json<Plan>("/plans/{sound}/accept", `{}`).is_accepted {
+    panic("it's not accepted")
+  }
+
+  expect_stowed_twice(boss, unsound, repeated)
+  for cargo in [single, repeated] { overload(bridge, cargo) }
 
   // The weighings are really on the disk.
   _ = exec.stop(server, :kill, 0s)
   server = built.start()
-  plan = boss.get_json<Plan>("/plans/{id}")
-  overloaded = plan.failing.count(stack => stack.mass_kg == boxes_per_stack * box_kg + 1)
-  if plan.is_accepted or overloaded != stack_count { panic("an overload is lost") }
-  if boss.get_json<Stacks>("/plans/{id}/stacks?limit=200").stacks.is_empty() { panic("no stacks") }
+  for id in [sound, unsound] {
+    plan = boss.get_json<Plan>("/plans/{id}")
+    overloaded = plan.failing.count(stack => stack.mass_kg == boxes_per_stack * box_kg + 1)
+    if plan.is_accepted or overloaded != stack_count { panic("an overload is lost") }
+    if boss.get_json<Stacks>("/plans/{id}/stacks?limit=200").stacks.is_empty() {
+      panic("no stacks")
+    }
 
-  _ = boss.request("/plans/{id}", web.Request { method: "DELETE" })
+    _ = boss.request("/plans/{id}", web.Request { method: "DELETE" })
+  }
+
   _ = boss.request("/boxes/BOX0", web.Request { method: "DELETE" })
   if exec.stop(server, :term, 10s) is not :exited(0) { panic("the server didn't stop cleanly") }
 }
