@@ -18,7 +18,7 @@ pub fn with_server(scene: fn()) {
 
 pub fn address_of(name: Str) -> Text { "{name}@example.com" }
 
-fn login_of(name: Str) -> Text {
+pub fn login_of(name: Str) -> Text {
   json.object().put("name", address_of(name)).put("password", "{name} password").finish()
 }
 
@@ -72,6 +72,10 @@ pub fn planner(name: Str) -> TestClient {
   member = confirmed(name)
   expect appoint(admin(), name).status() == 200
   member
+}
+
+pub fn bar(boss: TestClient, name: Str) -> Reply {
+  boss.post("/barred", json.object().put("address", address_of(name)).finish())
 }
 
 pub fn issue_key(boss: TestClient, label: Str) -> Reply {
