@@ -2,10 +2,10 @@
 // calls none of the server's code. The masses, tolerances and limits are few, and lie on each side
 // of the boundaries.
 import json { Json }
-import server/scenarios { OpenStream, TestClient, kill, start }
+import server/scenarios { OpenStream, TestClient, anonymous, kill, start }
 import ./terminal {
-  address_of, answer, book, confirmed, new_plan, planner, put_stack, server_time, weigh, weigh_at,
-  weighbridge, with_server,
+  address_of, admin, answer, bar, log_in, login_of, book, confirmed, new_plan, planner, put_stack,
+  server_time, weigh, weigh_at, weighbridge, with_server,
 }
 
 // Pat is a planner, and may book boxes too.
@@ -69,6 +69,8 @@ type Step =
   | accept(Ship)
   | replace_plan(Ship)
   | restart(Setting)
+  | bar(Person)
+  | lift(Person)
 
 // ## The model
 
@@ -94,10 +96,16 @@ type Model {
   boxes: Map<Crate, Booked> = Map(),
   stacks: Map<(Ship, Row), (Int, List<Crate>)> = Map(),
   accepted: Set<Ship> = Set(),
+  barred: Set<Person> = Set(),
 }
 
 // Takes the step, and returns the status that the server should reply with.
 fn Model.take_step(edit self, step: Step) -> Int {
+  if step is :book(caller, _, _) | :remove(caller, _) | :answer(caller, _, _)
+      and @barred.has(caller) {
+    return 401
+  }
+
   match step {
     :book(shipper, crate, load) => {
       if @boxes.has(crate) { return 409 }
@@ -168,6 +176,24 @@ fn Model.take_step(edit self, step: Step) -> Int {
     :restart(setting) => {
       @setting = setting
       200
+    }
+    :bar(person) => {
+      if person is :pat { return 409 }
+      @barred.add(person)
+      for crate in Crate.all {
+        booked = @boxes.get(crate) else continue
+        is_stowed = @stacks.any((_, stack) => stack.1.has(crate))
+        if booked.shipper == person and booked.verified_kg is none and not is_stowed {
+          _ = @boxes.swap_remove(crate)
+        }
+      }
+
+      200
+    }
+    :lift(person) => {
+      if not @barred.has(person) { return 404 }
+      _ = @barred.swap_remove(person)
+      204
     }
   }
 }
@@ -246,10 +272,12 @@ fn Model.plan(self, ship: Ship) -> PlanPage {
 
 // ## The server
 
-// `people` has a client for each Person. `plans` and `watchers` have a path and a stream for each
-// Ship.
+// `people` and `ids` have a client and an account's id for each Person. `plans` and `watchers` have
+// a path and a stream for each Ship.
 type Clients {
   people: List<TestClient>,
+  ids: List<Text>,
+  boss: TestClient,
   bridge: TestClient,
   plans: List<Text>,
   began: Moment,
@@ -301,6 +329,12 @@ fn Clients.take_step(edit self, step: Step, model: Model) -> Int {
       @watch()
       pat.get("/healthz")
     }
+    :bar(person) => bar(@boss, person.name)
+    :lift(person) => {
+      lifted = @boss.delete("/barred/{@ids[Int(person)]}")
+      if lifted.status() == 204 { @people[Int(person)] = log_in(person.name) }
+      lifted
+    }
   }
 
   Int(reply.status())
@@ -309,6 +343,11 @@ fn Clients.take_step(edit self, step: Step, model: Model) -> Int {
 fn Clients.expect_to_show(self, model: Model) {
   for person in Person.all {
     (client, boxes) = (@people[Int(person)], model.boxes_for(person))
+    if model.barred.has(person) {
+      expect client.get("/boxes").status() == 401
+      continue
+    }
+
     expect json.decode<BoxesPage>(client.get("/boxes").body).boxes == boxes
     expect json.decode<BoxesPage>(client.get("/boxes?status=out_of_tolerance").body).boxes
       == boxes.filter(shown => shown.status == "out_of_tolerance")
@@ -335,6 +374,10 @@ fn expect_agreement(steps: [Step]) {
     plans = Ship.all.map(ship => new_plan(pat, ship.name))
     var clients = Clients {
       people: [ann, bo, pat],
+      ids: Person.all.map(
+        person => anonymous().post("/login", login_of(person.name)).text_at("id")
+      ),
+      boss: admin(),
       bridge: weighbridge(),
       plans,
       began: server_time(),
@@ -437,4 +480,21 @@ test "each way of filling two stacks is accepted or refused" with scenarios {
   stow_in =
     Row.all.map(row => Step.stow(:aurora, row, :for_both, each(false, true), each(false, true)))
   expect_agreement(Opening.stowed.steps() + stow_in + [Step.accept(:aurora)])
+}
+
+test "a bar is the same whatever has become of the boxes, and so is lifting it" with scenarios {
+  (opening, person) = (each(Opening.all), each(Person.all))
+  expect_agreement(
+    opening.steps() + [
+      Step.bar(person),
+      :answer(person, :a, :accept),
+      :remove(person, :b),
+      :book(person, :a, :heavy),
+      :unstow(:aurora, :aft),
+      :bar(person),
+      :weigh(:b, :past_share, :untimed),
+      :lift(person),
+      :book(person, :a, :heavy),
+    ]
+  )
 }

@@ -26,3 +26,6 @@ pub fn has_confirmed_address(tx: Tx) -> Bool {
 
   tx.members.get(tx.user_id) is some(member) and not member.unconfirmed
 }
+
+// Whether a change is made by a member whom the admin has barred. The library calls that disabled.
+pub fn is_barred(tx: Tx) -> Bool { tx.members.get(tx.user_id)?.disabled == some(true) }

@@ -78,6 +78,13 @@ pub State is saved_state.Stored {
   fn rules(before: State, after: State, edit tx: Tx) {
     State { bookings, plans, stacks } = after  // A new table won't compile until it's listed here.
 
+    // The library refuses such a caller first, which a proof can't see.
+    is_let_in = not role.is_barred(tx)
+      or (bookings.all_changes(before.bookings, (_, _, _) => false)
+        and plans.all_changes(before.plans, (_, _, _) => false)
+        and stacks.all_changes(before.stacks, (_, _, _) => false))
+    tx.guard_rule("a barred account changes nothing", is_let_in)
+
     as_declared = bookings.all_changes(before.bookings, (_, was, now) => may_declare(tx, was, now))
     kept_as_declared = tx.keeps_rule("a booking stays as its shipper declared it", as_declared)
     proved require kept_as_declared
@@ -148,8 +155,8 @@ pub State is saved_state.Stored {
     kept_is_revised = tx.keeps_rule("each change to a plan raises its revision", is_revised)
     proved require kept_is_revised
 
-    // The two `guard_rule`s above look only at the rows that changed. These say what holds of all
-    // the rows, and are proved of every route. A new store starts out that way.
+    // The two `guard_rule`s on stacks and plans look only at the rows that changed. These say what
+    // holds of all the rows, and are proved of every route. A new store starts out that way.
     if not tx.skips_proof {
       proved require if before.has_current_stacks() { after.has_current_stacks() }
       proved require if before.has_sound_plans() { after.has_sound_plans() }

@@ -32,6 +32,23 @@ fn broken_rule(
   if tx.broken_rule is some(failure) { "{failure.text()}" } else { "" }
 }
 
+test "a barred account changes nothing" {
+  var tx = saved_state.fake_tx("", Moment.epoch())
+  id = members.add_account(edit tx, "eve@example.com", members.no_password(), database).id
+  is_barred = each(false, true)
+  if is_barred {
+    members.disable(edit tx, id, members.allowed_by_app(), database)
+  }
+
+  saved_state.act_as(edit tx, id)
+
+  (empty, booked) = (State {}, with_booking(Booking { ..anns_booking, shipper_id: id }))
+  (before, after) = each((empty, booked), (booked, empty))
+  saved_state.run_rules(before, after, edit tx)
+  expect tx.broken_rule.map(failure => "{failure.text()}")
+    == if is_barred { some("a barred account changes nothing") } else { none }
+}
+
 test "a booking stays as its shipper declared it" {
   rule = "a booking stays as its shipper declared it"
   expect broken_rule("ann", state => state.bookings.insert("B", anns_booking)) == ""
