@@ -2,27 +2,14 @@
 
 ## Open questions
 
-1. **What are the floor and the percentage?** SPEC.md gives neither. They're settings, and default
-   to 500 kg and 200 basis points. A box is judged by the ones in force when it was last weighed.
-3. **What settles a dispute?** SPEC.md doesn't say. Here it ends when the box is weighed again and
-   the mass differs, or when the shipper accepts after all. Meanwhile stacks count the disputed mass.
-4. **Should an unweighed or disputed box hold up a plan?** SPEC.md's only condition is the limits,
-   so it doesn't. Planners see each box's status in its stack, and nothing here records loading.
-   So a shipper can cancel just before the weighing, book again, and be stowed at the declared mass.
-5. **Is a code needed for each answer?** Here an address is confirmed once, and stays confirmed.
-6. **How long must records be kept?** Only a box's latest weighing is kept. Container numbers are
-   used again, so a planner removes a booking once the box has left, and that keeps no record, even
-   of a dispute. Until then, the box's next shipper is refused, and its next weighing goes to the old
-   booking, where the old shipper sees it and it clears their answer.
-7. **Who may be a shipper?** Anyone who signs up. So a stranger can book a number first, and the
-   real shipper is refused until a planner removes that booking, which the stranger can make again.
-   Strangers can also fill the memory, with as few as 1,300 bookings a MB, and then nobody can book.
-   Nothing bars an account, or removes its bookings together. The alternative is for the terminal
-   to approve each shipper.
-9. **Who removes an admin?** Nobody can. Starting with a new `ADMIN_EMAIL` adds a second admin, and
+1. **Must a bar be one change even when the memory is full?** The ticket asks for both, but removing
+   50,000 bookings at once takes about 45 MB, and a full server lets one request use only about a
+   seventieth of its limit. So a bar that wouldn't fit is saved in batches, the first of which bars
+   the account. At `STET_MEMORY=120M` that's one of over about 800 bookings, and from about 8 GB it's
+   none. A crash between batches leaves bookings for the next bar to remove. The alternative is to
+   refuse such a bar, and have the operator restart with more memory.
+2. **Who removes an admin?** Nobody can. Starting with a new `ADMIN_EMAIL` adds a second admin, and
    the first keeps every right.
-10. **Must a planner have seen what they accept?** Here a plan is accepted as it stands, even if
-    another planner has just changed it. The alternative is to name the revision that they saw.
 
 ## Rules that must always hold
 
@@ -43,9 +30,26 @@
    boxes. A weighing changes only their masses, and the acceptance of a plan that it overloads.
 9. A weighing that gives its time never replaces a later one.
 10. No plan becomes accepted with a box in two of its stacks.
+11. A barred account changes nothing, and a bar never removes a box that's weighed, stowed or
+    someone else's.
 
 ## Other rules
 
+- A box is judged by the floor and the percentage that were in force when it was last weighed.
+- A dispute ends when the box is weighed again and the mass differs, or when the shipper accepts
+  after all. Meanwhile stacks count the disputed mass.
+- An unweighed or disputed box doesn't hold up a plan. So a shipper can cancel just before the
+  weighing, book again, and be stowed at the declared mass.
+- A plan is accepted as it stands, even if another planner has just changed it.
+- An address is confirmed once, and stays confirmed. An answer needs no new code.
+- Only a box's latest weighing is kept. A planner removes a booking once the box has left, and that
+  keeps no record, even of a dispute. Until then, the box's next shipper is refused, and its next
+  weighing goes to the old booking, where the old shipper sees it and it clears their answer.
+- Anyone who signs up is a shipper. So a stranger can take a number first, or fill the memory with as
+  few as 1,300 bookings a MB, until the admin bars them.
+- A barred account can't reset its password: no code is mailed, and an earlier one stops working. Its
+  address stays taken, so if a stranger used someone else's, lift the bar for its owner to reset it.
+- A barred account can't answer for the boxes that it keeps. Lifting a bar restores no session.
 - Any change to a plan's stacks by a planner withdraws its acceptance, and so does a weighing that
   overloads one. Only a planner restores it, even if a later weighing mends the stack.
 - A stack that's over its limit can be saved. One that's exactly at its limit is within it.
@@ -79,4 +83,5 @@
 - A box's mass is 1 to 1,000,000 kg, and a stack's limit is 0 to 100,000,000 kg. A vessel's name may
   have 100 characters, and a dispute's reason 500.
 - A shipper may have 50,000 bookings, a plan 5,000 stacks, a stack 50 boxes, and a box 100 stacks.
-  Deleting a plan of that size holds up other writes, even weighings, for a second or two.
+  Deleting a plan of that size holds up other writes, even weighings, for a second or two, and
+  barring that shipper does for about a second.

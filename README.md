@@ -81,10 +81,25 @@ weighing with no time is always saved, at the server's time, so a late one repla
 | | `PUT /plans/:id/stacks/:name` | `limit_kg`, and `boxes`, a list of numbers |
 | | `GET /plans/:id/stacks`, `GET` or `DELETE /plans/:id/stacks/:name` | A stack has its mass, and each box's mass and status |
 | Admin | `POST /keys`, `GET /keys`, `DELETE /keys/:id` | `label`, and the admin's `password`. The weighbridge's `key` is shown once |
-| | `POST /planners`, `GET /planners`, `DELETE /planners/:id` | The `address` of a member who has joined and confirmed it |
+| | `POST /planners`, `GET /planners`, `DELETE /planners/:id` | The `address` of a member who has joined and confirmed it. 409 `is_barred` if they're barred |
+| | `POST /barred` | An `address`, confirmed or not. Returns `id`, `address`, and the counts `removed` and `kept`. 409 `is_staff` for a planner or an admin |
+| | `GET /barred`, `DELETE /barred/:id` | Lists each `id` and `address` under `barred`, or lifts a bar, which restores no booking |
 
 A box's `status` is `awaiting_weighing`, `within_tolerance`, `out_of_tolerance`, `accepted` or
 `disputed`.
+
+## Barring an account
+
+A bar ends the account's sessions, and its logins get 403 until the bar is lifted. It removes each of
+the account's bookings that's unweighed and in no stack. The others stay, with their answers, and can
+still be weighed. Barring again removes any that have since qualified. The limits are these:
+
+- **A stranger can join again under another address.**
+- **A bar may not free all the memory that they used.** Their account and their kept bookings stay,
+  and so do their idempotency keys, for a day.
+- The bar and its removals are saved as one change, unless that wouldn't fit in the memory that's
+  left. Then the account is barred first, and the bookings go in batches before the reply. **If a bar
+  gets no 200, send it again,** since it may have been saved in part (NOTES.md, question 1).
 
 ## What's proved, and what isn't
 
@@ -130,6 +145,8 @@ that an accepted plan never gets its first such box. Only the route that accepts
   request can still fail in the library, as on a full disk.
 - The box that's found in two stacks is the lowest such number. The message that names it and its
   stacks is only tested.
+- A bar removes no booking that's weighed, stowed or someone else's, and changes no other booking,
+  plan or stack. Once it has succeeded, the account has no unweighed booking outside a stack.
 - A plan's `failing` list has each of its stacks that's over its limit, once and with its mass and
   limit, and has nothing else. What the live feed watches is that plan's revision. Sending the event
   is only tested.
@@ -143,18 +160,21 @@ too, but not timing, and trusts each handler to pass on its real caller and to a
 - Their list has only their own boxes, and doesn't depend on any plan. That its pages don't depend
   on other shippers' boxes is only tested.
 
+**Checked on every change, and not proved:** that a barred account changes no booking, plan or stack.
+
 **Only tested:**
 
 - That requests are read and replies are written correctly, that the tolerance is the one that was
   set, that lists leave nothing out, and that valid bookings, stacks and removals are accepted. A
   plain model with three people, two plans and three tolerances is compared with the server over
-  generated steps, which include removing a booking and booking its number again.
-- That it takes a mailed code to confirm an address, and that only the admin issues keys and
-  appoints planners.
+  generated steps, which include late weighings, bars, and booking a removed number again.
+- That it takes a mailed code to confirm an address, and that only the admin issues keys,
+  appoints planners and bars accounts. That a bar ends sessions and refuses logins, and its counts.
 - That a shipper is refused when they try to read a plan, and that no other route gives anything
   away. The whole server is run with and without a booking, a weighing, an answer or a plan, and an
   outsider's replies have to be the same (src/access.tests).
 - That watchers are told at once when a stack fails, in each plan that has the box.
 - Races, crashes and a failing disk, in simulation.
 - On the built server, the largest plans, and that weighbridges and planners can go on working once
-  strangers have filled the memory with bookings.
+  strangers have filled the memory with bookings. A bar on 50,000 bookings, with the memory full and
+  not. No test stops the server between a bar's batches.

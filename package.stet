@@ -9,6 +9,8 @@ limits src/main.stet
   may connect to $SMTP
   // This would let a change out of the proofs in State.rules.
   nobody may use saved_state.Tx.skip_proof
-  // So a route that's added for plans, stacks, keys or planners has to name a role.
+  // This finds a stranger by an address that they only typed, so it mustn't be used to grant a right.
+  only src/bars, src/planners may use members.Members.any_by_name
+  // So a route that's added for plans, stacks, keys, planners or bars has to name a role.
   only src/accounts, src/addresses, src/boxes, src/weighings may use http.SignedIn.admit, http.Anyone.admit
   nobody may use http.IfSignedIn.admit, http.MaybeStaff.admit, http.Visitor.admit

@@ -179,7 +179,7 @@ fn remove(caller: SignedIn<Text>, request: Request, number: BoxNumber) -> Respon
 
 fn remove_box(edit state: State, tx: Tx, number: Str) -> Response {
   access.permit_removal(state, tx, number)
-  if state.stacks.count_by(it => it.box, number) > 0 {
+  if state.is_stowed(number) {
     fail error.conflict("the box is in a stack", code: "in_a_stack")
   }
 

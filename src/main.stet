@@ -11,6 +11,7 @@ import server/members
 import server/saved_state
 import ./accounts
 import ./addresses
+import ./bars
 import ./boxes
 import ./mass { Tolerance }
 import ./planners
@@ -24,6 +25,7 @@ import ./weighings
 fn add_routes(edit router: http.Router<Text>) {
   accounts.add_routes(edit router)
   addresses.add_routes(edit router)
+  bars.add_routes(edit router)
   boxes.add_routes(edit router)
   planners.add_routes(edit router)
   plans.add_routes(edit router)

@@ -4,8 +4,8 @@ import server/access_test { Customer }
 import server/request_search
 import server/scenarios { as_user }
 import ./terminal {
-  admin, answer, book, confirmed, issue_key, log_in, new_plan, planner, put_stack, reset_password,
-  weigh, with_server,
+  admin, answer, bar, sign_up, book, confirmed, issue_key, log_in, new_plan, planner, put_stack,
+  reset_password, weigh, with_server,
 }
 
 // A customer is one shipper.
@@ -37,10 +37,13 @@ fn set_up_customer(name: Str) -> Customer {
   _ = book(shipper, unweighed, 10_000)
   _ = put_stack(pat, plan, "01", 21_000, [number, unweighed])
   _ = pat.post("{plan}/accept", "")
+
+  _ = book(sign_up("{name}-stranger"), "{name.upper_ascii()}3", 10_000)
+  _ = bar(boss, "{name}-stranger")
   Customer {
     people: [shipper],
     staff: [boss, pat, bridge],
-    staff_only: ["/keys/*", "/planners/*", "/plans/*", "/weighings"],
+    staff_only: ["/barred/*", "/keys/*", "/planners/*", "/plans/*", "/weighings"],
     leavers: [(spare, spare.new_request("POST", "/logout", ""))],
   }
 }

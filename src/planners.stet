@@ -20,6 +20,10 @@ data Appointment is Json { address: Text }
 // `by_name` finds only a confirmed address, so the role can't go to a stranger who typed it.
 fn appoint(admin: Admin, request: Request, sent: Appointment) -> Response {
   database.write(request, admin, (_, tx) => {
+    if tx.members.any_by_name(sent.address)?.disabled == some(true) {
+      fail error.conflict("that account is barred", code: "is_barred")
+    }
+
     member = tx.members.by_name(sent.address)
       else fail error.not_found("no member has confirmed that address")
     members.set_role(edit tx, member.id, role.planner, members.as_staff(admin), database)

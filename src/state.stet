@@ -58,6 +58,12 @@ pub fn State.failing_count(self, plan_id: Str) -> Int {
   @stacks.count_by(it => it.failing, plan_id)
 }
 
+pub fn State.is_stowed(self, number: Str) -> Bool {
+  claim result == any key: StackKey { @stows(key, number) }
+
+  @stacks.count_by(it => it.box, number) > 0
+}
+
 pub const database = saved_state.Database<State>.new()
 
 // A shipper may book before they confirm their address, so an unconfirmed one is allowed.

@@ -77,6 +77,8 @@ pub fn weighbridge(boss: web.Client) -> web.Client {
   client_with(issued.key)
 }
 
+pub data Bar is Json { id: Text, removed: Int, kept: Int }
+
 // Calls `step` with each number below `count`, from several clients at once.
 pub fn in_parallel(count: Int, step: concurrent fn(Int) fails error.Error) {
   _ = tasks.map_index(clients, client => for i in client..count by clients { step(i) })

@@ -1,5 +1,5 @@
 // Strangers book boxes until the built server's memory is full. The weighbridges and the planners
-// have to be able to go on working.
+// have to be able to go on working, and the admin has to be able to bar a stranger.
 import exec
 import json { Json }
 import tasks
@@ -10,6 +10,7 @@ import ./built { in_parallel }
 const memory_limit = "120M"
 
 const stranger_count = 20
+const bookings_per_shipper = 50_000
 
 // The library rations the idempotency keys of a caller who has 1,000, so the weighbridge passes
 // that number before the flood, as it would in a busy day.
@@ -41,7 +42,7 @@ fn weigh(bridge: web.Client, number: Str, kg: Int, key: Str) {
 // Books boxes until they've gone on being refused for lack of room.
 fn book_until_full(stranger: web.Client, prefix: Str, sends_keys: Bool) {
   var refusals = 0
-  for i in 0..50_000 {
+  for i in 0..bookings_per_shipper {
     key = "{i}"
     headers: List<(Str, Str)> = if sends_keys { [("idempotency-key", key)] } else { [] }
     request = web.Request { method: "POST", headers, body: :json(booking("{prefix}{i}")) }
@@ -77,6 +78,31 @@ fn overload(pat: web.Client, bridge: web.Client, number: Str) -> Text {
   id
 }
 
+// Eve's numbers are as long as they can be.
+fn eves_box(i: Int) -> Text { "E{i.zero_pad(19)}" }
+
+fn bar_eve(boss: web.Client) -> built.Bar {
+  reply = write(boss, "POST", "/barred", `{"address":"eve@example.com"}`, "bar-eve")
+  json.decode<built.Bar>(reply.body)
+}
+
+// Eve has a full quota, which is far more than one change can remove from a full server.
+fn expect_bar_to_work(pat: web.Client, bridge: web.Client) {
+  weigh(bridge, eves_box(0), 10_000, "eve")
+  id = pat.post_json<Plan>("/plans", `{"vessel":"Aurora"}`).id
+  stack = json.object().put("limit_kg", 10_000).put("boxes", [eves_box(25_000)]).finish()
+  _ = write(pat, "PUT", "/plans/{id}/stacks/01", stack, "eve")
+
+  boss = built.admin()
+  bar = bar_eve(boss)
+  if (bar.removed, bar.kept) != (bookings_per_shipper - 2, 2) { panic("the counts are wrong") }
+  for kept in [0, 25_000] { _ = pat.get("/boxes/{eves_box(kept)}") }
+  if bar_eve(boss) != bar { panic("a repeat gets another reply") }
+
+  _ = boss.request("/barred/{bar.id}", web.Request { method: "DELETE" })
+  _ = built.log_in("eve")
+}
+
 fn main() {
   server = built.start([exec.EnvVar { name: "STET_MEMORY", value: memory_limit }])
   boss = built.admin()
@@ -86,6 +112,8 @@ fn main() {
     weigh(bridge, "BOX{i}", 10_000, "first-BOX{i}")
   })
 
+  eve = built.sign_up("eve")
+  in_parallel(bookings_per_shipper, i => _ = eve.post("/boxes", :json(booking(eves_box(i)))))
   flood(List.filled_by(stranger_count, i => built.sign_up("stranger{i}")))
 
   _ = built.log_in("pat")
@@ -101,5 +129,6 @@ fn main() {
     }
   }
 
+  expect_bar_to_work(pat, bridge)
   if exec.stop(server, :term, 10s) is not :exited(0) { panic("the server didn't stop cleanly") }
 }

@@ -100,6 +100,10 @@ fn main() {
     _ = boss.request("/plans/{id}", web.Request { method: "DELETE" })
   }
 
+  // This shipper has a full quota, of which one box in each stack was weighed.
+  bar = boss.post_json<built.Bar>("/barred", `{"address":"ONE0@example.com"}`)
+  if (bar.removed, bar.kept) != (49_000, 1_000) { panic("the bar removed the wrong bookings") }
+
   _ = boss.request("/boxes/BOX0", web.Request { method: "DELETE" })
   if exec.stop(server, :term, 10s) is not :exited(0) { panic("the server didn't stop cleanly") }
 }
