@@ -25,3 +25,39 @@ test "a new admin replaces the old one, but a member who's named doesn't" with s
     expect new.get("/keys").status() == 200 and ann.get("/keys").status() == 403
   })
 }
+
+// Pat is a planner, Ann is a shipper, and the last two have no account until they're named.
+type Person = boss | pat | ann | second | third
+
+test "after any series of starts, the admin is the last one who was added, and nobody else" (
+  named: List<Person?>,
+) with scenarios {
+  set_time_limit(5m)
+  with_server(() => {
+    var clients = Map.of_pairs([
+      (Person.boss, admin()),
+      (Person.pat, planner("pat")),
+      (Person.ann, confirmed("ann")),
+    ])
+    var current = Person.boss
+    for choice in named {
+      if choice is some(person) {
+        restart_with_admin(person.name)
+        if not clients.has(person) {
+          expect clients[current].get("/boxes").status() == 401
+          for who in [current, person] { clients[who] = log_in(who.name) }
+          current = person
+        }
+      } else {
+        start(["ADMIN_EMAIL="])
+      }
+
+      // Nobody else's session has ended.
+      for person, client in clients {
+        expect client.get("/keys").status() == if person == current { 200 } else { 403 }
+        expect client.get("/plans").status()
+          == if person == current or person is :pat { 200 } else { 403 }
+      }
+    }
+  })
+}
