@@ -8,8 +8,6 @@
    the account. At `STET_MEMORY=120M` that's one of over about 800 bookings, and from about 8 GB it's
    none. A crash between batches leaves bookings for the next bar to remove. The alternative is to
    refuse such a bar, and have the operator restart with more memory.
-2. **Who removes an admin?** Nobody can. Starting with a new `ADMIN_EMAIL` adds a second admin, and
-   the first keeps every right.
 
 ## Rules that must always hold
 
@@ -71,6 +69,8 @@
 - A declared mass can't be edited. To correct one before the weighing, cancel and book again.
 - An address can't be changed, and an account can't be deleted. A shipper who mistyped their address
   joins again, and books again once the old bookings are removed.
+- Replacing the admin leaves the keys and the planners as they are, so check both if the old one can't
+  be trusted. It takes an address that has no account: naming a former admin doesn't restore them.
 - A code lasts for an hour. A password reset confirms the address too, and ends the old sessions.
 - A revoked key stops working at once, and its weighings stand. There may be 100 keys. Revoked ones
   stay listed, until a new key needs their room.

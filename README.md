@@ -13,7 +13,7 @@ weighing puts over their limit. NOTES.md has the open questions and the finer ru
 
 | Setting | Meaning |
 |-|-|
-| `ADMIN_EMAIL`, `ADMIN_PASSWORD` | The admin, who is added at the first start. A later start with a new address adds another |
+| `ADMIN_EMAIL`, `ADMIN_PASSWORD` | The admin, who is added if that address has no account. Any other admin then becomes a shipper, and is logged out. If it's unset, or names a member who isn't an admin, no role changes |
 | `SMTP`, `MAIL_FROM` | Required. The mail relay's `HOST:PORT`, or `log` to print mail instead, and the sender's address |
 | `SMTP_LOGIN` | `user:password@HOST`, if the relay needs it |
 | `TOLERANCE_FLOOR_KG`, `TOLERANCE_BASIS_POINTS` | The tolerance, by default 500 and 200 (2%) |
@@ -170,6 +170,7 @@ too, but not timing, and trusts each handler to pass on its real caller and to a
   generated steps, which include late weighings, bars, and booking a removed number again.
 - That it takes a mailed code to confirm an address, and that only the admin issues keys,
   appoints planners and bars accounts. That a bar ends sessions and refuses logins, and its counts.
+- That a start with a new admin leaves no other, over generated series of starts and with crashes.
 - That a shipper is refused when they try to read a plan, and that no other route gives anything
   away. The whole server is run with and without a booking, a weighing, an answer or a plan, and an
   outsider's replies have to be the same (src/access.tests).

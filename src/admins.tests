@@ -13,14 +13,14 @@ test "a new admin replaces the old one, but a member who's named doesn't" with s
     (boss, bridge, pat, ann) = (admin(), weighbridge(), planner("pat"), confirmed("ann"))
     _ = book(ann, "A1", 10_000)
 
-    restart_with_admin("new")
+    restart_with_admin("newcomer")
     expect boss.get("/boxes").status() == 401
     former = log_in("boss")
     for path in ["/keys", "/plans"] { expect former.get(path).status() == 403 }
     expect terminal.issue_key(former, "back door").status() == 403
     expect weigh(bridge, "A1", 10_000).status() == 201 and pat.get("/plans").status() == 200
 
-    new = log_in("new")
+    new = log_in("newcomer")
     restart_with_admin("ann")
     expect new.get("/keys").status() == 200 and ann.get("/keys").status() == 403
   })
@@ -59,5 +59,32 @@ test "after any series of starts, the admin is the last one who was added, and n
           == if person == current or person is :pat { 200 } else { 403 }
       }
     }
+  })
+}
+
+test "the new admin's address may be in any case" with scenarios {
+  with_server(() => {
+    boss = admin()
+    start(["ADMIN_EMAIL=Newcomer@Example.com", "ADMIN_PASSWORD=newcomer password"])
+    expect boss.get("/keys").status() == 401 and log_in("newcomer").get("/keys").status() == 200
+  })
+}
+
+test "the admin stays if the new one can't be added" with scenarios {
+  with_server(() => {
+    boss = admin()
+    start(["ADMIN_EMAIL=newcomer@example.com", "ADMIN_PASSWORD=short"])
+    expect boss.get("/keys").status() == 200
+  })
+}
+
+test "whatever fails as the admin is replaced, the next start finishes it" with scenarios {
+  set_time_limit(120s)
+  with_server(() => {
+    boss = admin()
+    simulate(() => restart_with_admin("newcomer"))
+    restart_with_admin("newcomer")
+    expect boss.get("/keys").status() == 401 and log_in("boss").get("/keys").status() == 403
+    expect log_in("newcomer").get("/keys").status() == 200
   })
 }

@@ -11,6 +11,7 @@ import server/members
 import server/saved_state
 import ./accounts
 import ./addresses
+import ./admins
 import ./bars
 import ./boxes
 import ./mass { Tolerance }
@@ -64,7 +65,7 @@ pub fn main() {
       settings.Given = settings.give(tolerance),
       settings.Given = settings.give(sender) {
     with saved_state.Store = database.open(store_options) {
-      members.add_admin_from_env("ADMIN_EMAIL", "ADMIN_PASSWORD", database, role: role.admin)
+      admins.install_from_env()
       cores.each(config.core_count(port), _ => {
         http.serve(
           host,
