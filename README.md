@@ -125,7 +125,7 @@ These are also checked on every change:
   acceptance. An answer is never carried over to another mass.
 
 It's proved too, for every route, that no plan becomes accepted with a box in two of its stacks, and
-that an accepted plan never gets its first such box. Only the route that accepts a plan checks that.
+that an accepted plan never gets its first such box. That isn't checked on every change.
 
 **Proved of today's routes,** from the request as it was parsed to the rows that are saved or read:
 

@@ -27,6 +27,9 @@ data Receipt is Json { id: Text, address: Text, removed: Int, kept: Int }
 // A bar and its removals are one change, unless memory is too short for that. Then the account is
 // barred in the first of several, and the reply waits for the last.
 fn impose(admin: Admin, request: Request, sent: NewBar) -> Response {
+  claim before bar_in_full(_, _, address, _, _) { address == sent.address }
+  claim before bar_in_part(_, address, _) { address == sent.address }
+
   var removed = 0
   loop {
     most = removals_that_fit()
@@ -134,14 +137,7 @@ fn remove_bookings(edit state: State, numbers: [Text]) {
       == if numbers.has(number) { none } else { (old state).bookings.row(number) }
   }
 
-  for done, removed in numbers {
-    invariant every number: Text {
-      state.bookings.row(number)
-        == if numbers[..done].has(number) { none } else { (old state).bookings.row(number) }
-    }
-
-    state.bookings.remove(removed)
-  }
+  for removed in numbers { state.bookings.remove(removed) }
 }
 
 // Every plan, stack and booking is as it was, except that the shipper's unused ones may be gone.

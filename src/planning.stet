@@ -96,6 +96,7 @@ fn lowest_stowed_twice(state: State, plan_id: Str) -> Text? {
   var seen = Set<Text>(), repeated = Set<Text>()
   keys = state.stacks.keys_in(:under(plan_id))
   for done, key in keys {
+    // `seen` has the boxes of the stacks so far, and `repeated` those that are in two of them.
     invariant every number: Text {
       seen.has(number) == any at in 0..done { state.stows(keys[at], number) }
     }
