@@ -78,6 +78,19 @@ fn overload(pat: web.Client, bridge: web.Client, number: Str) -> Text {
   id
 }
 
+// Fills a plan with 30,000 boxes, and returns its id.
+fn large_plan(pat: web.Client) -> Text {
+  id = pat.post_json<Plan>("/plans", `{"vessel":"Borealis"}`).id
+  in_parallel(600, i => {
+    boxes = List.filled_by(50, tier => "L{(i * 50 + tier).zero_pad(19)}")
+    for number in boxes { _ = pat.post("/boxes", :json(booking(number))) }
+    stack = json.object().put("limit_kg", 500_000).put("boxes", boxes).finish()
+    _ = pat.request("/plans/{id}/stacks/{i}", web.Request { method: "PUT", body: :json(stack) })
+  })
+
+  id
+}
+
 // Eve's numbers are as long as they can be.
 fn eves_box(i: Int) -> Text { "E{i.zero_pad(19)}" }
 
@@ -112,6 +125,7 @@ fn main() {
     weigh(bridge, "BOX{i}", 10_000, "first-BOX{i}")
   })
 
+  large = large_plan(pat)
   eve = built.sign_up("eve")
   in_parallel(bookings_per_shipper, i => _ = eve.post("/boxes", :json(booking(eves_box(i)))))
   flood(List.filled_by(stranger_count, i => built.sign_up("stranger{i}")))
@@ -129,6 +143,7 @@ fn main() {
     }
   }
 
+  _ = pat.post("/plans/{large}/accept", :empty)
   expect_bar_to_work(pat, bridge)
   if exec.stop(server, :term, 10s) is not :exited(0) { panic("the server didn't stop cleanly") }
 }
