@@ -5,9 +5,9 @@
 1. **Must a bar be one change even when the memory is full?** The ticket asks for both, but removing
    50,000 bookings at once takes about 45 MB, and a full server lets one request use only about a
    seventieth of its limit. So a bar that wouldn't fit is saved in batches, the first of which bars
-   the account. At `STET_MEMORY=120M` that's one of over about 800 bookings, and from about 8 GB it's
-   none. A crash between batches leaves bookings for the next bar to remove. The alternative is to
-   refuse such a bar, and have the operator restart with more memory.
+   the account. At `STET_MEMORY=120M` that's one of over about 800 bookings, and from about 8 GB
+   it's none. A crash between batches leaves bookings for the next bar to remove. The alternative is
+   to refuse such a bar, and have the operator restart with more memory.
 
 ## Rules that must always hold
 
@@ -43,10 +43,11 @@
 - Only a box's latest weighing is kept. A planner removes a booking once the box has left, and that
   keeps no record, even of a dispute. Until then, the box's next shipper is refused, and its next
   weighing goes to the old booking, where the old shipper sees it and it clears their answer.
-- Anyone who signs up is a shipper. So a stranger can take a number first, or fill the memory with as
-  few as 1,300 bookings a MB, until the admin bars them.
-- A barred account can't reset its password: no code is mailed, and an earlier one stops working. Its
-  address stays taken, so if a stranger used someone else's, lift the bar for its owner to reset it.
+- Anyone who signs up is a shipper. So a stranger can take a number first, or fill the memory with
+  as few as 1,300 bookings a MB, until the admin bars them.
+- A barred account can't reset its password: no code is mailed, and an earlier one stops working.
+  Its address stays taken, so if a stranger used someone else's, lift the bar for its owner to reset
+  it.
 - A barred account can't answer for the boxes that it keeps. Lifting a bar restores no session.
 - Any change to a plan's stacks by a planner withdraws its acceptance, and so does a weighing that
   overloads one. Only a planner restores it, even if a later weighing mends the stack.
@@ -69,8 +70,9 @@
 - A declared mass can't be edited. To correct one before the weighing, cancel and book again.
 - An address can't be changed, and an account can't be deleted. A shipper who mistyped their address
   joins again, and books again once the old bookings are removed.
-- Replacing the admin leaves the keys and the planners as they are, so check both if the old one can't
-  be trusted. It takes an address that has no account: naming a former admin doesn't restore them.
+- Replacing the admin leaves the keys and the planners as they are, so check both if the old one
+  can't be trusted. It takes an address that has no account: naming a former admin doesn't restore
+  them.
 - A code lasts for an hour. A password reset confirms the address too, and ends the old sessions.
 - A revoked key stops working at once, and its weighings stand. There may be 100 keys. Revoked ones
   stay listed, until a new key needs their room.
@@ -83,5 +85,6 @@
 - A box's mass is 1 to 1,000,000 kg, and a stack's limit is 0 to 100,000,000 kg. A vessel's name may
   have 100 characters, and a dispute's reason 500.
 - A shipper may have 50,000 bookings, a plan 5,000 stacks, a stack 50 boxes, and a box 100 stacks.
-  Deleting a plan of that size holds up other writes, even weighings, for a second or two, and
-  barring that shipper does for about a second.
+  Deleting a plan of that size holds up other writes, even weighings, for a second or two.
+  Barring such a shipper does for about a second. Accepting such a plan does for 0.2 s, and 0.04 s
+  more for each other plan that has all its boxes.

@@ -90,21 +90,22 @@ A box's `status` is `awaiting_weighing`, `within_tolerance`, `out_of_tolerance`,
 
 ## Barring an account
 
-A bar ends the account's sessions, and its logins get 403 until the bar is lifted. It removes each of
-the account's bookings that's unweighed and in no stack. The others stay, with their answers, and can
-still be weighed. Barring again removes any that have since qualified. The limits are these:
+A bar ends the account's sessions, and its logins get 403 until the bar is lifted. It removes each
+of the account's bookings that's unweighed and in no stack. The others stay, with their answers, and
+can still be weighed. Barring again removes any that have since qualified. The limits are these:
 
 - **A stranger can join again under another address.**
 - **A bar may not free all the memory that they used.** Their account and their kept bookings stay,
   and so do their idempotency keys, for a day.
 - The bar and its removals are saved as one change, unless that wouldn't fit in the memory that's
-  left. Then the account is barred first, and the bookings go in batches before the reply. **If a bar
-  gets no 200, send it again,** since it may have been saved in part (NOTES.md, question 1).
+  left. Then the account is barred first, and the bookings go in batches before the reply. **If a
+  bar gets no 200, send it again,** since it may have been saved in part (NOTES.md, question 1).
 
 ## What's proved, and what isn't
 
 The proofs take the server library on trust, including its word for who the caller is. They say
-nothing of a request that panics or runs out of time, which saves nothing.
+nothing of a request that panics or runs out of time, which saves nothing but a bar's earlier
+batches.
 
 **Proved of the saved data,** for every route, including one that's added later (src/state.stet).
 These are also checked on every change:
@@ -135,9 +136,9 @@ that an accepted plan never gets its first such box. That isn't checked on every
   is saved as it was sent, and changes no other stack. Removing a booking, a stack or a plan removes
   no other, apart from that plan's stacks. Saving or removing a stack withdraws its plan's
   acceptance.
-- Booking, answering or removing a booking changes no plan or stack. A change to a plan or its stacks
-  by a planner changes no booking and no other plan. A new plan isn't accepted, and accepting one
-  changes no stack.
+- Booking, answering or removing a booking changes no plan or stack. A change to a plan or its
+  stacks by a planner changes no booking and no other plan. A new plan isn't accepted, and accepting
+  one changes no stack.
 - A weighing that gives its time never replaces a later one. A weighing of a booked box is refused
   only for that, or for a time over five minutes ahead, and never for what it does to a stack.
 - A plan is never refused if its stacks are all within their limits and share no box, nor is a
@@ -160,7 +161,8 @@ too, but not timing, and trusts each handler to pass on its real caller and to a
 - Their list has only their own boxes, and doesn't depend on any plan. That its pages don't depend
   on other shippers' boxes is only tested.
 
-**Checked on every change, and not proved:** that a barred account changes no booking, plan or stack.
+**Checked on every change, and not proved:** that a barred account changes no booking, plan or
+stack.
 
 **Only tested:**
 

@@ -9,10 +9,10 @@ limits src/main.stet
   may connect to $SMTP
   // This would let a change out of the proofs in State.rules.
   nobody may use saved_state.Tx.skip_proof
-  // This finds a stranger by an address that they only typed, so it mustn't be used to grant a right.
+  // This finds a stranger by an address that they only typed, so it mustn't grant a right.
   only src/admins, src/bars, src/planners may use members.Members.any_by_name
   // This can change an admin's account, which no request may do.
   only src/admins may use members.allowed_by_app
-  // So a route that's added for plans, stacks, keys, planners or bars has to name a role.
+  // So a new route for plans, stacks, keys, planners or bars has to name a role.
   only src/accounts, src/addresses, src/boxes, src/weighings may use http.SignedIn.admit, http.Anyone.admit
   nobody may use http.IfSignedIn.admit, http.MaybeStaff.admit, http.Visitor.admit

@@ -70,7 +70,7 @@ pub fn accept(edit state: State, plan_id: Str) -> Plan {
   }
 
   if lowest_stowed_twice(state, plan_id) is some(number) {
-    names = state.stacks.all_with_key(it => it.box, number).under(plan_id).keys().map(key => key.1)
+    names = stacks_with(state, plan_id, number).map(key => key.1)
     fail error.with_sentence(
       error.conflict("a box is in more than one stack", code: "stowed_twice"),
       `box {number} is in more than one stack: {stacks}`,
@@ -84,45 +84,56 @@ pub fn accept(edit state: State, plan_id: Str) -> Plan {
   plan
 }
 
-// Returns the lowest number, in byte order, of a box that's in two of the plan's stacks.
+// Returns the lowest number, in byte order, of a box that's in two of the plan's stacks. It asks
+// the index about each box, since a full server has no room for a set of them all.
 fn lowest_stowed_twice(state: State, plan_id: Str) -> Text? {
   claim (result is none) == state.stows_each_once(plan_id)
-  claim if result is some(lowest) {
-    state.stows_twice(plan_id, lowest) and every number: Text {
-      if state.stows_twice(plan_id, number) { not number < lowest }
+  claim if result is some(found) {
+    state.stows_twice(plan_id, found) and every number: Text {
+      if state.stows_twice(plan_id, number) { not number < found }
     }
   }
 
-  var seen = Set<Text>(), repeated = Set<Text>()
-  keys = state.stacks.keys_in(:under(plan_id))
-  for done, key in keys {
-    // `seen` has the boxes of the stacks so far, and `repeated` those that are in two of them.
+  var lowest: Text? = none
+  for row in state.stacks.all().under(plan_id) {
     invariant every number: Text {
-      seen.has(number) == any at in 0..done { state.stows(keys[at], number) }
-    }
-
-    invariant every number: Text {
-      repeated.has(number) == any j in 0..done {
-        state.stows(keys[j], number) and any i in 0..j { state.stows(keys[i], number) }
+      if state.stows_twice(plan_id, number) {
+        (lowest is some(found) and not number < found)
+          or any key: StackKey { _rest.rows_left().has(key) and state.stows(key, number) }
       }
     }
 
-    stack = state.stacks.get(key) else panic("the table has just listed it")
-    numbers = stack.numbers()
-    prove every number: Text { numbers.has(number) == state.stows(key, number) }
-    repeated.add_all(numbers.intersection(seen))
-    seen.add_all(numbers)
+    spec earlier = lowest
+    slots = row.value().slots
+    for done, slot in slots {
+      invariant if earlier is some(first) { lowest is some(found) and not first < found }
+      invariant every seen in slots[..done] {
+        if state.stows_twice(plan_id, seen.number) {
+          lowest is some(found) and not seen.number < found
+        }
+      }
+
+      if lowest is some(found) and not slot.number < found { continue }
+      if stacks_with(state, plan_id, slot.number).size > 1 { lowest = slot.number }
+    }
   }
 
-  prove every number: Text {
-    if repeated.has(number) { state.stows_twice(plan_id, number) }
+  lowest
+}
+
+fn stacks_with(state: State, plan_id: Str, number: Str) -> List<StackKey> {
+  claim (result.size > 1) == state.stows_twice(plan_id, number)
+
+  keys = state.stacks.all_with_key(it => it.box, number).keys().filter(key => key.0 == plan_id)
+  prove every key: StackKey {
+    keys.has(key) == (key.0 == plan_id and state.stows(key, number))
   }
 
-  prove every number: Text {
-    if state.stows_twice(plan_id, number) { repeated.has(number) }
+  prove if keys.size > 1 {
+    keys[0] != keys[1] and keys.has(keys[0]) and keys.has(keys[1])
   }
 
-  repeated.keys().min()
+  keys
 }
 
 // Records that one of the plan's stacks has changed.

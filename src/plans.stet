@@ -17,10 +17,12 @@ pub fn add_routes(edit router: http.Router<Text>) {
   router.read("GET /plans", list)
   router.read("GET /plans/:id", show)
   router.stream("GET /plans/:id/live", watch)
-  router.with_errors(name_the_box, group => group.write("POST /plans/:id/accept", accept))
 
-  // The largest plan takes over a second to delete, which is more than a change gets by default.
-  router.with(http.Options { time_limit: 60s }, group => group.write("DELETE /plans/:id", delete))
+  // These go through a whole plan, which can take more than the second that a change usually gets.
+  router.with(http.Options { time_limit: 60s }, slow => {
+    slow.with_errors(name_the_box, group => group.write("POST /plans/:id/accept", accept))
+    slow.write("DELETE /plans/:id", delete)
+  })
 }
 
 data FailingStack { name: Text, mass_kg: Int, limit_kg: Int }

@@ -29,12 +29,6 @@ pub spec fn Stack.has_box(self, number: Str) -> Bool {
   any slot in @slots { slot.number == number }
 }
 
-pub fn Stack.numbers(self) -> Set<Text> {
-  claim every number: Text { result.has(number) == @has_box(number) }
-
-  Set.of(@slots.map(slot => slot.number))
-}
-
 // Whether the two have the same limit and the same boxes in the same order, whatever their masses.
 pub fn Stack.is_stowed_as(self, other: Stack) -> Bool {
   @limit_kg == other.limit_kg
