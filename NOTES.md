@@ -63,7 +63,8 @@
   time replaces even one that's timed ahead of the server's clock.
 - Once three quarters of the memory is used, new bookings and sign-ups get 507. Weighbridges and
   planners go on, from a small reserve. A busy weighbridge's new idempotency keys then aren't kept,
-  so a retry of such a weighing is saved again.
+  so a retry of such a weighing is saved again. Deleting a large plan may get 507 too, as one of
+  15,000 boxes does at 120 MB, so delete its stacks first.
 - A dispute can be reworded or changed to an acceptance. An acceptance is final for that mass. A
   weighing that finds another mass clears either, and one that finds the same mass doesn't.
 - Nothing is mailed when a box is out of tolerance. Shippers find those boxes by listing them.
