@@ -7,7 +7,7 @@ import settings
 import tasks
 import web
 
-const clients = 25
+const clients = 100
 const log_file = "log"
 
 // Starts the server, and waits until it says that it's ready.
