@@ -2,18 +2,17 @@
 
 ## Open questions
 
-1. **Must a bar be one change even when the memory is full?** The ticket asks for both, but removing
-   50,000 bookings at once takes about 45 MB, and a full server lets one request use only about a
-   seventieth of its limit. So a bar that wouldn't fit is saved in batches, the first of which bars
-   the account. At `STET_MEMORY=120M` that's one of over about 800 bookings, and from about 8 GB
-   it's none. A crash between batches leaves bookings for the next bar to remove. The alternative is
-   to refuse such a bar, and have the operator restart with more memory.
+1. **May old records ever be dropped or archived?** The ticket says that what has sailed is never
+   lost, so nothing removes a record or a sailed plan. They're kept in memory with the rest of the
+   data, so `STET_MEMORY` has to grow with them (README.md has the cost). The store can keep a table
+   on disk instead, but that's still experimental.
 
 ## Rules that must always hold
 
 1. A box is within tolerance exactly when the gap between its two masses is at most the greater of
    the floor and the percentage of its declared mass, rounded down.
-2. A stack counts each box at its verified mass, or at its declared mass until it's weighed.
+2. Until it sails, a stack counts each box at its verified mass, or at its declared mass until it's
+   weighed.
 3. No plan stands accepted while one of its stacks is over its limit.
 4. Planners see a stack fail as soon as the weighing that overloads it is saved.
 5. Only a weighbridge sets a verified mass, nobody undoes a weighing, and nobody rewrites a declared
@@ -21,33 +20,50 @@
 6. Nobody accepts or disputes a mass but the box's own shipper, once they've confirmed their
    address, and their answer never stands for a mass other than the one that they named. It
    stands until a weighing finds another mass, they replace a dispute, or the booking is removed.
-7. A shipper never sees another shipper's boxes, or a stow plan. Two refusals tell them something,
-   and are meant to: `already_booked` that a number is taken, and `in_a_stack` that an unweighed box
-   of their own is stowed. Neither says whose the number is, or where the box is.
-8. Only a planner makes or accepts a plan, or changes which stacks it has, their limits or their
-   boxes. A weighing changes only their masses, and the acceptance of a plan that it overloads.
-9. A weighing that gives its time never replaces a later one.
+7. A shipper never sees another shipper's boxes or records, and of a plan they see only the vessel
+   and time of their own box's sailing. Two refusals tell them something, and are meant to:
+   `already_booked` that a number is taken, and `in_a_stack` that an unweighed box of their own is
+   stowed. Neither says whose the number is, or where the box is.
+8. Only a planner makes, accepts or sails a plan, or changes which stacks it has, their limits or
+   their boxes. A weighing changes only their masses, the holds, and the acceptance of a plan that
+   it overloads. An answer changes only the holds.
+9. A weighing that gives its time never replaces a later one, and is never saved if that's before
+   its number last sailed.
 10. No plan becomes accepted with a box in two of its stacks.
 11. A barred account changes nothing, and a bar never removes a box that's weighed, stowed or
     someone else's.
+12. No plan sails with a held box, a box stowed twice, or a stack over its limit.
+13. A booking sails at most once, and what has sailed is never changed or lost. A sailing is saved
+    whole or not at all.
 
 ## Other rules
 
 - A box is judged by the floor and the percentage that were in force when it was last weighed.
 - A dispute ends when the box is weighed again and the mass differs, or when the shipper accepts
   after all. Meanwhile stacks count the disputed mass.
-- An unweighed or disputed box doesn't hold up a plan. So a shipper can cancel just before the
-  weighing, book again, and be stowed at the declared mass.
-- A plan is accepted as it stands, even if another planner has just changed it.
+- A held box holds up a sailing, but not an acceptance. No planner can waive a hold, so a box whose
+  shipper won't or can't accept its mass has to be reweighed within tolerance, or left behind.
+- A plan is accepted or sailed as it stands, even if another planner has just changed it.
+- A sailed plan's `has_sailed` comes before `not_booked`, and before the 404 for deleting a stack
+  that it doesn't have. A plan that hasn't sailed shows no `sailed_at`.
+- Sailings are listed by `sailed_at`. One that would have the same time as an earlier one's records
+  gets the next free microsecond.
+- A record shows whether its shipper's address was confirmed at the sailing, and not whether it is
+  now.
 - An address is confirmed once, and stays confirmed. An answer needs no new code.
-- Only a box's latest weighing is kept. A planner removes a booking once the box has left, and that
-  keeps no record, even of a dispute. Until then, the box's next shipper is refused, and its next
-  weighing goes to the old booking, where the old shipper sees it and it clears their answer.
+- Only a box's latest weighing is kept. A planner removes a booking that never sails, and that keeps
+  no record, even of a dispute. Until it's sailed or removed, the box's next shipper is refused, and
+  its next weighing goes to the old booking, where the old shipper sees it and it clears their
+  answer.
+- A late weighing from a box's last voyage is known only by its `weighed_at`. If it has none, or one
+  that's at or after the sailing, it goes to the new booking.
 - Anyone who signs up is a shipper. So a stranger can take a number first, or fill the memory with
   as few as 1,300 bookings a MB, until the admin bars them.
 - A barred account can't reset its password: no code is mailed, and an earlier one stops working.
   Its address stays taken, so if a stranger used someone else's, lift the bar for its owner to reset
   it.
+- A bar that wouldn't fit in the memory that's left is saved in batches, the first of which bars the
+  account. At `STET_MEMORY=120M` that's one of over about 800 bookings on a full server.
 - A barred account can't answer for the boxes that it keeps. Lifting a bar restores no session.
 - Any change to a plan's stacks by a planner withdraws its acceptance, and so does a weighing that
   overloads one. Only a planner restores it, even if a later weighing mends the stack.
@@ -77,8 +93,9 @@
 - A code lasts for an hour. A password reset confirms the address too, and ends the old sessions.
 - A revoked key stops working at once, and its weighings stand. There may be 100 keys. Revoked ones
   stay listed, until a new key needs their room.
-- A shipper's answer sends no live event. A planner's feed ends when they're dismissed, and within
-  30 seconds when their session ends.
+- Every answer that's saved sends a live event, even one that repeats a dispute. A planner's feed
+  stays open after a sailing. It ends when they're dismissed, and within 30 seconds when their
+  session ends.
 - If a box is weighed at the same mass under a looser tolerance, it may become `within_tolerance`.
   It keeps its answer, and still shows a dispute's reason.
 - A box's number is 1 to 20 capital letters and digits, with no test of a check digit. A stack's

@@ -99,7 +99,7 @@ can still be weighed. Barring again removes any that have since qualified. The l
   and so do their idempotency keys, for a day.
 - The bar and its removals are saved as one change, unless that wouldn't fit in the memory that's
   left. Then the account is barred first, and the bookings go in batches before the reply. **If a
-  bar gets no 200, send it again,** since it may have been saved in part (NOTES.md, question 1).
+  bar gets no 200, send it again,** since it may have been saved in part.
 
 ## What's proved, and what isn't
 
