@@ -63,6 +63,19 @@ pub fn Booking.status(self) -> Status {
   }
 }
 
+// A box that's held may be stowed, but may not sail.
+pub fn Booking.is_held(self) -> Bool {
+  claim result
+    == not (@weighing is some(latest)
+      and (latest.tolerance.covers(@declared_kg, (latest.verified_kg - @declared_kg).abs())
+        or @answer is some(:accepted)))
+
+  match @status() {
+    :awaiting_weighing | :out_of_tolerance | :disputed => true
+    :within_tolerance | :accepted => false
+  }
+}
+
 // An answer is about one mass, so a weighing that finds another one ends it.
 pub fn Booking.weigh(edit self, take weighing: Weighing) {
   if @verified_kg() != some(weighing.verified_kg) { @answer = none }

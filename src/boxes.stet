@@ -11,6 +11,7 @@ import ./access
 import ./booking { Answer, Booking, BoxNumber, Reason, Status }
 import ./mass { Kg }
 import ./paging { PageSize }
+import ./planning
 import ./role
 import ./state { database, State }
 
@@ -152,7 +153,9 @@ fn save_answer(
       state.bookings.row(number) is some(saved)
         and saved.answer == some(answer)
         and saved.verified_kg() == some(named_kg)
-        and state.differs_only_in_booking(old state, number)
+        and state.bookings.differs_only_at((old state).bookings, number)
+        and state.stacks.contents() == (old state).stacks.contents()
+        and state.has_same_plans(old state)
     }
 
     answer_box(edit state, tx, number, named_kg, answer)
@@ -161,8 +164,10 @@ fn save_answer(
 
 fn answer_box(edit state: State, tx: Tx, number: Str, named_kg: Kg, answer: Answer) -> Response {
   var booking = access.booking_to_answer(state, tx, number)
+  was_held = booking.is_held()
   booking.give_answer(named_kg, answer)
   state.bookings.put(number, booking)
+  planning.recheck_holds(edit state, number, was_held)
   http.json_of(200, box_view(number, booking, tx.members))
 }
 

@@ -226,11 +226,11 @@ data ShownStack {
 }
 
 data ShownFailure { name: Text, mass_kg: Int, limit_kg: Int }
-data ShownSummary { vessel: Text, is_accepted: Bool, failing_count: Int }
+data ShownSummary { vessel: Text, is_accepted: Bool, failing_count: Int, held_count: Int }
 
 data BoxesPage is Json { boxes: List<ShownBox> }
 data StacksPage is Json { stacks: List<ShownStack> }
-data PlanPage is Json { is_accepted: Bool, failing: List<ShownFailure> }
+data PlanPage is Json { is_accepted: Bool, failing: List<ShownFailure>, held_count: Int }
 data PlansPage is Json { plans: List<ShownSummary> }
 
 fn Model.boxes_for(self, person: Person) -> List<ShownBox> {
@@ -267,7 +267,21 @@ fn Model.plan(self, ship: Ship) -> PlanPage {
     ShownFailure { name: stack.name, mass_kg: stack.mass_kg, limit_kg: stack.limit_kg }
   })
 
-  PlanPage { is_accepted: @accepted.has(ship), failing }
+  PlanPage { is_accepted: @accepted.has(ship), failing, held_count: @held(ship).size }
+}
+
+// The names of the plan's stacks that have the box.
+fn Model.places(self, ship: Ship, crate: Crate) -> List<Text> {
+  Row.all
+    .filter(row => @stacks.get((ship, row)) is some(stack) and stack.1.has(crate))
+    .map(row => "{row.name}")
+}
+
+fn Model.held(self, ship: Ship) -> List<Crate> {
+  Crate.all.filter(crate => {
+    not @places(ship, crate).is_empty()
+      and @boxes[crate].status() is "awaiting_weighing" | "out_of_tolerance" | "disputed"
+  })
 }
 
 // ## The server
@@ -364,6 +378,7 @@ fn Clients.expect_to_show(self, model: Model) {
       vessel: ship.name,
       is_accepted: plan.is_accepted,
       failing_count: plan.failing.size,
+      held_count: plan.held_count,
     })
   }
 }
@@ -389,10 +404,14 @@ fn expect_agreement(steps: [Step]) {
 
     for step in steps {
       before = copy model
-      expect clients.take_step(step, before) == model.take_step(step)
+      status = model.take_step(step)
+      expect clients.take_step(step, before) == status
       for ship in Ship.all {
         events = clients.watchers[Int(ship)].read_for(100ms)
         if model.plan(ship) != before.plan(ship) { expect not events.is_empty() }
+        if step is :answer(_, crate, _) and status == 200 {
+          expect events.is_empty() == model.places(ship, crate).is_empty()
+        }
       }
 
       clients.expect_to_show(model)

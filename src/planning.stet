@@ -1,5 +1,6 @@
 // The changes to stow plans. Each keeps the stacks in step with the bookings.
 import error
+import ./holds
 import ./mass { Kg }
 import ./state { StackKey, State }
 import ./stowage { LimitKg, Plan, Slot, Stack }
@@ -19,8 +20,10 @@ pub fn put_stack(
   if not state.plans.has(plan_id) { fail error.not_found() }
 
   stack = Stack { limit_kg, slots: slots_for(state, numbers) }
+  held_before = holds.count_only_in(state, (plan_id, name))
   state.stacks.put((plan_id, name), stack)
-  revise(edit state, plan_id, withdraws_acceptance: true)
+  more_held = holds.count_only_in(state, (plan_id, name)) - held_before
+  revise(edit state, plan_id, withdraws_acceptance: true, more_held: more_held)
   if state.stacks.count_under(plan_id) > max_stacks_per_plan {
     fail error.conflict("a plan may have {max_stacks_per_plan} stacks", code: "too_many_stacks")
   }
@@ -50,8 +53,9 @@ fn slots_for(state: State, numbers: [Text]) -> List<Slot> {
 
 pub fn remove_stack(edit state: State, plan_id: Str, name: Str) {
   if not state.stacks.has((plan_id, name)) { fail error.not_found() }
+  more_held = -holds.count_only_in(state, (plan_id, name))
   state.stacks.remove((plan_id, name))
-  revise(edit state, plan_id, withdraws_acceptance: true)
+  revise(edit state, plan_id, withdraws_acceptance: true, more_held: more_held)
 }
 
 pub fn accept(edit state: State, plan_id: Str) -> Plan {
@@ -79,6 +83,7 @@ pub fn accept(edit state: State, plan_id: Str) -> Plan {
   }
 
   plan.is_accepted = true
+  plan.held_count = holds.count(state, plan_id, plan)
   plan.revision += 1
   state.plans.put(plan_id, plan)
   plan
@@ -136,10 +141,11 @@ fn stacks_with(state: State, plan_id: Str, number: Str) -> List<StackKey> {
   keys
 }
 
-// Records that one of the plan's stacks has changed.
-fn revise(edit state: State, plan_id: Str, withdraws_acceptance: Bool) {
+// Records that one of the plan's stacks or boxes has changed.
+fn revise(edit state: State, plan_id: Str, withdraws_acceptance: Bool, more_held: Int = 0) {
   var plan = state.plans.get(plan_id) else panic("a stack has a plan")
   plan.revision += 1
+  plan.held_count = plan.held_count.map(count => count + more_held)
   if withdraws_acceptance { plan.is_accepted = false }
   state.plans.put(plan_id, plan)
 }
@@ -148,6 +154,22 @@ pub fn remove_plan(edit state: State, plan_id: Str) {
   if not state.plans.has(plan_id) { fail error.not_found() }
   _ = state.stacks.remove_range(:under(plan_id))
   state.plans.remove(plan_id)
+}
+
+// Tells each plan that has a box that its status may have changed.
+pub fn recheck_holds(edit state: State, number: Str, was_held: Bool) {
+  more_held = match (was_held, state.is_held(number)) {
+    (false, true) => 1
+    (true, false) => -1
+    else => 0
+  }
+
+  // The keys are in order, so a plan's are together.
+  var plan_ids = state.stacks.all_with_key(it => it.box, number).keys().map(key => key.0)
+  plan_ids.dedup()
+  for id in plan_ids {
+    revise(edit state, id, withdraws_acceptance: false, more_held: more_held)
+  }
 }
 
 // Checks again each stack that a box is in, now that it counts as `kg`. A weighing is a fact,

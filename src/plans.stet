@@ -6,6 +6,7 @@ import server/saved_state
 import server/updates
 import server/verbs { Verbs }
 import ./access { Planner }
+import ./holds
 import ./paging { PageQuery }
 import ./planning
 import ./role
@@ -26,7 +27,14 @@ pub fn add_routes(edit router: http.Router<Text>) {
 }
 
 data FailingStack { name: Text, mass_kg: Int, limit_kg: Int }
-data PlanView is Json { id: Text, vessel: Text, is_accepted: Bool, failing: List<FailingStack> }
+
+data PlanView is Json {
+  id: Text,
+  vessel: Text,
+  is_accepted: Bool,
+  failing: List<FailingStack>,
+  held_count: Int,
+}
 
 // The list has each of the plan's stacks that's over its limit, once and with its own mass and
 // limit, and has nothing else.
@@ -62,7 +70,8 @@ fn plan_view(state: State, id: Str, plan: Plan) -> PlanView {
     FailingStack { name: key.1, mass_kg: stack.mass_kg(), limit_kg: stack.limit_kg }
   })
 
-  PlanView { id, vessel: plan.vessel, is_accepted: plan.is_accepted, failing }
+  held_count = holds.count(state, id, plan)
+  PlanView { id, vessel: plan.vessel, is_accepted: plan.is_accepted, failing, held_count }
 }
 
 data NewPlan is Json { vessel: Vessel }
@@ -72,19 +81,19 @@ fn create(planner: Planner, request: Request, new: NewPlan) -> Response {
     claim if succeeds {
       any id: Text {
         not (old state).plans.has(id)
-          and state.plans.row(id) == some(Plan { vessel: new.vessel })
+          and state.plans.row(id) == some(Plan { vessel: new.vessel, held_count: 0 })
           and state.differs_only_in_plan(old state, id)
       }
     }
 
     access.permit_planning(tx)
-    (id, plan) = (tx.new_id(), Plan { vessel: new.vessel })
+    (id, plan) = (tx.new_id(), Plan { vessel: new.vessel, held_count: 0 })
     state.plans.insert(id, plan)
     Created(plan_view(state, id, plan)).respond()
   })
 }
 
-data PlanSummary { id: Text, vessel: Text, is_accepted: Bool, failing_count: Int }
+data PlanSummary { id: Text, vessel: Text, is_accepted: Bool, failing_count: Int, held_count: Int }
 data PlanList is Json { plans: List<PlanSummary>, next: Text? }
 
 // The newest plan comes first.
@@ -95,6 +104,7 @@ fn list(_: Planner, request: Request, wanted: PageQuery) -> PlanList {
       vessel: plan.vessel,
       is_accepted: plan.is_accepted,
       failing_count: state.failing_count(id),
+      held_count: holds.count(state, id, plan),
     })
 
     PlanList { plans: page.items, next: page.next }

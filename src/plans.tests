@@ -1,7 +1,8 @@
 import tasks
 import server/scenarios { OpenStream, TestClient }
 import ./terminal {
-  admin, book, is_refusal, new_plan, planner, put_stack, sign_up, weigh, weighbridge, with_server,
+  admin, answer, book, confirmed, is_refusal, new_plan, planner, put_stack, sign_up, weigh,
+  weighbridge, with_server,
 }
 
 test "planners share their plans, which are listed newest first" with scenarios {
@@ -203,6 +204,34 @@ test "a weighing reaches the watchers of each plan that has its box" with scenar
     expect_event(watchers)
     expect pat.get(tight).int_at("failing.size") == 1 and sam.get(roomy).int_at("failing.size") == 1
     expect not shows_accepted(sam.get(roomy))
+  })
+}
+
+test "an answer reaches the watchers of each plan that has its box, which stays accepted"
+    with scenarios {
+  with_server(() => {
+    (ann, pat) = (confirmed("ann"), planner("pat"))
+    _ = book(ann, "A", 10_000)
+    _ = weigh(weighbridge(), "A", 12_000)
+    plans = [new_plan(pat, "Aurora"), new_plan(pat, "Borealis")]
+    for plan in plans {
+      _ = put_stack(pat, plan, "01", 12_000, ["A"])
+      expect pat.post("{plan}/accept", "").int_at("held_count") == 1
+    }
+
+    watchers = plans.map(plan => pat.stream("{plan}/live"))
+    bystander = pat.stream("{new_plan(pat, "Corona")}/live")
+    expect_event(watchers)
+    expect_event([bystander])
+    for (verb, held_count) in [("dispute", 1), ("dispute", 1), ("accept", 0)] {
+      expect answer(ann, verb, "A", 12_000).status() == 200
+      expect_event(watchers)
+      for plan in plans {
+        expect shows_accepted(pat.get(plan)) and pat.get(plan).int_at("held_count") == held_count
+      }
+    }
+
+    expect bystander.read_for(1s).is_empty()
   })
 }
 

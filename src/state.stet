@@ -64,6 +64,10 @@ pub fn State.is_stowed(self, number: Str) -> Bool {
   @stacks.count_by(it => it.box, number) > 0
 }
 
+pub fn State.is_held(self, number: Str) -> Bool {
+  @bookings.get(number) is some(booking) and booking.is_held()
+}
+
 pub const database = saved_state.Database<State>.new()
 
 // A shipper may book before they confirm their address, so an unconfirmed one is allowed.
@@ -228,14 +232,18 @@ fn may_answer(tx: Tx, was: Booking?, now: Booking?) -> Bool {
   booking.answer is none or is_unchanged or is_theirs
 }
 
-// A weighbridge can raise a plan's revision, and withdraw its acceptance if it's now overloaded.
+// A weighing or an answer can change a plan's revision and its count of holds. A weighing can also
+// withdraw its acceptance, if it's now overloaded.
 fn may_plan(tx: Tx, was: Plan?, now: Plan?, is_overloaded: Bool) -> Bool {
   if tx.role >= role.planner { return true }
 
   (some(first), some(last)) = (was, now) else return false
-  is_accepted = first.is_accepted and (last.is_accepted or not is_overloaded)
-  role.weighbridge_key(tx.user_id) is not none
-    and last == Plan { ..first, is_accepted, revision: last.revision }
+  revised = Plan { ..first, revision: last.revision, held_count: last.held_count }
+  if role.weighbridge_key(tx.user_id) is none {
+    return role.has_confirmed_address(tx) and last == revised
+  }
+
+  last == revised or (is_overloaded and last == Plan { ..revised, is_accepted: false })
 }
 
 // Only a planner adds or removes a stack, or changes its limit or its boxes. A weighing changes
@@ -326,6 +334,18 @@ pub spec fn State.differs_only_in_booking(self, other: State, number: Str) -> Bo
   @bookings.differs_only_at(other.bookings, number)
     and @plans.contents() == other.plans.contents()
     and @stacks.contents() == other.stacks.contents()
+}
+
+// The two have the same plans, apart from their revisions and their counts of holds.
+pub spec fn State.has_same_plans(self, other: State) -> Bool {
+  every id: Text {
+    match (@plans.row(id), other.plans.row(id)) {
+      (some(one), some(two)) => one
+        == Plan { ..two, revision: one.revision, held_count: one.held_count }
+      (none, none) => true
+      else => false
+    }
+  }
 }
 
 // The two have the same rows, apart from this plan and its stacks.

@@ -293,3 +293,18 @@ test "each change to a plan raises its revision" {
   expect broken_rule("pat", before, state => state.plans.put("p", Plan { vessel: "Aurora" }))
     == rule
 }
+
+test "a confirmed shipper can change a plan's revision and its count of holds, and no more" {
+  var tx = saved_state.fake_tx("", Moment.epoch())
+  id = members.add_account(edit tx, "eve@example.com", members.no_password(), database).id
+  saved_state.act_as(edit tx, id)
+  expect role.has_confirmed_address(tx)
+
+  revised = Plan { ..accepted_plan, revision: 2, held_count: 0 }
+  expect may_plan(tx, accepted_plan, revised, is_overloaded: false)
+  for other in [Plan { ..revised, is_accepted: false }, Plan { ..revised, vessel: "Borealis" }] {
+    expect not may_plan(tx, accepted_plan, other, is_overloaded: true)
+  }
+
+  expect not may_plan(saved_state.fake_tx("ann", Moment.epoch()), accepted_plan, revised, false)
+}

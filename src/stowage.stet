@@ -6,7 +6,14 @@ pub type Vessel = Text
   where not unicode.trim(it).is_empty() and it.char_count() <= 100, "must be 1 to 100 characters"
 
 // `revision` rises with each change to the plan or its stacks, which is how a watcher notices one.
-pub data Plan { vessel: Vessel, is_accepted: Bool = false, revision: Int = 0 }
+// `held_count` is kept so that showing a plan needn't visit its boxes. A plan that was saved before
+// there were holds has none until it's next accepted, so read it by `holds.count`.
+pub data Plan {
+  vessel: Vessel,
+  is_accepted: Bool = false,
+  revision: Int = 0,
+  held_count: Int? = none,
+}
 
 pub type StackName = Text
   where 1 <= it.size <= 40

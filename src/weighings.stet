@@ -56,9 +56,11 @@ fn weigh(device: SignedIn<Text>, request: Request, new: NewWeighing) -> Response
       fail error.conflict("the box has been weighed since", code: "superseded")
     }
 
+    was_held = booking.is_held()
     booking.weigh(Weighing { verified_kg, tolerance, key_id, at: weighed_at else tx.now })
     state.bookings.put(number, booking)
     planning.recheck_stacks(edit state, number, booking.counted_kg())
+    planning.recheck_holds(edit state, number, was_held)
     Created(Receipt { number, verified_kg, status: booking.status() }).respond()
   })
 }

@@ -1,0 +1,34 @@
+// A plan's holds are its boxes that may not be loaded yet.
+import ./state { StackKey, State }
+import ./stowage { Plan }
+
+// Each held box counts once, however many of the plan's stacks it's in.
+pub fn count(state: State, plan_id: Str, plan: Plan) -> Int {
+  plan.held_count else count_afresh(state, plan_id)
+}
+
+// It counts a box in the first stack that has it, since a full server has no room for a set of
+// them.
+fn count_afresh(state: State, plan_id: Str) -> Int {
+  var total = 0
+  for row in state.stacks.all().under(plan_id) {
+    key = row.key()
+    total += row.value().slots.count(slot => {
+      state.is_held(slot.number) and first_stacks(state, plan_id, slot.number, 1) == [key]
+    })
+  }
+
+  total
+}
+
+// What a stack adds to its plan's count, which is its held boxes that no other of the stacks has.
+pub fn count_only_in(state: State, key: StackKey) -> Int {
+  stack = state.stacks.get(key) else return 0
+  stack.slots.count(slot => {
+    state.is_held(slot.number) and first_stacks(state, key.0, slot.number, 2) == [key]
+  })
+}
+
+fn first_stacks(state: State, plan_id: Str, number: Str, most: Int) -> List<StackKey> {
+  state.stacks.all_with_key(it => it.box, number).under(plan_id).limit(most).keys()
+}
