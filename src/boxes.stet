@@ -26,7 +26,13 @@ pub fn add_routes(edit router: http.Router<Text>) {
   router.write("DELETE /boxes/:number", remove)
 }
 
-data ShipperView { address: Text, is_confirmed: Bool }
+pub data ShipperView { address: Text, is_confirmed: Bool }
+
+pub fn shipper_view(booking: Booking, everyone: Members) -> ShipperView {
+  shipper = everyone.get(booking.shipper_id) else panic("no account is ever removed")
+  ShipperView { address: shipper.name, is_confirmed: not shipper.unconfirmed }
+}
+
 data WeighingView { verified_kg: Int, allowed_gap_kg: Int, key_id: Text, at: Moment }
 
 data BoxView is Json {
@@ -39,7 +45,6 @@ data BoxView is Json {
 }
 
 fn box_view(number: Str, booking: Booking, everyone: Members) -> BoxView {
-  shipper = everyone.get(booking.shipper_id) else panic("no account is ever removed")
   weighing = booking.weighing.map(latest => WeighingView {
     verified_kg: latest.verified_kg,
     allowed_gap_kg: latest.tolerance.allowed_gap_kg(booking.declared_kg),
@@ -50,7 +55,7 @@ fn box_view(number: Str, booking: Booking, everyone: Members) -> BoxView {
   dispute_reason: Text? = if booking.answer is some(:disputed(reason)) { reason } else { none }
   BoxView {
     number,
-    shipper: ShipperView { address: shipper.name, is_confirmed: not shipper.unconfirmed },
+    shipper: shipper_view(booking, everyone),
     status: booking.status(),
     declared_kg: booking.declared_kg,
     weighing,

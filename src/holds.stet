@@ -1,6 +1,23 @@
 // A plan's holds are its boxes that may not be loaded yet.
+import server/store
+import ./booking { Booking }
 import ./state { StackKey, State }
 import ./stowage { Plan }
+
+// `stacks` has the names of the plan's stacks that the box is in.
+pub data Hold { number: Text, booking: Booking, stacks: List<Text> }
+
+// It goes through the bookings and not the plan's stacks, since they're in the order of their
+// numbers, and so each page begins where the last one ended.
+pub fn page(state: State, plan_id: Str, from: Str, limit: Int) -> store.Page<Hold> {
+  state.bookings.all().page(from, limit, (number, booking) => {
+    if not booking.is_held() { return none }
+
+    keys = state.stacks.all_with_key(it => it.box, number).under(plan_id).keys()
+    if keys.is_empty() { return none }
+    Hold { number, booking, stacks: keys.map(key => key.1) }
+  })
+}
 
 // Each held box counts once, however many of the plan's stacks it's in.
 pub fn count(state: State, plan_id: Str, plan: Plan) -> Int {

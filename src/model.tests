@@ -226,11 +226,13 @@ data ShownStack {
 }
 
 data ShownFailure { name: Text, mass_kg: Int, limit_kg: Int }
+data ShownHold { number: Text, status: Text, shipper: ShownShipper, stacks: List<Text> }
 data ShownSummary { vessel: Text, is_accepted: Bool, failing_count: Int, held_count: Int }
 
 data BoxesPage is Json { boxes: List<ShownBox> }
 data StacksPage is Json { stacks: List<ShownStack> }
 data PlanPage is Json { is_accepted: Bool, failing: List<ShownFailure>, held_count: Int }
+data HoldsPage is Json { holds: List<ShownHold> }
 data PlansPage is Json { plans: List<ShownSummary> }
 
 fn Model.boxes_for(self, person: Person) -> List<ShownBox> {
@@ -281,6 +283,15 @@ fn Model.held(self, ship: Ship) -> List<Crate> {
   Crate.all.filter(crate => {
     not @places(ship, crate).is_empty()
       and @boxes[crate].status() is "awaiting_weighing" | "out_of_tolerance" | "disputed"
+  })
+}
+
+fn Model.holds_of(self, ship: Ship) -> List<ShownHold> {
+  @held(ship).map(crate => ShownHold {
+    number: crate.number,
+    status: @boxes[crate].status(),
+    shipper: ShownShipper { address: address_of(@boxes[crate].shipper.name) },
+    stacks: @places(ship, crate),
   })
 }
 
@@ -374,6 +385,7 @@ fn Clients.expect_to_show(self, model: Model) {
     (path, plan) = (@plans[Int(ship)], model.plan(ship))
     expect json.decode<PlanPage>(pat.get(path).body) == plan
     expect json.decode<StacksPage>(pat.get("{path}/stacks").body).stacks == model.stacks_of(ship)
+    expect json.decode<HoldsPage>(pat.get("{path}/holds").body).holds == model.holds_of(ship)
     expect summaries.has(ShownSummary {
       vessel: ship.name,
       is_accepted: plan.is_accepted,

@@ -6,6 +6,8 @@ import server/saved_state
 import server/updates
 import server/verbs { Verbs }
 import ./access { Planner }
+import ./booking { Status }
+import ./boxes { ShipperView }
 import ./holds
 import ./paging { PageQuery }
 import ./planning
@@ -17,6 +19,7 @@ pub fn add_routes(edit router: http.Router<Text>) {
   router.write("POST /plans", create)
   router.read("GET /plans", list)
   router.read("GET /plans/:id", show)
+  router.read("GET /plans/:id/holds", list_holds)
   router.stream("GET /plans/:id/live", watch)
 
   // These go through a whole plan, which can take more than the second that a change usually gets.
@@ -121,6 +124,26 @@ fn show(_: Planner, request: Request, id: Str) -> PlanView {
 
     plan_view(state, id, error.found(state.plans.get(id)))
   })
+}
+
+data HoldView { number: Text, status: Status, shipper: ShipperView, stacks: List<Text> }
+data HoldList is Json { holds: List<HoldView>, next: Text? }
+
+fn list_holds(_: Planner, request: Request, id: Str, wanted: PageQuery) -> HoldList {
+  page = database.read(request, state => {
+    if not state.plans.has(id) { fail error.not_found() }
+    holds.page(state, id, wanted.from, wanted.limit)
+  })
+
+  everyone = database.members()
+  views = page.items.map(hold => HoldView {
+    number: hold.number,
+    status: hold.booking.status(),
+    shipper: boxes.shipper_view(hold.booking, everyone),
+    stacks: hold.stacks,
+  })
+
+  HoldList { holds: views, next: page.next }
 }
 
 // Sends an event at once and after each change, at which the planner's screen reads the plan again.

@@ -22,7 +22,7 @@ test "planners share their plans, which are listed newest first" with scenarios 
 test "a shipper can't see or change a plan" with scenarios {
   with_server(() => {
     (plan, ann) = (new_plan(planner("pat"), "Aurora"), sign_up("ann"))
-    for path in ["/plans", plan, "{plan}/live", "{plan}/stacks"] {
+    for path in ["/plans", plan, "{plan}/live", "{plan}/stacks", "{plan}/holds"] {
       expect ann.get(path).status() == 403
     }
 
@@ -91,6 +91,27 @@ test "the refusal names the lowest box in byte order, and all its stacks in that
     for name in ["d", "b", "c"] { _ = put_stack(pat, plan, name, 9, ["A9", "A10"]) }
     expect pat.post("{plan}/accept", "").text_at("message")
       == "box A10 is in more than one stack: b, c, d"
+  })
+}
+
+test "holds are in byte order, each with its shipper and its stacks in that plan" with scenarios {
+  with_server(() => {
+    (ann, pat) = (sign_up("ann"), planner("pat"))
+    for number in ["1", "A10", "A9", "B"] { _ = book(ann, number, 1) }
+    (plan, other) = (new_plan(pat, "Aurora"), new_plan(pat, "Borealis"))
+    _ = put_stack(pat, other, "x", 9, ["1", "A10"])
+    for name in ["a", "B", "10"] { _ = put_stack(pat, plan, name, 9, ["A9", "A10"]) }
+    expect pat.get(plan).int_at("held_count") == 2
+
+    first = pat.get("{plan}/holds?limit=1")
+    expect first.text_at("holds.0.number") == "A10" and first.int_at("holds.size") == 1
+    expect first.json_at("holds.0.stacks") == `["10","B","a"]`
+    expect first.json_at("holds.0.shipper") == pat.get("/boxes/A10").json_at("shipper")
+
+    last = pat.get("{plan}/holds?limit=1&from={first.text_at("next")}")
+    expect last.text_at("holds.0.number") == "A9" and not last.body.contains("next")
+    expect pat.get("/plans/none/holds").status() == 404
+    expect pat.get("{plan}/holds?limit=201").status() == 400
   })
 }
 
