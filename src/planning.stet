@@ -9,6 +9,16 @@ import ./stowage { LimitKg, Plan, Slot, Stack }
 const max_stacks_per_plan = 5_000
 const max_stacks_per_box = 100
 
+// Each of a planner's changes to a plan begins with this, since sailing is final.
+pub fn unsailed_plan(state: State, plan_id: Str) -> Plan {
+  plan = error.found(state.plans.get(plan_id))
+  if plan.sailed_at is not none {
+    fail error.conflict("the plan has sailed", code: "has_sailed")
+  }
+
+  plan
+}
+
 // Adds the stack, or replaces the one that has this name.
 pub fn put_stack(
   edit state: State,
@@ -17,7 +27,7 @@ pub fn put_stack(
   limit_kg: LimitKg,
   numbers: [Text],
 ) -> Stack {
-  if not state.plans.has(plan_id) { fail error.not_found() }
+  _ = unsailed_plan(state, plan_id)
 
   stack = Stack { limit_kg, slots: slots_for(state, numbers) }
   held_before = holds.count_only_in(state, (plan_id, name))
@@ -52,6 +62,7 @@ fn slots_for(state: State, numbers: [Text]) -> List<Slot> {
 }
 
 pub fn remove_stack(edit state: State, plan_id: Str, name: Str) {
+  _ = unsailed_plan(state, plan_id)
   if not state.stacks.has((plan_id, name)) { fail error.not_found() }
   more_held = -holds.count_only_in(state, (plan_id, name))
   state.stacks.remove((plan_id, name))
@@ -60,19 +71,29 @@ pub fn remove_stack(edit state: State, plan_id: Str, name: Str) {
 
 pub fn accept(edit state: State, plan_id: Str) -> Plan {
   claim succeeds
-    == ((old state).plans.has(plan_id)
+    == ((old state).plans.row(plan_id) is some(was)
+      and was.sailed_at is none
       and (old state).is_within_limits(plan_id)
       and (old state).stows_each_once(plan_id))
   claim if succeeds {
     result.is_accepted and state.plans.row(plan_id) == some(result)
   }
 
-  var plan = error.found(state.plans.get(plan_id))
+  var plan = unsailed_plan(state, plan_id)
   failing = state.failing_count(plan_id)
   if failing > 0 {
     fail error.conflict("stacks over their limit: {failing}", code: "over_limit")
   }
 
+  refuse_double_stowage(state, plan_id)
+  plan.is_accepted = true
+  plan.held_count = holds.count(state, plan_id, plan)
+  plan.revision += 1
+  state.plans.put(plan_id, plan)
+  plan
+}
+
+pub fn refuse_double_stowage(state: State, plan_id: Str) {
   if lowest_stowed_twice(state, plan_id) is some(number) {
     names = stacks_with(state, plan_id, number).map(key => key.1)
     fail error.with_sentence(
@@ -81,12 +102,6 @@ pub fn accept(edit state: State, plan_id: Str) -> Plan {
       [("number", number), ("stacks", names.join(", "))],
     )
   }
-
-  plan.is_accepted = true
-  plan.held_count = holds.count(state, plan_id, plan)
-  plan.revision += 1
-  state.plans.put(plan_id, plan)
-  plan
 }
 
 // Returns the lowest number, in byte order, of a box that's in two of the plan's stacks. It asks
@@ -151,9 +166,23 @@ fn revise(edit state: State, plan_id: Str, withdraws_acceptance: Bool, more_held
 }
 
 pub fn remove_plan(edit state: State, plan_id: Str) {
-  if not state.plans.has(plan_id) { fail error.not_found() }
+  _ = unsailed_plan(state, plan_id)
   _ = state.stacks.remove_range(:under(plan_id))
   state.plans.remove(plan_id)
+}
+
+// Takes boxes that have sailed out of the stacks that haven't. None of them is held, so no plan's
+// count of holds changes.
+pub fn unstow(edit state: State, numbers: Set<Text>) {
+  for number in numbers {
+    for key in state.stacks.all_with_key(it => it.box, number).keys() {
+      // A stack loses them all at once, so that it's only written once.
+      var stack = state.stacks.get(key) else panic("the index has just found it")
+      stack.slots.retain(slot => not numbers.has(slot.number))
+      state.stacks.put(key, stack)
+      revise(edit state, key.0, withdraws_acceptance: true)
+    }
+  }
 }
 
 // Tells each plan that has a box that its status may have changed.
@@ -187,7 +216,7 @@ pub fn recheck_stacks(edit state: State, number: Str, kg: Kg) {
   for done, key in keys {
     invariant if needs_only_this {
       every other: StackKey {
-        if state.stacks.row(other) is some(stack) {
+        if state.stacks.row(other) is some(stack) and stack.sailed_at is none {
           every slot in stack.slots {
             state.counts(slot) or (slot.number == number and keys[done..].has(other))
           }
@@ -215,7 +244,7 @@ pub fn recheck_stacks(edit state: State, number: Str, kg: Kg) {
 // The box's booking counts as `kg`, and the stacks are up to date for every other box.
 spec fn lags_only_for(state: State, number: Str, kg: Kg) -> Bool {
   state.counts(Slot { number, kg }) and every key: StackKey {
-    if state.stacks.row(key) is some(stack) {
+    if state.stacks.row(key) is some(stack) and stack.sailed_at is none {
       every slot in stack.slots { slot.number == number or state.counts(slot) }
     }
   }

@@ -12,6 +12,7 @@ import ./holds
 import ./paging { PageQuery }
 import ./planning
 import ./role
+import ./sailing
 import ./state { database, StackKey, State }
 import ./stowage { Plan, Vessel }
 
@@ -24,7 +25,11 @@ pub fn add_routes(edit router: http.Router<Text>) {
 
   // These go through a whole plan, which can take more than the second that a change usually gets.
   router.with(http.Options { time_limit: 60s }, slow => {
-    slow.with_errors(name_the_box, group => group.write("POST /plans/:id/accept", accept))
+    slow.with_errors(name_the_box, group => {
+      group.write("POST /plans/:id/accept", accept)
+      group.write("POST /plans/:id/sail", sail)
+    })
+
     slow.write("DELETE /plans/:id", delete)
   })
 }
@@ -37,6 +42,7 @@ data PlanView is Json {
   is_accepted: Bool,
   failing: List<FailingStack>,
   held_count: Int,
+  sailed_at: Moment?,
 }
 
 // The list has each of the plan's stacks that's over its limit, once and with its own mass and
@@ -73,8 +79,14 @@ fn plan_view(state: State, id: Str, plan: Plan) -> PlanView {
     FailingStack { name: key.1, mass_kg: stack.mass_kg(), limit_kg: stack.limit_kg }
   })
 
-  held_count = holds.count(state, id, plan)
-  PlanView { id, vessel: plan.vessel, is_accepted: plan.is_accepted, failing, held_count }
+  PlanView {
+    id,
+    vessel: plan.vessel,
+    is_accepted: plan.is_accepted,
+    failing,
+    held_count: holds.count(state, id, plan),
+    sailed_at: plan.sailed_at,
+  }
 }
 
 data NewPlan is Json { vessel: Vessel }
@@ -96,7 +108,15 @@ fn create(planner: Planner, request: Request, new: NewPlan) -> Response {
   })
 }
 
-data PlanSummary { id: Text, vessel: Text, is_accepted: Bool, failing_count: Int, held_count: Int }
+data PlanSummary {
+  id: Text,
+  vessel: Text,
+  is_accepted: Bool,
+  failing_count: Int,
+  held_count: Int,
+  sailed_at: Moment?,
+}
+
 data PlanList is Json { plans: List<PlanSummary>, next: Text? }
 
 // The newest plan comes first.
@@ -108,6 +128,7 @@ fn list(_: Planner, request: Request, wanted: PageQuery) -> PlanList {
       is_accepted: plan.is_accepted,
       failing_count: state.failing_count(id),
       held_count: holds.count(state, id, plan),
+      sailed_at: plan.sailed_at,
     })
 
     PlanList { plans: page.items, next: page.next }
@@ -164,11 +185,12 @@ fn watch(planner: Planner, edit out: http.Stream, request: Request, id: Str) {
 
 fn accept(planner: Planner, request: Request, id: Str) -> Response {
   database.write(request, planner.caller, (state, tx) => {
-    // A planner is refused exactly when the plan is missing, has a stack that's over its limit, or
-    // has a box in two stacks.
+    // A planner is refused exactly when the plan is missing, has sailed, has a stack that's over
+    // its limit, or has a box in two stacks.
     claim succeeds
       == (tx.role >= role.planner
-        and (old state).plans.has(id)
+        and (old state).plans.row(id) is some(was)
+        and was.sailed_at is none
         and (old state).is_within_limits(id)
         and (old state).stows_each_once(id))
 
@@ -185,12 +207,20 @@ fn accept(planner: Planner, request: Request, id: Str) -> Response {
   })
 }
 
+fn sail(planner: Planner, request: Request, id: Str) -> Response {
+  database.write(request, planner.caller, (state, tx) => {
+    access.permit_planning(tx)
+    plan = sailing.sail(edit state, tx, id)
+    http.json_of(200, plan_view(state, id, plan))
+  })
+}
+
 // An error's own message can't hold stored text, so `stowed_twice` brings its box and stacks in a
 // sentence.
 fn name_the_box(_: Request, refusal: error.Error) -> Response {
   if refusal.client_code() != "stowed_twice" { fail refusal }
 
-  (sentence, values) = refusal.sentence() else panic("planning.accept gives it one")
+  (sentence, values) = refusal.sentence() else panic("refuse_double_stowage gives it one")
   var message = sentence
   for (name, value) in values { message = message.replace("\{{name}}", value) }
   http.json(409, json.object().put("error", "stowed_twice").put("message", message).finish())

@@ -27,6 +27,7 @@ test "a shipper can't see or change a plan" with scenarios {
     }
 
     expect ann.delete(plan).status() == 403 and ann.post("{plan}/accept", "").status() == 403
+    expect ann.post("{plan}/sail", "").status() == 403
     expect ann.post("/plans", `{"vessel":"Mine"}`).status() == 403
   })
 }

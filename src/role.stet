@@ -24,7 +24,13 @@ pub fn weighbridge_key(user_id: Str) -> Str? {
 pub fn has_confirmed_address(tx: Tx) -> Bool {
   claim result == (tx.members.get(tx.user_id)?.unconfirmed == some(false))
 
-  tx.members.get(tx.user_id) is some(member) and not member.unconfirmed
+  is_confirmed(tx, tx.user_id)
+}
+
+pub fn is_confirmed(tx: Tx, member_id: Str) -> Bool {
+  claim result == (tx.members.get(member_id)?.unconfirmed == some(false))
+
+  tx.members.get(member_id) is some(member) and not member.unconfirmed
 }
 
 // Whether a change is made by a member whom the admin has barred. The library calls that disabled.

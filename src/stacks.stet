@@ -7,6 +7,7 @@ import ./access { Planner }
 import ./booking { BoxNumber, Status }
 import ./paging { PageQuery }
 import ./planning
+import ./shipment
 import ./state { database, State }
 import ./stowage { LimitKg, Stack, StackName }
 
@@ -29,7 +30,13 @@ data StackView is Json {
 
 fn stack_view(state: State, name: Str, stack: Stack) -> StackView {
   boxes = stack.slots.map(slot => {
-    booking = state.bookings.get(slot.number) else panic("a stack has only booked boxes")
+    booking = if stack.sailed_at is some(at) {
+      state.shipments.get((shipment.rank(at), slot.number))?.booking
+        else panic("each box that has sailed has a record")
+    } else {
+      state.bookings.get(slot.number) else panic("a stack has only booked boxes")
+    }
+
     SlotView { number: slot.number, kg: slot.kg, status: booking.status() }
   })
 

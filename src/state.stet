@@ -4,6 +4,7 @@ import server/saved_state { Tx }
 import server/store
 import ./booking { Booking }
 import ./role
+import ./shipment { Shipment, ShipmentKey }
 import ./stowage { Plan, Slot, Stack }
 
 pub data BookingIndexes {
@@ -25,14 +26,15 @@ pub BookingIndexes is store.Indexes<Text, Booking> {
 pub type StackKey = (Text, Text)
 
 pub data StackIndexes {
-  box: store.Index<Text>,
+  box: store.Index<Text>,      // only of the stacks that haven't sailed
   failing: store.Index<Text>,  // by plan
 }
 
 pub StackIndexes is store.Indexes<StackKey, Stack> {
   fn add_keys(edit self, key: StackKey, stack: Stack) {
     claim every number: Text {
-      @box.has(number) == ((old @box).has(number) or stack.has_box(number))
+      @box.has(number)
+        == ((old @box).has(number) or (stack.sailed_at is none and stack.has_box(number)))
     }
 
     claim every plan_id: Text {
@@ -41,7 +43,9 @@ pub StackIndexes is store.Indexes<StackKey, Stack> {
     }
 
     if stack.is_failing() { @failing.add(key.0) }
-    for slot in stack.slots { @box.add(slot.number) }
+    if stack.sailed_at is none {
+      for slot in stack.slots { @box.add(slot.number) }
+    }
   }
 }
 
@@ -50,6 +54,7 @@ pub type State {
   pub bookings: store.Table<Text, Booking, store.InMemory, BookingIndexes> = store.Table(),
   pub plans: store.Table<Text, Plan> = store.Table(),
   pub stacks: store.Table<StackKey, Stack, store.InMemory, StackIndexes> = store.Table(),
+  pub shipments: store.Table<ShipmentKey, Shipment> = store.Table(),
 }
 
 pub State is store.Tables
@@ -86,13 +91,15 @@ pub State is saved_state.Stored {
 
   // This runs after every change, whichever route made it. If a rule is broken, nothing is saved.
   fn rules(before: State, after: State, edit tx: Tx) {
-    State { bookings, plans, stacks } = after  // A new table won't compile until it's listed here.
+    // A new table won't compile until it's listed here.
+    State { bookings, plans, stacks, shipments } = after
 
     // The library refuses such a caller first, which a proof can't see.
     is_let_in = not role.is_barred(tx)
       or (bookings.all_changes(before.bookings, (_, _, _) => false)
         and plans.all_changes(before.plans, (_, _, _) => false)
-        and stacks.all_changes(before.stacks, (_, _, _) => false))
+        and stacks.all_changes(before.stacks, (_, _, _) => false)
+        and shipments.all_changes(before.shipments, (_, _, _) => false))
     tx.guard_rule("a barred account changes nothing", is_let_in)
 
     as_declared = bookings.all_changes(before.bookings, (_, was, now) => may_declare(tx, was, now))
@@ -259,7 +266,8 @@ fn may_stow(tx: Tx, was: Stack?, now: Stack?) -> Bool {
 
 fn State.is_stack_current(self, key: StackKey) -> Bool {
   stack = @stacks.get(key) else return true
-  stack.slots.all(slot => @bookings.get(slot.number)?.counted_kg() == some(slot.kg))
+  stack.sailed_at is not none
+    or stack.slots.all(slot => @bookings.get(slot.number)?.counted_kg() == some(slot.kg))
 }
 
 fn State.is_plan_sound(self, id: Str) -> Bool {
@@ -268,10 +276,11 @@ fn State.is_plan_sound(self, id: Str) -> Bool {
 
 // ## What's proved of them all
 
-// Each stack counts each of its boxes at the verified mass, or at the declared one if there's none.
+// Until it sails, each stack counts each of its boxes at the verified mass, or at the declared one
+// if there's none.
 pub spec fn State.has_current_stacks(self) -> Bool {
   every key: StackKey {
-    if @stacks.row(key) is some(stack) {
+    if @stacks.row(key) is some(stack) and stack.sailed_at is none {
       every slot in stack.slots { @counts(slot) }
     }
   }
@@ -317,8 +326,9 @@ pub spec fn State.stows_twice(self, plan_id: Str, number: Str) -> Bool {
   }
 }
 
+// The stack has the number's present booking, which one that has sailed never does.
 pub spec fn State.stows(self, key: StackKey, number: Str) -> Bool {
-  @stacks.row(key) is some(stack) and stack.has_box(number)
+  @stacks.row(key) is some(stack) and stack.sailed_at is none and stack.has_box(number)
 }
 
 pub proof fn new_state_is_valid() {

@@ -13,6 +13,7 @@ pub data Plan {
   is_accepted: Bool = false,
   revision: Int = 0,
   held_count: Int? = none,
+  sailed_at: Moment? = none,
 }
 
 pub type StackName = Text
@@ -26,7 +27,9 @@ pub type LimitKg = Int where 0 <= it <= 100_000_000
 // whether it fails, and the failing ones can be indexed. `State.rules` keeps the copy true.
 pub data Slot { number: Text, kg: Kg }
 
-pub data Stack { limit_kg: LimitKg, slots: List<Slot> } where slots.size <= max_boxes_per_stack
+// `sailed_at` is its plan's. From then on its numbers stand for records, and not for bookings.
+pub data Stack { limit_kg: LimitKg, slots: List<Slot>, sailed_at: Moment? = none }
+  where slots.size <= max_boxes_per_stack
 
 pub fn Stack.mass_kg(self) -> Int { @slots.sum(slot => slot.kg) }
 
@@ -39,12 +42,13 @@ pub spec fn Stack.has_box(self, number: Str) -> Bool {
 // Whether the two have the same limit and the same boxes in the same order, whatever their masses.
 pub fn Stack.is_stowed_as(self, other: Stack) -> Bool {
   @limit_kg == other.limit_kg
+    and @sailed_at == other.sailed_at
     and @slots.size == other.slots.size
     and every at in 0..@slots.size { @slots[at].number == other.slots[at].number }
 }
 
 pub fn Stack.recount(edit self, number: Str, kg: Kg) {
-  claim @limit_kg == old @limit_kg
+  claim @limit_kg == old @limit_kg and @sailed_at == old @sailed_at
   claim @slots
     == (old @slots).map(slot => if slot.number == number { Slot { ..slot, kg } } else { slot })
 
