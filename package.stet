@@ -14,5 +14,5 @@ limits src/main.stet
   // This can change an admin's account, which no request may do.
   only src/admins may use members.allowed_by_app
   // So a new route for plans, stacks, keys, planners or bars has to name a role.
-  only src/accounts, src/addresses, src/boxes, src/weighings may use http.SignedIn.admit, http.Anyone.admit
+  only src/accounts, src/addresses, src/boxes, src/shipments, src/weighings may use http.SignedIn.admit, http.Anyone.admit
   nobody may use http.IfSignedIn.admit, http.MaybeStaff.admit, http.Visitor.admit

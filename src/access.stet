@@ -7,6 +7,7 @@ import server/store
 import server/verbs
 import ./booking { Booking, Status }
 import ./role
+import ./shipment { Shipment, ShipmentKey }
 import ./state { State }
 
 // main.stet makes the admin's role the staff role.
@@ -63,6 +64,57 @@ pub fn bookings_to_list(
 }
 
 fn numbered(number: Text, booking: Booking) -> (Text, Booking)? { (number, booking) }
+
+// What a caller may see of a record. The last two fields are only for a planner.
+pub data VisibleShipment {
+  number: Text,
+  booking: Booking,
+  was_confirmed: Bool,
+  vessel: Text,
+  sailed_at: Moment,
+  plan_id: Text?,
+  stack: Text?,
+}
+
+// A page of the records that the caller may see, the latest sailing first. With a `number`, it's
+// only that number's.
+pub fn shipments_to_list(
+  state: State,
+  caller: SignedIn<Text>,
+  number: Text?,
+  from: Str,
+  limit: Int,
+) -> store.Page<VisibleShipment> {
+  rows = match (caller.role >= role.planner, number) {
+    (_, some(wanted)) => state.shipments.all_with_key(it => it.number, wanted)
+    (false, none) => state.shipments.all_with_key(it => it.shipper, caller.id)
+    (true, none) => return state.shipments.all()
+      .page(from, limit, (key, record) => visible(state, caller, key, record))
+  }
+
+  rows.page(from, limit, (key, record) => visible(state, caller, key, record))
+}
+
+fn visible(
+  state: State,
+  caller: SignedIn<Text>,
+  key: ShipmentKey,
+  record: Shipment,
+) -> VisibleShipment? {
+  is_planner = caller.role >= role.planner
+  if not is_planner and record.booking.shipper_id != caller.id { return none }
+
+  plan = state.plans.get(record.plan_id) else panic("a plan that has sailed is never deleted")
+  VisibleShipment {
+    number: key.1,
+    booking: record.booking,
+    was_confirmed: record.was_confirmed,
+    vessel: plan.vessel,
+    sailed_at: plan.sailed_at else panic("a record's plan has sailed"),
+    plan_id: if is_planner { record.plan_id } else { none },
+    stack: if is_planner { record.stack } else { none },
+  }
+}
 
 // Returns the id of the key that a change is made with, and refuses anyone but a weighbridge.
 pub fn weighbridge_key(tx: Tx) -> Text {

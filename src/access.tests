@@ -4,8 +4,8 @@ import json
 import server/scenarios { Reply, TestClient, anonymous }
 import server/two_worlds { Worlds }
 import ./terminal {
-  answer, book, confirmed, log_in, new_plan, planner, put_stack, reset_password, weigh, weighbridge,
-  with_server,
+  answer, book, book_and_weigh, plan_with, confirmed, log_in, new_plan, planner, put_stack,
+  reset_password, weigh, weighbridge, with_server,
 }
 
 // Bo's box B1 isn't weighed yet, and B2 is out of tolerance.
@@ -93,6 +93,9 @@ fn stow(pat: TestClient, vessel: Str, stacks: [(Text, Int)], boxes: List<Text>) 
   }
 
   _ = pat.post("{plan}/accept", "")
+
+  // The outsiders only try a route that has worked for someone.
+  expect pat.post("{plan_with(pat, 0, [])}/sail", "").status() == 200
   made
 }
 
@@ -131,6 +134,23 @@ test "a shipper whose box is stowed can't tell where, or with what, or whether i
     )
 
     expect terminal.is_refusal(bo.delete("/boxes/B1"), 409, "in_a_stack")
+    pry(edit worlds, bo)
+  })
+}
+
+test "a shipper can't tell that a number of theirs has since sailed for someone else"
+    with scenarios {
+  two_worlds.run(with_server, worlds => {
+    (ann, pat, bridge) = (confirmed("ann"), planner("pat"), weighbridge())
+    bo = set_up_bo(bridge)
+    book_and_weigh(bo, bridge, ["A1", "B3"])
+    expect pat.post("{plan_with(pat, 20_000, ["A1", "B3"])}/sail", "").status() == 200
+    _ = worlds.secretly(owner: ann, outsiders: [bo, anonymous()], () => {
+      book_and_weigh(ann, bridge, ["A1"])
+      pat.post("{plan_with(pat, 10_000, ["A1"])}/sail", "")
+    })
+
+    worlds.also_get(["/shipments?limit=1", "/shipments?limit=1&number=A1"])
     pry(edit worlds, bo)
   })
 }

@@ -33,9 +33,9 @@ pub fn shipper_view(booking: Booking, everyone: Members) -> ShipperView {
   ShipperView { address: shipper.name, is_confirmed: not shipper.unconfirmed }
 }
 
-data WeighingView { verified_kg: Int, allowed_gap_kg: Int, key_id: Text, at: Moment }
+pub data WeighingView { verified_kg: Int, allowed_gap_kg: Int, key_id: Text, at: Moment }
 
-data BoxView is Json {
+pub data BoxView is Json {
   number: Text,
   shipper: ShipperView,
   status: Status,
@@ -44,7 +44,7 @@ data BoxView is Json {
   dispute_reason: Text?,
 }
 
-fn box_view(number: Str, booking: Booking, everyone: Members) -> BoxView {
+pub fn box_view(number: Str, booking: Booking, everyone: Members) -> BoxView {
   weighing = booking.weighing.map(latest => WeighingView {
     verified_kg: latest.verified_kg,
     allowed_gap_kg: latest.tolerance.allowed_gap_kg(booking.declared_kg),

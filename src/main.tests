@@ -4,8 +4,8 @@ import server/access_test { Customer }
 import server/request_search
 import server/scenarios { as_user }
 import ./terminal {
-  admin, answer, bar, sign_up, book, confirmed, issue_key, log_in, new_plan, planner, put_stack,
-  reset_password, weigh, with_server,
+  admin, answer, bar, sign_up, book, book_and_weigh, confirmed, issue_key, log_in, new_plan,
+  planner, put_stack, reset_password, weigh, with_server,
 }
 
 // A customer is one shipper.
@@ -37,6 +37,12 @@ fn set_up_customer(name: Str) -> Customer {
   _ = book(shipper, unweighed, 10_000)
   _ = put_stack(pat, plan, "01", 21_000, [number, unweighed])
   _ = pat.post("{plan}/accept", "")
+
+  shipped = "{name.upper_ascii()}4"
+  book_and_weigh(shipper, bridge, [shipped])
+  earlier = new_plan(pat, "{name} ferry")
+  _ = put_stack(pat, earlier, "01", 10_000, [shipped])
+  for verb in ["accept", "sail"] { _ = pat.post("{earlier}/{verb}", "") }
 
   _ = book(sign_up("{name}-stranger"), "{name.upper_ascii()}3", 10_000)
   _ = bar(boss, "{name}-stranger")

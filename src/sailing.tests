@@ -2,23 +2,8 @@ import tasks
 import time
 import server/scenarios { TestClient, kill, start, stored_rows }
 import ./terminal {
-  admin, bar, book, is_refusal, new_plan, planner, put_stack, server_time, sign_up, weigh,
-  weighbridge, with_server,
-}
-
-fn book_and_weigh(shipper: TestClient, bridge: TestClient, numbers: List<Text>) {
-  for number in numbers {
-    expect book(shipper, number, 10_000).status() == 201
-    expect weigh(bridge, number, 10_000).status() == 201
-  }
-}
-
-// Returns a plan whose one stack is 01. It's accepted if that's within its limit.
-fn plan_with(pat: TestClient, limit_kg: Int, numbers: List<Text>) -> Text {
-  plan = new_plan(pat, "Aurora")
-  expect put_stack(pat, plan, "01", limit_kg, numbers).status() == 200
-  _ = pat.post("{plan}/accept", "")
-  plan
+  admin, bar, book, book_and_weigh, plan_with, is_refusal, new_plan, planner, put_stack,
+  server_time, sign_up, weighbridge, with_server,
 }
 
 fn is_accepted(pat: TestClient, plan: Str) -> Bool {

@@ -49,12 +49,22 @@ pub StackIndexes is store.Indexes<StackKey, Stack> {
   }
 }
 
+pub data ShipmentIndexes { number: store.Index<Text>, shipper: store.Index<Text> }
+
+pub ShipmentIndexes is store.Indexes<ShipmentKey, Shipment> {
+  fn add_keys(edit self, key: ShipmentKey, record: Shipment) {
+    @number.add(key.1)
+    @shipper.add(record.booking.shipper_id)
+  }
+}
+
 pub type State {
   // The key is the box's number.
   pub bookings: store.Table<Text, Booking, store.InMemory, BookingIndexes> = store.Table(),
   pub plans: store.Table<Text, Plan> = store.Table(),
   pub stacks: store.Table<StackKey, Stack, store.InMemory, StackIndexes> = store.Table(),
-  pub shipments: store.Table<ShipmentKey, Shipment> = store.Table(),
+  pub shipments: store.Table<ShipmentKey, Shipment, store.InMemory, ShipmentIndexes> =
+    store.Table(),
 }
 
 pub State is store.Tables

@@ -120,6 +120,21 @@ pub fn put_stack(pat: TestClient, plan: Str, name: Str, limit_kg: Int, boxes: Li
   )
 }
 
+pub fn book_and_weigh(shipper: TestClient, bridge: TestClient, numbers: List<Text>) {
+  for number in numbers {
+    expect book(shipper, number, 10_000).status() == 201
+    expect weigh(bridge, number, 10_000).status() == 201
+  }
+}
+
+// Returns a plan whose one stack is 01. It's accepted if that's within its limit.
+pub fn plan_with(pat: TestClient, limit_kg: Int, numbers: List<Text>) -> Text {
+  plan = new_plan(pat, "Aurora")
+  expect put_stack(pat, plan, "01", limit_kg, numbers).status() == 200
+  _ = pat.post("{plan}/accept", "")
+  plan
+}
+
 pub fn status_of(client: TestClient, number: Str) -> Text {
   client.get("/boxes/{number}").text_at("status")
 }
