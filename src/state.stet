@@ -83,6 +83,14 @@ pub fn State.is_held(self, number: Str) -> Bool {
   @bookings.get(number) is some(booking) and booking.is_held()
 }
 
+pub fn State.has_sailed_after(self, number: Str, time: Moment) -> Bool {
+  claim result == any key: ShipmentKey {
+    key.1 == number and @shipments.has(key) and key.0 < shipment.rank(time)
+  }
+
+  @shipments.all_with_key(it => it.number, number).keys().any(key => key.0 < shipment.rank(time))
+}
+
 pub const database = saved_state.Database<State>.new()
 
 // A shipper may book before they confirm their address, so an unconfirmed one is allowed.

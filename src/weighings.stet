@@ -33,7 +33,9 @@ fn weigh(device: SignedIn<Text>, request: Request, new: NewWeighing) -> Response
       == (tx.user_id.starts_with("key:")
         and (old state).bookings.row(new.number) is some(was)
         and if new.weighed_at is some(given) {
-          given <= tx.now + 5m and not (was.weighing is some(latest) and latest.at > given)
+          given <= tx.now + 5m
+            and not (was.weighing is some(latest) and latest.at > given)
+            and not (old state).has_sailed_after(new.number, given)
         })
 
     // The posted mass and time are saved for the posted box, and for no other.
@@ -54,6 +56,10 @@ fn weigh(device: SignedIn<Text>, request: Request, new: NewWeighing) -> Response
     var booking = error.found(state.bookings.get(number))
     if weighed_at is some(given) and booking.was_weighed_after(given) {
       fail error.conflict("the box has been weighed since", code: "superseded")
+    }
+
+    if weighed_at is some(given) and state.has_sailed_after(number, given) {
+      fail error.conflict("the box has sailed since", code: "superseded")
     }
 
     was_held = booking.is_held()

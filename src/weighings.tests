@@ -1,8 +1,9 @@
 import tasks
+import time
 import server/scenarios { TestClient, anonymous, kill, start }
 import ./terminal {
-  admin, answer, book, confirmed, is_refusal, issue_key, new_plan, planner, put_stack, server_time,
-  sign_up, status_of, weigh_at, weighbridge, with_server,
+  admin, answer, book, book_and_weigh, plan_with, confirmed, is_refusal, issue_key, new_plan,
+  planner, put_stack, server_time, sign_up, status_of, weigh_at, weighbridge, with_server,
 }
 
 test "a weighing sets the box's status, and a later one replaces it" with scenarios {
@@ -126,6 +127,28 @@ test "a time may be five minutes ahead, in any zone, and counts to the microseco
 
     expect weigh_at(bridge, "A", 1, "{server_time() + 5m + 1s}").status() == 400
     expect weigh_at(bridge, "A", 1, "{server_time() + 5m}").status() == 201
+  })
+}
+
+test "a weighing from before its number's latest sailing is refused, to the microsecond"
+    with scenarios {
+  with_server(() => {
+    (ann, pat, bridge) = (sign_up("ann"), planner("pat"), weighbridge())
+    times = List.filled_by(2, _ => {
+      book_and_weigh(ann, bridge, ["A"])
+      sailed = pat.post("{plan_with(pat, 10_000, ["A"])}/sail", "")
+      time.parse(sailed.text_at("sailed_at")) else panic("it isn't a time")
+    })
+
+    expect weigh_at(bridge, "A", 1, "{times[0]}").status() == 404
+    for number in ["A", "AB"] { _ = book(ann, number, 10_000) }
+    for early in [times[0] - 1us, times[0], times[1] - 1us] {
+      expect is_refusal(weigh_at(bridge, "A", 1, "{early}"), 409, "superseded")
+    }
+
+    expect status_of(ann, "A") == "awaiting_weighing"
+    expect weigh_at(bridge, "A", 1, "{times[1]}").status() == 201
+    expect weigh_at(bridge, "AB", 1, "{times[0]}").status() == 201
   })
 }
 
