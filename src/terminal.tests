@@ -6,15 +6,16 @@ import server/scenarios {
 }
 import ./main
 
-pub fn with_server(scene: fn()) {
-  settings = [
+pub fn settings() -> List<Text> {
+  [
     "ADMIN_EMAIL=boss@example.com",
     "ADMIN_PASSWORD=boss password",
     "SMTP={mail_relay_address("smtp")}",
     "MAIL_FROM=terminal@example.com",
   ]
-  scenarios.run(main.main, settings: settings, scene)
 }
+
+pub fn with_server(scene: fn()) { scenarios.run(main.main, settings: settings(), scene) }
 
 pub fn address_of(name: Str) -> Text { "{name}@example.com" }
 
