@@ -1,6 +1,7 @@
 // Compares the whole server with a plain model, which is written from SPEC.md and NOTES.md and
 // calls none of the server's code. The masses, tolerances and limits are few, and lie on each side
 // of the boundaries.
+import format { Flat }
 import json { Json }
 import server/scenarios { OpenStream, TestClient, anonymous, kill, start }
 import ./terminal {
@@ -67,6 +68,7 @@ type Step =
   | stow(Ship, Row, Limit, has_a: Bool, has_b: Bool)
   | unstow(Ship, Row)
   | accept(Ship)
+  | sail(Ship)
   | replace_plan(Ship)
   | restart(Setting)
   | bar(Person)
@@ -91,12 +93,17 @@ fn Booked.status(self) -> Text {
   @answer else "out_of_tolerance"
 }
 
+data Shipped { crate: Crate, booked: Booked, ship: Ship, row: Text }
+
+// A plan that has sailed is kept as it was shown, and has nothing in `stacks`.
 type Model {
   setting: Setting = :usual,
   boxes: Map<Crate, Booked> = Map(),
   stacks: Map<(Ship, Row), (Int, List<Crate>)> = Map(),
   accepted: Set<Ship> = Set(),
   barred: Set<Person> = Set(),
+  sailed: Map<Ship, List<ShownStack>> = Map(),
+  records: List<Shipped> = [],
 }
 
 // Takes the step, and returns the status that the server should reply with.
@@ -104,6 +111,15 @@ fn Model.take_step(edit self, step: Step) -> Int {
   if step is :book(caller, _, _) | :remove(caller, _) | :answer(caller, _, _)
       and @barred.has(caller) {
     return 401
+  }
+
+  if step is :stow(ship, _, _, _, _)
+        | :unstow(ship, _)
+        | :accept(ship)
+        | :sail(ship)
+        | :replace_plan(ship)
+      and @sailed.has(ship) {
+    return 409
   }
 
   match step {
@@ -126,6 +142,8 @@ fn Model.take_step(edit self, step: Step) -> Int {
       if timing is not :untimed and booked.timing is some(last) and timing.minutes < last.minutes {
         return 409
       }
+
+      if timing.minutes < 0 and @records.any(record => record.crate == crate) { return 409 }
 
       booked.timing = timing
       kg = booked.declared_kg + gap.kg
@@ -168,6 +186,11 @@ fn Model.take_step(edit self, step: Step) -> Int {
       @accepted.add(ship)
       200
     }
+    :sail(ship) => {
+      if not @accepted.has(ship) or not @held(ship).is_empty() { return 409 }
+      @sail(ship)
+      200
+    }
     :replace_plan(ship) => {
       @stacks.retain((key, _) => key.0 != ship)
       _ = @accepted.swap_remove(ship)
@@ -198,6 +221,24 @@ fn Model.take_step(edit self, step: Step) -> Int {
   }
 }
 
+fn Model.sail(edit self, ship: Ship) {
+  aboard = Crate.all.filter(crate => not @places(ship, crate).is_empty())
+  records = aboard.map(crate => {
+    Shipped { crate, booked: @boxes[crate], ship, row: @places(ship, crate)[0] }
+  })
+
+  @records = records + @records
+  shown = @stacks_of(ship)
+  @sailed[ship] = shown
+  @stacks.retain((key, _) => key.0 != ship)
+  @boxes.retain((crate, _) => not aboard.has(crate))
+  for key in @stacks.keys() {
+    (limit_kg, crates) = copy @stacks[key]
+    if crates.any(crate => aboard.has(crate)) { _ = @accepted.swap_remove(key.0) }
+    @stacks[key] = (limit_kg, crates.filter(crate => not aboard.has(crate)))
+  }
+}
+
 fn chosen(has_a: Bool, has_b: Bool) -> List<Crate> {
   Crate.all.filter(crate => if crate is :a { has_a } else { has_b })
 }
@@ -215,6 +256,7 @@ data ShownBox {
   weighing: ShownWeighing?,
 }
 
+data ShownRecord { box: Flat<ShownBox>, vessel: Text, stack: Text? }
 data ShownSlot { number: Text, kg: Int, status: Text }
 
 data ShownStack {
@@ -230,29 +272,46 @@ data ShownHold { number: Text, status: Text, shipper: ShownShipper, stacks: List
 data ShownSummary { vessel: Text, is_accepted: Bool, failing_count: Int, held_count: Int }
 
 data BoxesPage is Json { boxes: List<ShownBox> }
+data RecordsPage is Json { shipments: List<ShownRecord> }
 data StacksPage is Json { stacks: List<ShownStack> }
 data PlanPage is Json { is_accepted: Bool, failing: List<ShownFailure>, held_count: Int }
 data HoldsPage is Json { holds: List<ShownHold> }
 data PlansPage is Json { plans: List<ShownSummary> }
 
+fn Booked.shown(self, crate: Crate) -> ShownBox {
+  ShownBox {
+    number: crate.number,
+    shipper: ShownShipper { address: address_of(@shipper.name) },
+    status: @status(),
+    declared_kg: @declared_kg,
+    weighing: @verified_kg.map(kg => ShownWeighing {
+      verified_kg: kg,
+      allowed_gap_kg: @allowed_kg,
+    }),
+  }
+}
+
 fn Model.boxes_for(self, person: Person) -> List<ShownBox> {
   Crate.all.filter_map(crate => {
     booked = try @boxes.get(crate)
     if person != :pat and person != booked.shipper { return none }
-    ShownBox {
-      number: crate.number,
-      shipper: ShownShipper { address: address_of(booked.shipper.name) },
-      status: booked.status(),
-      declared_kg: booked.declared_kg,
-      weighing: booked.verified_kg.map(kg => ShownWeighing {
-        verified_kg: kg,
-        allowed_gap_kg: booked.allowed_kg,
-      }),
+    booked.shown(crate)
+  })
+}
+
+fn Model.records_for(self, person: Person) -> List<ShownRecord> {
+  @records.filter(record => person == :pat or person == record.booked.shipper).map(record => {
+    ShownRecord {
+      box: Flat(record.booked.shown(record.crate)),
+      vessel: record.ship.name,
+      stack: if person is :pat { record.row } else { none },
     }
   })
 }
 
 fn Model.stacks_of(self, ship: Ship) -> List<ShownStack> {
+  if @sailed.get(ship) is some(as_sailed) { return as_sailed }
+
   Row.all.filter_map(row => {
     (limit_kg, crates) = try @stacks.get((ship, row))
     boxes = crates.map(crate => {
@@ -339,8 +398,10 @@ fn Clients.take_step(edit self, step: Step, model: Model) -> Int {
     }
     :unstow(ship, row) => pat.delete("{@plans[Int(ship)]}/stacks/{row.name}")
     :accept(ship) => pat.post("{@plans[Int(ship)]}/accept", "")
+    :sail(ship) => pat.post("{@plans[Int(ship)]}/sail", "")
     :replace_plan(ship) => {
       deleted = pat.delete(@plans[Int(ship)])
+      if deleted.status() != 204 { return Int(deleted.status()) }
       @plans[Int(ship)] = new_plan(pat, ship.name)
       @watchers[Int(ship)] = pat.stream("{@plans[Int(ship)]}/live")
       deleted
@@ -376,6 +437,8 @@ fn Clients.expect_to_show(self, model: Model) {
     expect json.decode<BoxesPage>(client.get("/boxes").body).boxes == boxes
     expect json.decode<BoxesPage>(client.get("/boxes?status=out_of_tolerance").body).boxes
       == boxes.filter(shown => shown.status == "out_of_tolerance")
+    expect json.decode<RecordsPage>(client.get("/shipments").body).shipments
+      == model.records_for(person)
   }
 
   pat = @people[Int(Person.pat)]
@@ -421,6 +484,13 @@ fn expect_agreement(steps: [Step]) {
       for ship in Ship.all {
         events = clients.watchers[Int(ship)].read_for(100ms)
         if model.plan(ship) != before.plan(ship) { expect not events.is_empty() }
+        if before.sailed.has(ship) and step is not :restart(_) { expect events.is_empty() }
+        if step is :sail(_) {
+          has_changed = model.sailed.has(ship) != before.sailed.has(ship)
+            or model.stacks_of(ship) != before.stacks_of(ship)
+          expect events.is_empty() != has_changed
+        }
+
         if step is :answer(_, crate, _) and status == 200 {
           expect events.is_empty() == model.places(ship, crate).is_empty()
         }
@@ -434,7 +504,7 @@ fn expect_agreement(steps: [Step]) {
 // ## The tests
 
 // Random steps seldom get far from an empty terminal, so they follow one of these.
-type Opening = booked | stowed | answered
+type Opening = booked | stowed | answered | settled | sailed
 
 fn Opening.steps(self) -> List<Step> {
   match self {
@@ -450,6 +520,12 @@ fn Opening.steps(self) -> List<Step> {
       :weigh(:b, :past_share, :untimed),
       :answer(:ann, :a, :dispute),
     ]
+    :settled => Opening.stowed.steps() + [
+      Step.weigh(:a, :under, :later),
+      :weigh(:b, :far_under, :untimed),
+      :answer(:bo, :b, :accept),
+    ]
+    :sailed => Opening.settled.steps() + [Step.sail(:borealis), :book(:ann, :b, :light)]
   }
 }
 
@@ -526,6 +602,24 @@ test "a bar is the same whatever has become of the boxes, and so is lifting it" 
       :weigh(:b, :past_share, :untimed),
       :lift(person),
       :book(person, :a, :heavy),
+    ]
+  )
+}
+
+test "the plans sail in either order, and a number comes back at any time" with scenarios {
+  (first, second) = each((Ship.aurora, Ship.borealis), (Ship.borealis, Ship.aurora))
+  timing = each(Timing.all)
+  expect_agreement(
+    Opening.settled.steps() + [
+      Step.sail(first),
+      :sail(second),
+      :book(:ann, :b, :light),
+      :stow(second, :fore, :for_light, false, true),
+      :accept(second),
+      :weigh(:b, :exact, timing),
+      :sail(second),
+      :replace_plan(first),
+      :restart(:share_only),
     ]
   )
 }
