@@ -190,6 +190,32 @@ pub State is saved_state.Stored {
     kept_is_revised = tx.keeps_rule("each change to a plan raises its revision", is_revised)
     proved require kept_is_revised
 
+    is_final = plans.all_old_rows(before.plans, plan => plan.sailed_at is none)
+      and stacks.all_old_rows(before.stacks, stack => stack.sailed_at is none)
+      and shipments.all_old_rows(before.shipments, _ => false)
+    tx.guard_rule("what has sailed is never changed or lost", is_final)
+
+    sails_whole = plans.all_changes(before.plans, (id, was, now) => after.may_sail(id, was, now))
+      and stacks.all_changes(before.stacks, (key, was, now) => after.sails_with_plan(key, was, now))
+    tx.guard_rule("a plan sails as it was accepted, with a record of each box", sails_whole)
+
+    is_loadable = shipments.all_changes(before.shipments, (_, _, now) => {
+      now is not some(record) or not record.booking.is_held()
+    })
+
+    tx.guard_rule("no held box sails", is_loadable)
+
+    sails_once = shipments.all_changes(before.shipments, (key, _, now) => {
+      record = now else return true
+      before.bookings.get(key.1) == some(record.booking)
+        and not bookings.has(key.1)
+        and after.is_aboard(key, record)
+        and shipments.count_by(it => it.number, key.1)
+          == before.shipments.count_by(it => it.number, key.1) + 1
+    })
+
+    tx.guard_rule("a booking sails once, and becomes its record", sails_once)
+
     // The two `guard_rule`s on stacks and plans look only at the rows that changed. These say what
     // holds of all the rows, and are proved of every route. A new store starts out that way.
     if not tx.skips_proof {
@@ -290,6 +316,32 @@ fn State.is_stack_current(self, key: StackKey) -> Bool {
 
 fn State.is_plan_sound(self, id: Str) -> Bool {
   @plans.get(id)?.is_accepted != some(true) or @failing_count(id) == 0
+}
+
+// A plan sails only if it stood accepted, and then so do all its stacks.
+fn State.may_sail(self, id: Str, was: Plan?, now: Plan?) -> Bool {
+  plan = now else return true
+  plan.sailed_at is none
+    or (was?.is_accepted == some(true)
+      and plan.is_accepted
+      and @stacks.keys_in(:under(id)).all(key => @stacks.get(key)?.sailed_at == plan.sailed_at))
+}
+
+// A record names one stack, so a box that's in two can't sail.
+fn State.sails_with_plan(self, key: StackKey, was: Stack?, now: Stack?) -> Bool {
+  sailed_at = @plans.get(key.0)?.sailed_at else return now?.sailed_at is none
+  (some(first), some(last)) = (was, now) else return false
+  last == Stack { ..first, sailed_at } and last.slots.all(slot => {
+    @shipments.get((shipment.rank(sailed_at), slot.number)) is some(record)
+      and (record.plan_id, record.stack) == key
+  })
+}
+
+// The record's box is in the stack that it names, which sailed at the time in its key.
+fn State.is_aboard(self, key: ShipmentKey, record: Shipment) -> Bool {
+  @stacks.get((record.plan_id, record.stack)) is some(stack)
+    and stack.sailed_at.map(time => shipment.rank(time)) == some(key.0)
+    and stack.slots.any(slot => slot.number == key.1)
 }
 
 // ## What's proved of them all

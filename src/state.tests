@@ -308,3 +308,104 @@ test "a confirmed shipper can change a plan's revision and its count of holds, a
 
   expect not may_plan(saved_state.fake_tx("ann", Moment.epoch()), accepted_plan, revised, false)
 }
+
+const departure = Moment.epoch()
+const record_key: ShipmentKey = (0, "A")
+
+fn record_of(booking: Booking) -> Shipment {
+  Shipment { booking, was_confirmed: false, plan_id: "p", stack: "01" }
+}
+
+// The plan "p" is accepted, and its one stack has just this booking.
+fn accepted_with(booking: Booking) -> State {
+  var state = with_booking(booking)
+  state.plans.insert("p", accepted_plan)
+  state.stacks.insert(("p", "01"), stack_of_a(booking.counted_kg(), 20_000))
+  state
+}
+
+// Sails that plan, without asking whether it may.
+fn cast_off(edit state: State) {
+  state.shipments.insert(record_key, record_of(state.bookings.get("A") else panic("it's booked")))
+  state.bookings.remove("A")
+  for key in state.stacks.keys_in(:under("p")) {
+    _ = state.stacks.update(key, stack => { stack.sailed_at = departure })
+  }
+
+  state.plans.put("p", Plan { ..accepted_plan, revision: 9, sailed_at: departure })
+}
+
+test "no held box sails" {
+  for booking in [anns_booking, weighed(12_000), answered(:disputed("wet"))] {
+    expect broken_rule("pat", accepted_with(booking), cast_off) == "no held box sails"
+  }
+
+  for booking in [weighed(10_500), answered(:accepted)] {
+    expect broken_rule("pat", accepted_with(booking), cast_off) == ""
+    expect broken_rule("ann", accepted_with(booking), cast_off) != ""
+  }
+}
+
+test "a plan sails as it was accepted, with a record of each box" {
+  rule = "a plan sails as it was accepted, with a record of each box"
+  ready = accepted_with(weighed(10_000))
+  var unaccepted = copy ready, doubled = copy ready, with_empty = copy ready
+  unaccepted.plans.put("p", Plan { vessel: "Aurora" })
+  add_stack(edit doubled, stack_of_a(10_000, 10_000))
+  for before in [unaccepted, doubled] { expect broken_rule("pat", before, cast_off) == rule }
+
+  empty = Stack { limit_kg: 0, slots: [] }
+  add_stack(edit with_empty, empty)
+  expect broken_rule("pat", with_empty, cast_off) == ""
+  slip = each(0..5)
+  expect broken_rule("pat", with_empty, state => {
+    cast_off(edit state)
+    match slip {
+      0 => state.shipments.remove(record_key)
+      1 => state.stacks.put(("p", "02"), empty)
+      2 => state.stacks.remove(("p", "02"))
+      3 => state.stacks.put(("p", "02"), Stack { ..empty, limit_kg: 1, sailed_at: departure })
+      else => state.plans.put("p", Plan { ..accepted_plan, revision: 9 })
+    }
+  }) == rule
+}
+
+test "no plan sails with a stack over its limit" {
+  var before = accepted_with(weighed(10_000))
+  before.stacks.put(("p", "01"), stack_of_a(10_000, 9_999))
+  expect broken_rule("pat", before, cast_off) == "an accepted plan has no failing stack"
+}
+
+test "a booking sails once, and becomes its record" {
+  slip = each(0..4)
+  var before = accepted_with(weighed(10_000))
+  before.bookings.insert("B", weighed(10_000))
+  expect broken_rule("pat", before, state => {
+    cast_off(edit state)
+    match slip {
+      0 => state.bookings.put("A", weighed(10_000))
+      1 => state.shipments.put(record_key, record_of(weighed(10_001)))
+      2 => state.shipments.insert((-1, "A"), record_of(weighed(10_000)))
+      else => {
+        state.bookings.remove("B")
+        state.shipments.insert((0, "B"), record_of(weighed(10_000)))
+      }
+    }
+  }) == "a booking sails once, and becomes its record"
+}
+
+test "what has sailed is never changed or lost" {
+  var before = accepted_with(weighed(10_000))
+  cast_off(edit before)
+  slip = each(0..5)
+  expect broken_rule("pat", before, state => match slip {
+    0 => state.shipments.remove(record_key)
+    1 => state.shipments.put(record_key, record_of(weighed(10_001)))
+    2 => add_stack(edit state, Stack { limit_kg: 0, slots: [], sailed_at: departure })
+    3 => restow(edit state, none)
+    else => {
+      state.stacks.remove(("p", "01"))
+      state.plans.remove("p")
+    }
+  }) == "what has sailed is never changed or lost"
+}
