@@ -1,6 +1,7 @@
 // A container terminal's service, which reconciles each box's declared and verified mass, and keeps
 // the stacks of a stow plan within their limits. NOTES.md lists the rules that must always hold.
 import cores
+import semaphore { Semaphore }
 import settings
 import system
 import server/auth
@@ -21,6 +22,7 @@ import ./role
 import ./shipments
 import ./stacks
 import ./state { database, store_options }
+import ./turns
 import ./weighbridges
 import ./weighings
 
@@ -65,7 +67,8 @@ pub fn main() {
   http_config.validate(host)
   with mail.Transport = addresses.read_relay(),
       settings.Given = settings.give(tolerance),
-      settings.Given = settings.give(sender) {
+      settings.Given = settings.give(sender),
+      turns.Sailings = Semaphore.new(1) {
     with saved_state.Store = database.open(store_options) {
       admins.install_from_env()
       cores.each(config.core_count(port), _ => {
@@ -77,6 +80,7 @@ pub fn main() {
           http.coded_errors,
           add_routes,
           store: database.upkeep(),
+          order: turns.AfterSailings {},
         )
       })
     }

@@ -171,17 +171,21 @@ pub fn remove_plan(edit state: State, plan_id: Str) {
   state.plans.remove(plan_id)
 }
 
-// Takes boxes that have sailed out of the stacks that haven't. None of them is held, so no plan's
+// Takes a plan's boxes out of every other plan that hasn't sailed. None of them is held, so no
 // count of holds changes.
-pub fn unstow(edit state: State, numbers: Set<Text>) {
+pub fn unstow_elsewhere(edit state: State, plan_id: Str, numbers: Set<Text>) {
+  var keys = Set<StackKey>()
   for number in numbers {
     for key in state.stacks.all_with_key(it => it.box, number).keys() {
-      // A stack loses them all at once, so that it's only written once.
-      var stack = state.stacks.get(key) else panic("the index has just found it")
-      stack.slots.retain(slot => not numbers.has(slot.number))
-      state.stacks.put(key, stack)
-      revise(edit state, key.0, withdraws_acceptance: true)
+      if key.0 != plan_id { keys.add(key) }
     }
+  }
+
+  for key in keys {
+    var stack = state.stacks.get(key) else panic("the index has just found it")
+    stack.slots.retain(slot => not numbers.has(slot.number))
+    state.stacks.put(key, stack)
+    revise(edit state, key.0, withdraws_acceptance: true)
   }
 }
 

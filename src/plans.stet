@@ -1,6 +1,7 @@
 // The routes by which planners keep stow plans. All planners share all plans.
 import error
 import json { Json }
+import system
 import server/http { Created, Reply, Request, Response }
 import server/saved_state
 import server/updates
@@ -15,6 +16,7 @@ import ./role
 import ./sailing
 import ./state { database, StackKey, State }
 import ./stowage { Plan, Vessel }
+import ./turns
 
 pub fn add_routes(edit router: http.Router<Text>) {
   router.write("POST /plans", create)
@@ -25,12 +27,14 @@ pub fn add_routes(edit router: http.Router<Text>) {
 
   // These go through a whole plan, which can take more than the second that a change usually gets.
   router.with(http.Options { time_limit: 60s }, slow => {
-    slow.with_errors(name_the_box, group => {
-      group.write("POST /plans/:id/accept", accept)
-      group.write("POST /plans/:id/sail", sail)
-    })
-
+    slow.with_errors(name_the_box, group => group.write("POST /plans/:id/accept", accept))
     slow.write("DELETE /plans/:id", delete)
+  })
+
+  // A sailing also goes through every plan that shares a box, and can't be done in parts. So only
+  // the server's own memory limits it.
+  router.with(http.Options { time_limit: 10m, cpu: 60s, memory: system.no_limit }, large => {
+    large.with_errors(name_the_box, group => group.write("POST /plans/:id/sail", sail))
   })
 }
 
@@ -208,11 +212,11 @@ fn accept(planner: Planner, request: Request, id: Str) -> Response {
 }
 
 fn sail(planner: Planner, request: Request, id: Str) -> Response {
-  database.write(request, planner.caller, (state, tx) => {
+  turns.run_alone(() => database.write(request, planner.caller, (state, tx) => {
     access.permit_planning(tx)
     plan = sailing.sail(edit state, tx, id)
     http.json_of(200, plan_view(state, id, plan))
-  })
+  }))
 }
 
 // An error's own message can't hold stored text, so `stowed_twice` brings its box and stacks in a

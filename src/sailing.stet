@@ -19,10 +19,10 @@ pub fn sail(edit state: State, tx: Tx, plan_id: Str) -> Plan {
   }
 
   sailed_at = unused_time(state, tx.now)
-  numbers = add_records(edit state, tx, plan_id, sailed_at)
+  cargo = cargo_of(state, plan_id)
+  ship_bookings(edit state, tx, plan_id, cargo, sailed_at)
+  planning.unstow_elsewhere(edit state, plan_id, Set.of(cargo.map(box => box.0)))
   close_stacks(edit state, plan_id, sailed_at)
-  for number in numbers { state.bookings.remove(number) }
-  planning.unstow(edit state, numbers)
 
   plan.sailed_at = sailed_at
   plan.held_count = 0
@@ -48,21 +48,33 @@ fn unused_time(state: State, now: Moment) -> Moment {
   time
 }
 
-// Returns the numbers of the plan's boxes.
-fn add_records(edit state: State, tx: Tx, plan_id: Str, sailed_at: Moment) -> Set<Text> {
-  var numbers = Set<Text>()
-  for key in state.stacks.keys_in(:under(plan_id)) {
-    stack = state.stacks.get(key) else panic("its key has just been found")
-    for slot in stack.slots {
-      booking = state.bookings.get(slot.number) else panic("a stack has only booked boxes")
-      was_confirmed = role.is_confirmed(tx, booking.shipper_id)
-      record = Shipment { booking, was_confirmed, plan_id, stack: key.1 }
-      state.shipments.insert((rank(sailed_at), slot.number), record)
-      numbers.add(slot.number)
-    }
+// The plan's boxes, each with the name of its stack. They're sorted, since the store makes many
+// edits several times faster in the order of their keys.
+fn cargo_of(state: State, plan_id: Str) -> List<(Text, Text)> {
+  var cargo = List<(Text, Text)>()
+  for row in state.stacks.all().under(plan_id) {
+    name = row.key().1
+    for slot in row.value().slots { cargo.push((slot.number, name)) }
   }
 
-  numbers
+  cargo.sort()
+  cargo
+}
+
+fn ship_bookings(
+  edit state: State,
+  tx: Tx,
+  plan_id: Str,
+  cargo: [(Text, Text)],
+  sailed_at: Moment,
+) {
+  for (number, stack) in cargo {
+    booking = state.bookings.get(number) else panic("a stack has only booked boxes")
+    was_confirmed = role.is_confirmed(tx, booking.shipper_id)
+    record = Shipment { booking, was_confirmed, plan_id, stack }
+    state.shipments.insert((rank(sailed_at), number), record)
+    state.bookings.remove(number)
+  }
 }
 
 fn close_stacks(edit state: State, plan_id: Str, sailed_at: Moment) {

@@ -1,4 +1,5 @@
 // The stored data, and the rules that every change to it has to follow.
+import system
 import server/members
 import server/saved_state { Tx }
 import server/store
@@ -94,7 +95,10 @@ pub fn State.has_sailed_after(self, number: Str, time: Moment) -> Bool {
 pub const database = saved_state.Database<State>.new()
 
 // A shipper may book before they confirm their address, so an unconfirmed one is allowed.
-pub const store_options = saved_state.Options { members: members.Options { names: :emails } }
+pub const store_options = saved_state.Options {
+  members: members.Options { names: :emails },
+  max_change_bytes: system.no_limit,  // A sailing is one change, however large its plan.
+}
 
 pub State is saved_state.Stored {
   keeps_members = true
@@ -152,10 +156,12 @@ pub State is saved_state.Stored {
     kept_by_planner = tx.keeps_rule("only a planner makes, accepts or deletes a plan", by_planner)
     proved require kept_by_planner
 
-    // A stack can go out of date by its own change, or by one to a booking.
+    // A stack can go out of date by its own change, or by one to a booking that it already had. The
+    // index is slow to read once a sailing has edited it, so that's looked up in `before`.
     is_current = stacks.all_changes(before.stacks, (key, _, _) => after.is_stack_current(key))
-      and bookings.all_changes(before.bookings, (number, _, _) => {
-        stacks.all_with_key(it => it.box, number).keys().all(key => after.is_stack_current(key))
+      and bookings.all_changes(before.bookings, (number, _, now) => {
+        keys = before.stacks.all_with_key(it => it.box, number).keys()
+        keys.all(key => after.is_slot_current(key, number, now))
       })
 
     tx.guard_rule("a stack counts each box at its current mass", is_current)
@@ -210,11 +216,11 @@ pub State is saved_state.Stored {
       before.bookings.get(key.1) == some(record.booking)
         and not bookings.has(key.1)
         and after.is_aboard(key, record)
-        and shipments.count_by(it => it.number, key.1)
-          == before.shipments.count_by(it => it.number, key.1) + 1
     })
 
-    tx.guard_rule("a booking sails once, and becomes its record", sails_once)
+    // A sailing has one key for each number, so a second record would take a second sailing.
+    sailings = plans.total_change(before.plans, plan => if plan.sailed_at is none { 0 } else { 1 })
+    tx.guard_rule("a booking sails once, and becomes its record", sails_once and sailings <= 1)
 
     // The two `guard_rule`s on stacks and plans look only at the rows that changed. These say what
     // holds of all the rows, and are proved of every route. A new store starts out that way.
@@ -314,6 +320,15 @@ fn State.is_stack_current(self, key: StackKey) -> Bool {
     or stack.slots.all(slot => @bookings.get(slot.number)?.counted_kg() == some(slot.kg))
 }
 
+fn State.is_slot_current(self, key: StackKey, number: Str, booking: Booking?) -> Bool {
+  is_stale = @stacks.read(key, stack => {
+    stack.sailed_at is none
+      and stack.slots.any(slot => slot.number == number and booking?.counted_kg() != some(slot.kg))
+  })
+
+  is_stale != some(true)
+}
+
 fn State.is_plan_sound(self, id: Str) -> Bool {
   @plans.get(id)?.is_accepted != some(true) or @failing_count(id) == 0
 }
@@ -339,9 +354,10 @@ fn State.sails_with_plan(self, key: StackKey, was: Stack?, now: Stack?) -> Bool 
 
 // The record's box is in the stack that it names, which sailed at the time in its key.
 fn State.is_aboard(self, key: ShipmentKey, record: Shipment) -> Bool {
-  @stacks.get((record.plan_id, record.stack)) is some(stack)
-    and stack.sailed_at.map(time => shipment.rank(time)) == some(key.0)
-    and stack.slots.any(slot => slot.number == key.1)
+  @stacks.read((record.plan_id, record.stack), stack => {
+    stack.sailed_at.map(time => shipment.rank(time)) == some(key.0)
+      and stack.slots.any(slot => slot.number == key.1)
+  }) else false
 }
 
 // ## What's proved of them all

@@ -91,6 +91,18 @@ fn large_plan(pat: web.Client) -> Text {
   id
 }
 
+// The large plan's boxes are all held, which takes no memory to find out. A small plan can sail.
+fn expect_sailing_to_work(pat: web.Client, large: Str, number: Str) {
+  if pat.send("/plans/{large}/sail", web.Request { method: "POST" }).status() != some(409) {
+    panic("the held boxes weren't found")
+  }
+
+  id = pat.post_json<Plan>("/plans", `{"vessel":"Corona"}`).id
+  stack = json.object().put("limit_kg", 10_000).put("boxes", [number]).finish()
+  _ = write(pat, "PUT", "/plans/{id}/stacks/01", stack, "load")
+  for verb in ["accept", "sail"] { _ = write(pat, "POST", "/plans/{id}/{verb}", `{}`, verb) }
+}
+
 // Eve's numbers are as long as they can be.
 fn eves_box(i: Int) -> Text { "E{i.zero_pad(19)}" }
 
@@ -144,6 +156,7 @@ fn main() {
   }
 
   _ = pat.post("/plans/{large}/accept", :empty)
+  expect_sailing_to_work(pat, large, "BOX{rounds}")
   expect_bar_to_work(pat, bridge)
   if exec.stop(server, :term, 10s) is not :exited(0) { panic("the server didn't stop cleanly") }
 }

@@ -10,9 +10,11 @@ const bookings_per_shipper = 50_000
 const box_kg = 999_999
 
 data FailingStack { mass_kg: Int }
-data Plan is Json { id: Text, is_accepted: Bool, failing: List<FailingStack> }
+data Plan is Json { id: Text, is_accepted: Bool, failing: List<FailingStack>, held_count: Int }
 data Stack { mass_kg: Int }
 data Stacks is Json { stacks: List<Stack> }
+data Hold { stacks: List<Text> }
+data Holds is Json { holds: List<Hold>, next: Text? }
 data Refusal is Json { message: Text }
 
 // A full plan's boxes, whose numbers begin with `prefix`.
@@ -70,6 +72,23 @@ fn expect_stowed_twice(boss: web.Client, id: Str, cargo: Cargo) {
   }
 }
 
+// None of the boxes has been weighed.
+fn expect_all_held(boss: web.Client, id: Str, cargo: Cargo) {
+  if boss.get_json<Plan>("/plans/{id}").held_count != cargo.box_count() {
+    panic("the count is wrong")
+  }
+
+  // A page of holds that are in many stacks ends before its limit, as one of large stacks does.
+  var count = 0, from = ""
+  loop {
+    page = boss.get_json<Holds>("/plans/{id}/holds?limit=200&from={from}")
+    count += page.holds.count(hold => hold.stacks.size == cargo.stacks_per_box)
+    from = page.next else break
+  }
+
+  if count != cargo.box_count() { panic("the holds are wrong") }
+}
+
 fn main() {
   var server = built.start()
   boss = built.admin()
@@ -84,6 +103,7 @@ fn main() {
   }
 
   expect_stowed_twice(boss, unsound, repeated)
+  for (id, cargo) in [(sound, single), (unsound, repeated)] { expect_all_held(boss, id, cargo) }
   for cargo in [single, repeated] { overload(bridge, cargo) }
 
   // The weighings are really on the disk.
