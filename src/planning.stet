@@ -174,14 +174,36 @@ pub fn remove_plan(edit state: State, plan_id: Str) {
 // Takes a plan's boxes out of every other plan that hasn't sailed. None of them is held, so no
 // count of holds changes.
 pub fn unstow_elsewhere(edit state: State, plan_id: Str, numbers: Set<Text>) {
-  var keys = Set<StackKey>()
-  for number in numbers {
-    for key in state.stacks.all_with_key(it => it.box, number).keys() {
-      if key.0 != plan_id { keys.add(key) }
+  claim every key: StackKey {
+    if key.0 != plan_id and stows_any(old state, key, numbers) {
+      loses(old state, state, key, numbers)
+    } else {
+      state.stacks.row(key) == (old state).stacks.row(key)
     }
   }
 
-  for key in keys {
+  claim every id: Text {
+    state.plans.row(id) == (old state).plans.row(id)
+      or (id != plan_id
+        and is_reopened(old state, state, id)
+        and any key: StackKey { key.0 == id and stows_any(old state, key, numbers) })
+  }
+
+  keys = stacks_elsewhere(state, plan_id, numbers).keys()
+  for done, key in keys {
+    invariant every other: StackKey {
+      if keys[..done].has(other) {
+        loses(old state, state, other, numbers)
+      } else {
+        state.stacks.row(other) == (old state).stacks.row(other)
+      }
+    }
+
+    invariant every id: Text {
+      state.plans.row(id) == (old state).plans.row(id)
+        or (is_reopened(old state, state, id) and any at in 0..done { keys[at].0 == id })
+    }
+
     var stack = state.stacks.get(key) else panic("the index has just found it")
     stack.slots.retain(slot => not numbers.has(slot.number))
     state.stacks.put(key, stack)
@@ -189,8 +211,56 @@ pub fn unstow_elsewhere(edit state: State, plan_id: Str, numbers: Set<Text>) {
   }
 }
 
+fn stacks_elsewhere(state: State, plan_id: Str, numbers: Set<Text>) -> Set<StackKey> {
+  claim every key: StackKey {
+    result.has(key) == (key.0 != plan_id and stows_any(state, key, numbers))
+  }
+
+  var keys = Set<StackKey>()
+  for number in numbers {
+    invariant every key: StackKey {
+      keys.has(key)
+        == (key.0 != plan_id and any seen: Text {
+          numbers.has(seen) and not _rest.has(seen) and state.stows(key, seen)
+        })
+    }
+
+    keys.extend(
+      state.stacks.all_with_key(it => it.box, number).keys().filter(key => key.0 != plan_id)
+    )
+  }
+
+  keys
+}
+
+spec fn stows_any(state: State, key: StackKey, numbers: Set<Text>) -> Bool {
+  any number: Text { numbers.has(number) and state.stows(key, number) }
+}
+
+// The stack keeps its limit and its other boxes in order, and its plan has to be accepted again.
+spec fn loses(before: State, after: State, key: StackKey, numbers: Set<Text>) -> Bool {
+  (some(first), some(last)) = (before.stacks.row(key), after.stacks.row(key)) else return false
+  last.slots == first.slots.filter(slot => not numbers.has(slot.number))
+    and last.limit_kg == first.limit_kg
+    and last.sailed_at == first.sailed_at
+    and is_reopened(before, after, key.0)
+}
+
+// The plan isn't accepted now, its revision has risen, and it's otherwise as it was.
+pub spec fn is_reopened(before: State, after: State, plan_id: Str) -> Bool {
+  (some(first), some(last)) =
+    (before.plans.row(plan_id), after.plans.row(plan_id)) else return false
+  last == Plan { ..first, is_accepted: false, revision: last.revision }
+    and last.revision > first.revision
+}
+
 // Tells each plan that has a box that its status may have changed.
 pub fn recheck_holds(edit state: State, number: Str, was_held: Bool) {
+  claim state.has_same_plans(old state) and is_announced(old state, state)
+  claim every key: StackKey {
+    if state.stows(key, number) { is_revised(old state, state, key.0) }
+  }
+
   more_held = match (was_held, state.is_held(number)) {
     (false, true) => 1
     (true, false) => -1
@@ -200,7 +270,14 @@ pub fn recheck_holds(edit state: State, number: Str, was_held: Bool) {
   // The keys are in order, so a plan's are together.
   var plan_ids = state.stacks.all_with_key(it => it.box, number).keys().map(key => key.0)
   plan_ids.dedup()
-  for id in plan_ids {
+  prove every key: StackKey {
+    if state.stows(key, number) { plan_ids.has(key.0) }
+  }
+
+  for done, id in plan_ids {
+    invariant is_announced(old state, state)
+    invariant every earlier in plan_ids[..done] { is_revised(old state, state, earlier) }
+
     revise(edit state, id, withdraws_acceptance: false, more_held: more_held)
   }
 }
@@ -264,22 +341,30 @@ spec fn is_announced(before: State, after: State) -> Bool {
     }
   })
     and every key: StackKey {
-      after.stacks.row(key) == before.stacks.row(key)
-        or (before.plans.row(key.0) is some(first)
-          and after.plans.row(key.0) is some(last)
-          and last.revision > first.revision)
+      after.stacks.row(key) == before.stacks.row(key) or is_revised(before, after, key.0)
     }
 }
 
-// The plan is as it was, apart from its revision.
-spec fn is_left_alone(before: State, after: State, plan_id: Str) -> Bool {
-  (first, last) = (before.plans.row(plan_id), after.plans.row(plan_id))
-  last?.vessel == first?.vessel and last?.is_accepted == first?.is_accepted
+spec fn is_revised(before: State, after: State, plan_id: Str) -> Bool {
+  before.plans.row(plan_id) is some(first)
+    and after.plans.row(plan_id) is some(last)
+    and last.revision > first.revision
 }
 
-// The plan has lost its acceptance, and is otherwise as it was, apart from its revision.
+// The plan is as it was, apart from its revision and its count of holds.
+spec fn is_left_alone(before: State, after: State, plan_id: Str) -> Bool {
+  (first, last) = (before.plans.row(plan_id), after.plans.row(plan_id))
+  last?.vessel == first?.vessel
+    and last?.is_accepted == first?.is_accepted
+    and last?.sailed_at == first?.sailed_at
+}
+
+// The plan has lost its acceptance, and is otherwise left alone.
 spec fn is_withdrawn(before: State, after: State, plan_id: Str) -> Bool {
   (some(first), some(last)) =
     (before.plans.row(plan_id), after.plans.row(plan_id)) else return false
-  last.vessel == first.vessel and first.is_accepted and not last.is_accepted
+  last.vessel == first.vessel
+    and last.sailed_at == first.sailed_at
+    and first.is_accepted
+    and not last.is_accepted
 }
