@@ -85,25 +85,42 @@ pub fn shipments_to_list(
   from: Str,
   limit: Int,
 ) -> store.Page<VisibleShipment> {
-  rows = match (caller.role >= role.planner, number) {
-    (_, some(wanted)) => state.shipments.all_with_key(it => it.number, wanted)
-    (false, none) => state.shipments.all_with_key(it => it.shipper, caller.id)
-    (true, none) => return state.shipments.all()
-      .page(from, limit, (key, record) => visible(state, caller, key, record))
+  claim if succeeds and caller.role < role.planner {
+    every shown in result.items { is_own_record(state, caller.id, shown) }
   }
 
-  rows.page(from, limit, (key, record) => visible(state, caller, key, record))
+  page = records_to_list(state, caller, number, from, limit)
+  is_planner = caller.role >= role.planner
+  items = page.items.map(((key, record)) => visible(state, key, record, is_planner))
+  store.Page { items, next: page.next }
 }
 
-fn visible(
+fn records_to_list(
   state: State,
   caller: SignedIn<Text>,
-  key: ShipmentKey,
-  record: Shipment,
-) -> VisibleShipment? {
-  is_planner = caller.role >= role.planner
-  if not is_planner and record.booking.shipper_id != caller.id { return none }
+  number: Text?,
+  from: Str,
+  limit: Int,
+) -> store.Page<(ShipmentKey, Shipment)> {
+  claim if succeeds and caller.role < role.planner {
+    every (key, record) in result.items {
+      state.shipments.row(key) == some(record) and record.booking.shipper_id == caller.id
+    }
+  }
 
+  rows = match (caller.role >= role.planner, number) {
+    (true, none) => return state.shipments.all().page(from, limit, (key, record) => (key, record))
+    (false, none) => state.shipments.all_with_key(it => it.shipper, caller.id)
+    (_, some(wanted)) => state.shipments.all_with_key(it => it.number, wanted)
+  }
+
+  rows.page(from, limit, (key, record) => {
+    if caller.role < role.planner and record.booking.shipper_id != caller.id { return none }
+    (key, record)
+  })
+}
+
+fn visible(state: State, key: ShipmentKey, record: Shipment, is_planner: Bool) -> VisibleShipment {
   plan = state.plans.get(record.plan_id) else panic("a plan that has sailed is never deleted")
   VisibleShipment {
     number: key.1,
@@ -114,6 +131,21 @@ fn visible(
     plan_id: if is_planner { record.plan_id } else { none },
     stack: if is_planner { record.stack } else { none },
   }
+}
+
+// It's one of this shipper's records, with nothing of its plan but the vessel and the time.
+spec fn is_own_record(state: State, shipper_id: Str, shown: VisibleShipment) -> Bool {
+  shown.booking.shipper_id == shipper_id
+    and shown.plan_id is none
+    and shown.stack is none
+    and any key: ShipmentKey {
+      key.1 == shown.number
+        and state.shipments.row(key) is some(record)
+        and record.booking == shown.booking
+        and state.plans.row(record.plan_id) is some(plan)
+        and plan.vessel == shown.vessel
+        and plan.sailed_at == some(shown.sailed_at)
+    }
 }
 
 // Returns the id of the key that a change is made with, and refuses anyone but a weighbridge.

@@ -13,7 +13,7 @@ import ./mass { Kg }
 import ./paging { PageSize }
 import ./planning
 import ./role
-import ./state { database, State }
+import ./state { database, StackKey, State }
 
 const max_bookings_per_shipper = 50_000
 
@@ -161,6 +161,13 @@ fn save_answer(
         and state.bookings.differs_only_at((old state).bookings, number)
         and state.stacks.contents() == (old state).stacks.contents()
         and state.has_same_plans(old state)
+    }
+
+    // The watchers of each plan that has the box are watching its revision.
+    claim if succeeds {
+      every key: StackKey {
+        if state.stows(key, number) { planning.is_revised(old state, state, key.0) }
+      }
     }
 
     answer_box(edit state, tx, number, named_kg, answer)

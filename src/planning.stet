@@ -257,6 +257,7 @@ pub spec fn is_reopened(before: State, after: State, plan_id: Str) -> Bool {
 // Tells each plan that has a box that its status may have changed.
 pub fn recheck_holds(edit state: State, number: Str, was_held: Bool) {
   claim state.has_same_plans(old state) and is_announced(old state, state)
+  claim touches_only_box(old state, state, number)
   claim every key: StackKey {
     if state.stows(key, number) { is_revised(old state, state, key.0) }
   }
@@ -267,19 +268,29 @@ pub fn recheck_holds(edit state: State, number: Str, was_held: Bool) {
     else => 0
   }
 
-  // The keys are in order, so a plan's are together.
-  var plan_ids = state.stacks.all_with_key(it => it.box, number).keys().map(key => key.0)
-  plan_ids.dedup()
-  prove every key: StackKey {
-    if state.stows(key, number) { plan_ids.has(key.0) }
-  }
-
+  plan_ids = plans_with(state, number)
   for done, id in plan_ids {
     invariant is_announced(old state, state)
+    invariant touches_only_box(old state, state, number)
     invariant every earlier in plan_ids[..done] { is_revised(old state, state, earlier) }
 
     revise(edit state, id, withdraws_acceptance: false, more_held: more_held)
   }
+}
+
+fn plans_with(state: State, number: Str) -> List<Text> {
+  claim every key: StackKey {
+    if state.stows(key, number) { result.has(key.0) }
+  }
+
+  claim every id in result {
+    any key: StackKey { key.0 == id and state.stows(key, number) }
+  }
+
+  // The keys are in order, so a plan's are together.
+  var plan_ids = state.stacks.all_with_key(it => it.box, number).keys().map(key => key.0)
+  plan_ids.dedup()
+  plan_ids
 }
 
 // Checks again each stack that a box is in, now that it counts as `kg`. A weighing is a fact,
@@ -288,6 +299,7 @@ pub fn recheck_stacks(edit state: State, number: Str, kg: Kg) {
   spec needs_only_this = lags_only_for(old state, number, kg)
   claim if needs_only_this { state.has_current_stacks() }
   claim is_announced(old state, state)
+  claim touches_only_box(old state, state, number)
   claim every id: Text {
     is_left_alone(old state, state, id)
       or (is_withdrawn(old state, state, id) and state.failing_count(id) > 0)
@@ -304,6 +316,8 @@ pub fn recheck_stacks(edit state: State, number: Str, kg: Kg) {
         }
       }
     }
+
+    invariant touches_only_box(old state, state, number)
 
     // Each pass raises its plan's revision, and withdraws an acceptance only for a stack that no
     // later pass touches.
@@ -345,7 +359,19 @@ spec fn is_announced(before: State, after: State) -> Bool {
     }
 }
 
-spec fn is_revised(before: State, after: State, plan_id: Str) -> Bool {
+// Only the stacks that have the box, and their plans, may differ. None of them sails.
+spec fn touches_only_box(before: State, after: State, number: Str) -> Bool {
+  (every key: StackKey {
+    after.stacks.row(key) == before.stacks.row(key)
+      or (before.stows(key, number) and after.stows(key, number))
+  })
+    and every id: Text {
+      after.plans.row(id) == before.plans.row(id)
+        or any key: StackKey { key.0 == id and before.stows(key, number) }
+    }
+}
+
+pub spec fn is_revised(before: State, after: State, plan_id: Str) -> Bool {
   before.plans.row(plan_id) is some(first)
     and after.plans.row(plan_id) is some(last)
     and last.revision > first.revision

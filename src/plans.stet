@@ -213,6 +213,9 @@ fn accept(planner: Planner, request: Request, id: Str) -> Response {
 
 fn sail(planner: Planner, request: Request, id: Str) -> Response {
   turns.run_alone(() => database.write(request, planner.caller, (state, tx) => {
+    // `sailing.sail` says when a plan may sail, and what that changes.
+    claim if succeeds { state.has_sailed(id) and not (old state).has_sailed(id) }
+
     access.permit_planning(tx)
     plan = sailing.sail(edit state, tx, id)
     http.json_of(200, plan_view(state, id, plan))

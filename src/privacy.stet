@@ -55,6 +55,25 @@ pub fn listing_tells_nothing(
   proof_only(identical(first, second))
 }
 
+// A list of records doesn't depend on any booking or stack. `shipments_to_list` says whose records
+// it has, and what it takes from their plans.
+pub fn listing_records_tells_nothing(
+  one: State,
+  edit other: State,
+  caller: SignedIn<Text>,
+  number: Text?,
+  from: Str,
+  limit: PageSize,
+) -> ProofOnly<Bool> fails nothing {
+  claim result
+
+  other.shipments = copy one.shipments
+  other.plans = copy one.plans
+  first = outcome(() => access.shipments_to_list(one, caller, number, from, limit))
+  second = outcome(() => access.shipments_to_list(other, caller, number, from, limit))
+  proof_only(identical(first, second))
+}
+
 // Answering depends only on their own booking of that number.
 pub fn answering_tells_nothing(
   edit one: State,

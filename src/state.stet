@@ -209,7 +209,8 @@ pub State is saved_state.Stored {
       now is not some(record) or not record.booking.is_held()
     })
 
-    tx.guard_rule("no held box sails", is_loadable)
+    kept_is_loadable = tx.keeps_rule("no held box sails", is_loadable)
+    proved require kept_is_loadable
 
     sails_once = shipments.all_changes(before.shipments, (key, _, now) => {
       record = now else return true
@@ -222,11 +223,25 @@ pub State is saved_state.Stored {
     sailings = plans.total_change(before.plans, plan => if plan.sailed_at is none { 0 } else { 1 })
     tx.guard_rule("a booking sails once, and becomes its record", sails_once and sailings <= 1)
 
-    // The two `guard_rule`s on stacks and plans look only at the rows that changed. These say what
-    // holds of all the rows, and are proved of every route. A new store starts out that way.
+    // The `guard_rule`s look only at the rows that changed. These say what holds of all the rows,
+    // and are proved of every route. A new store starts out that way.
     if not tx.skips_proof {
       proved require if before.has_current_stacks() { after.has_current_stacks() }
       proved require if before.has_sound_plans() { after.has_sound_plans() }
+
+      proved require if before.has_stacks_in_step() { after.has_stacks_in_step() and is_final }
+
+      proved require every id: Text {
+        if after.has_sailed(id) and not before.has_sailed(id) {
+          after.plans.row(id)?.is_accepted == some(true) and before.stows_each_once(id)
+        }
+      }
+
+      proved require every key: ShipmentKey {
+        if shipments.row(key) is some(record) and not before.shipments.has(key) {
+          before.bookings.row(key.1) == some(record.booking) and not bookings.has(key.1)
+        }
+      }
 
       // This is said plan by plan, since saved data may have an accepted one that breaks it.
       proved require every id: Text {
@@ -378,6 +393,17 @@ pub spec fn State.counts(self, slot: Slot) -> Bool {
       == if booking.weighing is some(latest) { latest.verified_kg } else { booking.declared_kg }
 }
 
+// A stack has sailed just when its plan has.
+spec fn State.has_stacks_in_step(self) -> Bool {
+  every key: StackKey {
+    if @stacks.row(key) is some(stack) { (stack.sailed_at is not none) == @has_sailed(key.0) }
+  }
+}
+
+pub spec fn State.has_sailed(self, plan_id: Str) -> Bool {
+  @plans.row(plan_id) is some(plan) and plan.sailed_at is not none
+}
+
 // No accepted plan has a stack that's over its limit.
 pub spec fn State.has_sound_plans(self) -> Bool {
   every id: Text {
@@ -418,7 +444,9 @@ pub spec fn State.stows(self, key: StackKey, number: Str) -> Bool {
 }
 
 pub proof fn new_state_is_valid() {
-  claim State {}.has_current_stacks() and State {}.has_sound_plans()
+  claim State {}.has_current_stacks()
+    and State {}.has_sound_plans()
+    and State {}.has_stacks_in_step()
 }
 
 // ## What a route leaves alone
@@ -430,6 +458,7 @@ pub spec fn State.differs_only_in_booking(self, other: State, number: Str) -> Bo
   @bookings.differs_only_at(other.bookings, number)
     and @plans.contents() == other.plans.contents()
     and @stacks.contents() == other.stacks.contents()
+    and @shipments.contents() == other.shipments.contents()
 }
 
 // The two have the same plans, apart from their revisions and their counts of holds.
@@ -447,6 +476,7 @@ pub spec fn State.has_same_plans(self, other: State) -> Bool {
 // The two have the same rows, apart from this plan and its stacks.
 pub spec fn State.differs_only_in_plan(self, other: State, id: Str) -> Bool {
   @bookings.contents() == other.bookings.contents()
+    and @shipments.contents() == other.shipments.contents()
     and @plans.differs_only_at(other.plans, id)
     and every key: StackKey { key.0 == id or @stacks.row(key) == other.stacks.row(key) }
 }
