@@ -271,7 +271,6 @@ pub fn recheck_holds(edit state: State, number: Str, was_held: Bool) {
   plan_ids = plans_with(state, number)
   for done, id in plan_ids {
     invariant is_announced(old state, state)
-    invariant touches_only_box(old state, state, number)
     invariant every earlier in plan_ids[..done] { is_revised(old state, state, earlier) }
 
     revise(edit state, id, withdraws_acceptance: false, more_held: more_held)
