@@ -11,3 +11,5 @@ pub type ShipmentKey = (Int, Text)
 
 // A later sailing has a lower rank, so that its records come first.
 pub fn rank(sailed_at: Moment) -> Int { -sailed_at.micros() }
+
+claim every one: Moment, other: Moment { (rank(one) < rank(other)) == (one > other) }
