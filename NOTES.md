@@ -80,7 +80,7 @@
 - Once three quarters of the memory is used, new bookings and sign-ups get 507. Weighbridges and
   planners go on, from a small reserve. A busy weighbridge's new idempotency keys then aren't kept,
   so a retry of such a weighing is saved again. Deleting a large plan may get 507 too, as one of
-  15,000 boxes does at 120 MB, so delete its stacks first.
+  15,000 boxes does at 120 MB, so delete its stacks first. So may a sailing, as one of 1,000 does.
 - A dispute can be reworded or changed to an acceptance. An acceptance is final for that mass. A
   weighing that finds another mass clears either, and one that finds the same mass doesn't.
 - Nothing is mailed when a box is out of tolerance. Shippers find those boxes by listing them.
@@ -106,3 +106,10 @@
   Deleting a plan of that size holds up other writes, even weighings, for a second or two.
   Barring such a shipper does for about a second. Accepting such a plan does for 0.2 s, and 0.04 s
   more for each other plan that has all its boxes.
+- Every other write waits for a sailing, which is allowed ten minutes. One that has waited 30 s gets
+  503 and isn't saved, even a weighing. That takes the largest plan, and about five more like it
+  that share its boxes, so delete such drafts first.
+- A plan that was saved before there were holds has them counted at each read, which takes up to
+  0.4 s for the largest, until it's next accepted. A page of holds goes through the terminal's
+  bookings, so it can take as long if there are 250,000.
+- Once this version has made, accepted or sailed a plan, the one before it won't open the data.

@@ -3,7 +3,8 @@
 An HTTP service for a container terminal. Shippers book boxes with a declared mass, and weighbridges
 post the verified one. If the two are too far apart, the shipper confirms their email address and
 accepts the verified mass or disputes it. Planners keep stow plans, and watch live for stacks that a
-weighing puts over their limit. NOTES.md has the open questions and the finer rules.
+weighing puts over their limit. Once its boxes are settled a plan sails, and leaves a record of
+each. NOTES.md has the open questions and the finer rules.
 
 ## Running it
 
@@ -45,21 +46,32 @@ The code is now in the server's log. Put it in `code`, and answer:
 
 ```sh
 call $ann POST /address/confirm "{\"code\":\"$code\"}"
+call $boss GET /plans/$plan/holds
 call $ann POST /boxes/MSCU1234566/accept '{"verified_kg":22000}'
+```
+
+That ends the hold, but the stack is still over its limit. Mend it, and sail:
+
+```sh
+call $boss PUT /plans/$plan/stacks/01-02 '{"limit_kg":22000,"boxes":["MSCU1234566"]}'
+call $boss POST /plans/$plan/accept
+call $boss POST /plans/$plan/sail
+call $ann GET /shipments
 ```
 
 ## Routes
 
 Bodies are JSON, masses are whole kilograms, and a session or a key is sent as a bearer token. An
-error is `{"error": CODE, "message": TEXT}`. A list of boxes, plans or stacks takes `?limit=` (50,
-and at most 200), and `?from=` with the `next` of the page before.
+error is `{"error": CODE, "message": TEXT}`. A list of boxes, plans, stacks, holds or shipments
+takes `?limit=` (50, and at most 200), and `?from=` with the `next` of the page before.
 
 **A weighbridge should send `weighed_at` with each weighing,** as in `2027-01-07T10:38:52Z`, and the
-same time with each retry. One that's earlier than the box's latest weighing gets 409 `superseded`
-and changes nothing, so it needn't be sent again. **The order is only as good as the weighbridges'
-clocks,** so keep them set. A time that's more than five minutes ahead of the server's gets 400. A
-weighing with no time is always saved, at the server's time, so a late one replaces a newer one. An
-`idempotency-key` header prevents that for a day, but only if the first try was saved.
+same time with each retry. One that's earlier than the box's latest weighing, or than its number's
+latest sailing, gets 409 `superseded` and changes nothing, so it needn't be sent again. **The order
+is only as good as the weighbridges' clocks,** so keep them set. A time that's more than five
+minutes ahead of the server's gets 400. A weighing with no time is always saved, at the server's
+time, so a late one replaces a newer one. An `idempotency-key` header prevents that for a day, but
+only if the first try was saved.
 
 | Who | Route | Body, and what it does |
 |-|-|-|
@@ -73,11 +85,14 @@ weighing with no time is always saved, at the server's time, so a late one repla
 | | `POST /boxes/:number/accept` | `verified_kg`, which has to be the latest |
 | | `POST /boxes/:number/dispute` | The same, and an optional `reason` |
 | | `DELETE /boxes/:number` | Removes a booking that's in no stack. Once it's weighed, only a planner can |
+| | `GET /shipments` | Their own records, or all of them for a planner, by the latest sailing and then by number. It takes `?number=` |
 | Weighbridge | `POST /weighings` | `number`, `verified_kg`, and an optional `weighed_at`, which becomes the weighing's `at` |
 | Planner | `POST /plans`, `GET /plans` | `vessel` |
-| | `GET /plans/:id`, `DELETE /plans/:id` | A plan has `is_accepted`, and its `failing` stacks |
-| | `GET /plans/:id/live` | A server-sent event named `changed`, at once and after each change to the plan or its stacks, or weighing of one of its boxes. Read the plan again at each |
+| | `GET /plans/:id`, `DELETE /plans/:id` | A plan has `is_accepted`, its `failing` stacks, `held_count`, and `sailed_at` once it has sailed |
+| | `GET /plans/:id/holds` | Its held boxes by number, each with `number`, `status`, `shipper` and `stacks` |
+| | `GET /plans/:id/live` | A server-sent event named `changed`, at once and after each change to the plan or its stacks, or weighing of or answer for one of its boxes. Read the plan again at each |
 | | `POST /plans/:id/accept` | 409 `over_limit` if any stack fails. Otherwise 409 `stowed_twice` if a box is in two of its stacks, with the lowest such number and its stacks in the message |
+| | `POST /plans/:id/sail` | 409 with the first that applies of `has_sailed`, `not_accepted`, `stowed_twice` and `boxes_held` |
 | | `PUT /plans/:id/stacks/:name` | `limit_kg`, and `boxes`, a list of numbers |
 | | `GET /plans/:id/stacks`, `GET` or `DELETE /plans/:id/stacks/:name` | A stack has its mass, and each box's mass and status |
 | Admin | `POST /keys`, `GET /keys`, `DELETE /keys/:id` | `label`, and the admin's `password`. The weighbridge's `key` is shown once |
@@ -86,7 +101,31 @@ weighing with no time is always saved, at the server's time, so a late one repla
 | | `GET /barred`, `DELETE /barred/:id` | Lists each `id` and `address` under `barred`, or lifts a bar, which restores no booking |
 
 A box's `status` is `awaiting_weighing`, `within_tolerance`, `out_of_tolerance`, `accepted` or
-`disputed`.
+`disputed`. It's *held* unless it's `within_tolerance` or `accepted`.
+
+## Sailing
+
+A sailing is one change, and is final. Each of the plan's bookings becomes a record, and its number
+can be booked again. Those boxes leave every other plan that hasn't sailed, and each plan that loses
+one has to be accepted again. The plan and its stacks then read as they did at the sailing, and
+changing, accepting or deleting them gets 409 `has_sailed`.
+
+A record has what its box showed then, with `vessel` and `sailed_at`. A planner also sees `plan_id`
+and `stack`. Records don't count toward a shipper's bookings, and a bar leaves them alone.
+
+**100,000 records take about 30 MB of memory and 27 MB of disk,** with their sailed stacks, and add
+0.3 s to a start. That was measured with 11-character numbers, ten to a stack. Nothing removes them,
+so keep all the data under half of `STET_MEMORY`, and give the disk five times its size, since the
+journal grows between rewrites.
+
+**Other writes wait for a sailing,** and get 503 if that takes over 30 s. Reads go on. A server
+without the memory for a sailing refuses it with 507 or 503, and saves none of it.
+
+| Boxes | Time | Memory while it's saved |
+|-|-|-|
+| 4,000 | 0.1 s | About 10 MB |
+| 250,000, the most | 12 s | 600 MB. It's refused at `STET_MEMORY=900M`, and sails at `1200M` |
+| Each other plan that has all 250,000 | 4 s more | 50 MB more |
 
 ## Barring an account
 
@@ -110,12 +149,12 @@ batches.
 **Proved of the saved data,** for every route, including one that's added later (src/state.stet).
 These are also checked on every change:
 
-- Every stack counts each of its boxes at the verified mass, or at the declared one until it's
-  weighed.
+- Until it sails, every stack counts each of its boxes at the verified mass, or at the declared one
+  until it's weighed.
 - No plan is accepted while one of its stacks is over its limit.
-- Only a planner makes, accepts or deletes a plan, adds or removes a stack, or changes a stack's
-  limit or its boxes. A weighbridge can withdraw an acceptance, but only of a plan that's then
-  overloaded. A deleted plan leaves no stacks behind.
+- Only a planner makes, accepts, sails or deletes a plan, adds or removes a stack, or changes a
+  stack's limit or its boxes. A weighbridge can withdraw an acceptance, but only of a plan that's
+  then overloaded. A deleted plan leaves no stacks behind.
 - Each change to a plan or to one of its stacks raises that plan's revision.
 - A booking's shipper and declared mass never change. Only a planner removes one that's been
   weighed, and its weighing and answer go with it.
@@ -124,9 +163,14 @@ These are also checked on every change:
 - Only a box's own shipper accepts or disputes its mass, and only if their account is marked as
   confirmed. While the verified mass stays the same, nobody clears an answer or changes an
   acceptance. An answer is never carried over to another mass.
+- A plan that sails stays accepted, so none of its stacks is over its limit. No record is of a held
+  box.
+- A record is its booking as it was, and the booking goes in the same change.
+- No record, sailed plan or sailed stack is ever changed or removed.
 
-It's proved too, for every route, that no plan becomes accepted with a box in two of its stacks, and
-that an accepted plan never gets its first such box. That isn't checked on every change.
+It's proved too, for every route, that no plan becomes accepted or sails with a box in two of its
+stacks, and that an accepted plan never gets its first such box. For acceptance, that isn't checked
+on every change.
 
 **Proved of today's routes,** from the request as it was parsed to the rows that are saved or read:
 
@@ -136,14 +180,20 @@ that an accepted plan never gets its first such box. That isn't checked on every
   is saved as it was sent, and changes no other stack. Removing a booking, a stack or a plan removes
   no other, apart from that plan's stacks. Saving or removing a stack withdraws its plan's
   acceptance.
-- Booking, answering or removing a booking changes no plan or stack. A change to a plan or its
-  stacks by a planner changes no booking and no other plan. A new plan isn't accepted, and accepting
-  one changes no stack.
-- A weighing that gives its time never replaces a later one. A weighing of a booked box is refused
-  only for that, or for a time over five minutes ahead, and never for what it does to a stack.
-- A plan is never refused if its stacks are all within their limits and share no box, nor is a
-  confirmed shipper's answer for their box's latest mass while it's out of tolerance or disputed. A
-  request can still fail in the library, as on a full disk.
+- Booking or removing a booking changes no plan or stack. An answer raises the revision of each
+  unsailed plan that has its box, and otherwise changes only plans' counts of holds. Apart from a
+  sailing, a change to a plan or its stacks by a planner changes no booking and no other plan. A new
+  plan isn't accepted, and accepting one changes no stack.
+- A plan sails exactly when it's accepted, hasn't sailed, and has no box that's held or in two of
+  its stacks. Each of its boxes then has a record that names its plan and stack. Just those bookings
+  go, and just those boxes leave the other unsailed plans. Each plan that loses one loses its
+  acceptance, and the rest are left alone.
+- A weighing that gives its time never replaces a later one, and is never saved if that's before a
+  sailing of its number. A weighing of a booked box is refused only for those, or for a time over
+  five minutes ahead, and never for what it does to a stack.
+- Accepting an unsailed plan is never refused if its stacks are all within their limits and share no
+  box, nor is a confirmed shipper's answer for their box's latest mass while it's out of tolerance
+  or disputed. A request can still fail in the library, as on a full disk.
 - The box that's found in two stacks is the lowest such number. The message that names it and its
   stacks is only tested.
 - A bar removes no booking that's weighed, stowed or someone else's, and changes no other booking,
@@ -152,24 +202,30 @@ that an accepted plan never gets its first such box. That isn't checked on every
   limit, and has nothing else. What the live feed watches is that plan's revision. Sending the event
   is only tested.
 
-**Proved of what a shipper learns** from the `/boxes` routes (src/privacy.stet). It covers refusals
-too, but not timing, and trusts each handler to pass on its real caller and to add nothing:
+**Proved of what a shipper learns** from the `/boxes` and `/shipments` routes (src/privacy.stet). It
+covers refusals too, but not timing, and trusts each handler to pass on its real caller and to add
+nothing:
 
 - Showing, answering for or canceling a box depends only on their own booking of that number. The
   exception is that canceling an unweighed one tells them whether it's in any stack.
 - Booking depends only on whether the number is taken, and on how many bookings they have.
 - Their list has only their own boxes, and doesn't depend on any plan. That its pages don't depend
   on other shippers' boxes is only tested.
+- Their records are only their own, with nothing of a plan but its vessel and time of sailing, and
+  don't depend on any booking or stack. That the pages don't depend on other shippers' records is
+  only tested.
 
-**Checked on every change, and not proved:** that a barred account changes no booking, plan or
-stack.
+**Checked on every change, and not proved:** that a barred account changes no booking, plan, stack
+or record. That a change has at most one sailing, and that each new record is of a box in it.
 
 **Only tested:**
 
 - That requests are read and replies are written correctly, that the tolerance is the one that was
   set, that lists leave nothing out, and that valid bookings, stacks and removals are accepted. A
   plain model with three people, two plans and three tolerances is compared with the server over
-  generated steps, which include late weighings, bars, and booking a removed number again.
+  generated steps, which include late weighings, bars, sailings, and booking a number again.
+- `held_count` and the list of holds, neither of which a sailing relies on. Which refusal a sailing
+  gets, its time, the order of records, and what a sailed stack shows. That older data opens.
 - That it takes a mailed code to confirm an address, and that only the admin issues keys,
   appoints planners and bars accounts. That a bar ends sessions and refuses logins, and its counts.
 - That a start with a new admin leaves no other, over generated series of starts and with crashes.
@@ -181,3 +237,8 @@ stack.
 - On the built server, the largest plans, and that weighbridges and planners can go on working once
   strangers have filled the memory with bookings. A bar on 50,000 bookings, with the memory full and
   not. No test stops the server between a bar's batches.
+- Sailing the largest plan while a weighbridge works. That takes a minute or two, so it isn't in the
+  gate. After `stet build`, run this from the project's folder:
+
+      stet build slow/sail.stet --dev -o tmp/sail && t=$PWD/tmp && cd $(mktemp -d) &&
+        PROGRAM=$t/main PORT=8099 URL=http://127.0.0.1:8099 $t/sail
