@@ -2,10 +2,10 @@
 
 ## Open questions
 
-1. **May old records ever be dropped or archived?** The ticket says that what has sailed is never
-   lost, so nothing removes a record or a sailed plan. They're kept in memory with the rest of the
-   data, so `STET_MEMORY` has to grow with them (README.md has the cost). The store can keep a table
-   on disk instead, but that's still experimental.
+1. **May a shipper filter their records by `?stack=` or `?plan_id=`?** The ticket doesn't say who
+   may use them, and its cases have only a planner do so. A shipper could find their box's stack by
+   trying names, or test a plan's id, and rule 7 lets them see neither. So the rule stands, and they
+   get 403. If they may know, rule 7 has to change, and their records could then show both.
 
 ## Rules that must always hold
 
@@ -34,7 +34,10 @@
     someone else's.
 12. No plan sails with a held box, a box stowed twice, or a stack over its limit.
 13. A booking sails at most once, and what has sailed is never changed or lost. A sailing is saved
-    whole or not at all.
+    whole or not at all. Records and sailed plans are kept for good, and nothing archives them.
+14. Across its pages, a filtered list of records has each one that the caller may see and that
+    matches all the filters, once and in the usual order, and no other. Every page but the last is
+    full.
 
 ## Other rules
 
@@ -48,6 +51,8 @@
   that it doesn't have. A plan that hasn't sailed shows no `sailed_at`.
 - Sailings are listed by `sailed_at`. One that would have the same time as an earlier one's records
   gets the next free microsecond.
+- A shipper's `?stack=` or `?plan_id=` gets 403 whatever it would match, unless it's empty. A value
+  that couldn't be a name gets its 400 first.
 - A record shows whether its shipper's address was confirmed at the sailing, and not whether it is
   now.
 - An address is confirmed once, and stays confirmed. An answer needs no new code.
