@@ -7,8 +7,9 @@ import server/store
 import server/verbs
 import ./booking { Booking, Status }
 import ./role
-import ./shipment { Shipment, ShipmentKey }
+import ./shipment { Filter, Shipment, ShipmentKey }
 import ./state { State }
+import ./stowage { Plan }
 
 // main.stet makes the admin's role the staff role.
 pub type Admin = http.Staff<Text>
@@ -76,12 +77,12 @@ pub data VisibleShipment {
   stack: Text?,
 }
 
-// A page of the records that the caller may see, the latest sailing first. With a `number`, it's
-// only that number's.
+// A page of the records that the caller may see and that match the filter, the latest sailing
+// first.
 pub fn shipments_to_list(
   state: State,
   caller: SignedIn<Text>,
-  number: Text?,
+  filter: Filter,
   from: Str,
   limit: Int,
 ) -> store.Page<VisibleShipment> {
@@ -89,7 +90,7 @@ pub fn shipments_to_list(
     every shown in result.items { is_own_record(state, caller.id, shown) }
   }
 
-  page = records_to_list(state, caller, number, from, limit)
+  page = records_to_list(state, caller, filter, from, limit)
   is_planner = caller.role >= role.planner
   items = page.items.map(((key, record)) => visible(state, key, record, is_planner))
   store.Page { items, next: page.next }
@@ -98,7 +99,7 @@ pub fn shipments_to_list(
 fn records_to_list(
   state: State,
   caller: SignedIn<Text>,
-  number: Text?,
+  filter: Filter,
   from: Str,
   limit: Int,
 ) -> store.Page<(ShipmentKey, Shipment)> {
@@ -108,20 +109,37 @@ fn records_to_list(
     }
   }
 
-  rows = match (caller.role >= role.planner, number) {
-    (true, none) => return state.shipments.all().page(from, limit, (key, record) => (key, record))
+  rows = match (caller.role >= role.planner, filter.number) {
+    (true, none) => return state.shipments.all().page(from, limit, (key, record) => {
+      matching(state, filter, key, record)
+    })
     (false, none) => state.shipments.all_with_key(it => it.shipper, caller.id)
     (_, some(wanted)) => state.shipments.all_with_key(it => it.number, wanted)
   }
 
   rows.page(from, limit, (key, record) => {
     if caller.role < role.planner and record.booking.shipper_id != caller.id { return none }
-    (key, record)
+    matching(state, filter, key, record)
   })
 }
 
+fn matching(
+  state: State,
+  filter: Filter,
+  key: ShipmentKey,
+  record: Shipment,
+) -> (ShipmentKey, Shipment)? {
+  if filter.number is some(number) and key.1 != number { return none }
+  if filter.vessel is some(vessel) and plan_of(state, record).vessel != vessel { return none }
+  (key, record)
+}
+
+fn plan_of(state: State, record: Shipment) -> Plan {
+  state.plans.get(record.plan_id) else panic("a plan that has sailed is never deleted")
+}
+
 fn visible(state: State, key: ShipmentKey, record: Shipment, is_planner: Bool) -> VisibleShipment {
-  plan = state.plans.get(record.plan_id) else panic("a plan that has sailed is never deleted")
+  plan = plan_of(state, record)
   VisibleShipment {
     number: key.1,
     booking: record.booking,

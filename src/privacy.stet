@@ -4,6 +4,8 @@
 // shipper may call.
 part of boxes
 
+import ./shipment
+
 type Outcome<T> = replied(T) | refused(error.Error)
 
 fn outcome<T>(request: fn() -> T fails error.Error) -> Outcome<T> {
@@ -61,7 +63,7 @@ pub fn listing_records_tells_nothing(
   one: State,
   edit other: State,
   caller: SignedIn<Text>,
-  number: Text?,
+  filter: shipment.Filter,
   from: Str,
   limit: PageSize,
 ) -> ProofOnly<Bool> fails nothing {
@@ -69,8 +71,8 @@ pub fn listing_records_tells_nothing(
 
   other.shipments = copy one.shipments
   other.plans = copy one.plans
-  first = outcome(() => access.shipments_to_list(one, caller, number, from, limit))
-  second = outcome(() => access.shipments_to_list(other, caller, number, from, limit))
+  first = outcome(() => access.shipments_to_list(one, caller, filter, from, limit))
+  second = outcome(() => access.shipments_to_list(other, caller, filter, from, limit))
   proof_only(identical(first, second))
 }
 

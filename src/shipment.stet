@@ -9,6 +9,9 @@ pub data Shipment { booking: Booking, was_confirmed: Bool, plan_id: Text, stack:
 // name the plan or count sailings.
 pub type ShipmentKey = (Int, Text)
 
+// What a list of records is narrowed to. A record has to match each field that's given.
+pub data Filter { number: Text?, vessel: Text? }
+
 // A later sailing has a lower rank, so that its records come first.
 pub fn rank(sailed_at: Moment) -> Int { -sailed_at.micros() }
 

@@ -8,7 +8,9 @@ import ./access { VisibleShipment }
 import ./booking { BoxNumber }
 import ./boxes { BoxView }
 import ./paging { PageSize }
+import ./shipment { Filter }
 import ./state { database }
+import ./stowage { Vessel }
 
 pub fn add_routes(edit router: http.Router<Text>) { router.read("GET /shipments", list) }
 
@@ -29,6 +31,7 @@ fn shipment_view(visible: VisibleShipment, everyone: Members) -> ShipmentView {
 
 data Wanted is http.Query {
   number: BoxNumber?,
+  vessel: Vessel?,
   from: Text = "",
   limit: PageSize = paging.usual_size,
 }
@@ -36,8 +39,9 @@ data Wanted is http.Query {
 data ShipmentList is Json { shipments: List<ShipmentView>, next: Text? }
 
 fn list(caller: SignedIn<Text>, request: Request, wanted: Wanted) -> ShipmentList {
+  filter = Filter { number: wanted.number, vessel: wanted.vessel }
   page = database.read(request, state => {
-    access.shipments_to_list(state, caller, wanted.number, wanted.from, wanted.limit)
+    access.shipments_to_list(state, caller, filter, wanted.from, wanted.limit)
   })
 
   everyone = database.members()
