@@ -90,8 +90,13 @@ pub fn shipments_to_list(
     every shown in result.items { is_own_record(state, caller.id, shown) }
   }
 
-  page = records_to_list(state, caller, filter, from, limit)
+  // A shipper could otherwise learn where their box was, by trying each name.
   is_planner = caller.role >= role.planner
+  if not is_planner and (filter.plan_id is not none or filter.stack is not none) {
+    fail error.forbidden("only a planner may filter by plan_id or stack")
+  }
+
+  page = records_to_list(state, caller, filter, from, limit)
   items = page.items.map(((key, record)) => visible(state, key, record, is_planner))
   store.Page { items, next: page.next }
 }
@@ -110,9 +115,17 @@ fn records_to_list(
   }
 
   rows = match (caller.role >= role.planner, filter.number) {
-    (true, none) => return state.shipments.all().page(from, limit, (key, record) => {
-      matching(state, filter, key, record)
-    })
+    (true, none) => {
+      var all = state.shipments.all()
+
+      // This only saves time. An empty plan can have the same rank as another.
+      if filter.plan_id is some(id) {
+        sailed_at = state.plans.get(id)?.sailed_at else return store.Page {}
+        all = all.under(shipment.rank(sailed_at))
+      }
+
+      return all.page(from, limit, (key, record) => matching(state, filter, key, record))
+    }
     (false, none) => state.shipments.all_with_key(it => it.shipper, caller.id)
     (_, some(wanted)) => state.shipments.all_with_key(it => it.number, wanted)
   }
@@ -130,6 +143,8 @@ fn matching(
   record: Shipment,
 ) -> (ShipmentKey, Shipment)? {
   if filter.number is some(number) and key.1 != number { return none }
+  if filter.plan_id is some(id) and record.plan_id != id { return none }
+  if filter.stack is some(name) and record.stack != name { return none }
   if filter.vessel is some(vessel) and plan_of(state, record).vessel != vessel { return none }
   (key, record)
 }

@@ -150,7 +150,35 @@ test "a shipper can't tell that a number of theirs has since sailed for someone 
       pat.post("{plan_with(pat, 10_000, ["A1"])}/sail", "")
     })
 
-    worlds.also_get(["/shipments?limit=1", "/shipments?limit=1&number=A1"])
+    queries = ["", "&number=A1", "&vessel=Aurora", "&vessel=Aurora&number=A1"]
+    worlds.also_get(queries.map(query => "/shipments?limit=1{query}"))
+    pry(edit worlds, bo)
+  })
+}
+
+fn sail_in(pat: TestClient, stack: Str) -> Reply {
+  plan = new_plan(pat, "Aurora")
+  _ = put_stack(pat, plan, stack, 10_000, ["B3"])
+  _ = pat.post("{plan}/accept", "")
+  sailed = pat.post("{plan}/sail", "")
+  expect sailed.status() == 200
+  sailed
+}
+
+test "a shipper can't tell which stack their box sailed in" with scenarios {
+  two_worlds.run(with_server, worlds => {
+    (pat, bridge) = (planner("pat"), weighbridge())
+    bo = set_up_bo(bridge)
+    book_and_weigh(bo, bridge, ["B3"])
+    sailed = worlds.secretly_either(
+      owner: pat,
+      outsiders: [bo, anonymous()],
+      () => sail_in(pat, "01"),
+      () => sail_in(pat, "02"),
+    )
+
+    _ = bo.delete("/plans/{sailed.text_at("id")}/stacks/01")
+    worlds.also_get(["/shipments?stack=01", "/shipments?stack=02&number=B3"])
     pry(edit worlds, bo)
   })
 }

@@ -10,7 +10,7 @@ pub data Shipment { booking: Booking, was_confirmed: Bool, plan_id: Text, stack:
 pub type ShipmentKey = (Int, Text)
 
 // What a list of records is narrowed to. A record has to match each field that's given.
-pub data Filter { number: Text?, vessel: Text? }
+pub data Filter { number: Text?, vessel: Text?, plan_id: Text?, stack: Text? }
 
 // A later sailing has a lower rank, so that its records come first.
 pub fn rank(sailed_at: Moment) -> Int { -sailed_at.micros() }

@@ -10,7 +10,7 @@ import ./boxes { BoxView }
 import ./paging { PageSize }
 import ./shipment { Filter }
 import ./state { database }
-import ./stowage { Vessel }
+import ./stowage { StackName, Vessel }
 
 pub fn add_routes(edit router: http.Router<Text>) { router.read("GET /shipments", list) }
 
@@ -32,6 +32,8 @@ fn shipment_view(visible: VisibleShipment, everyone: Members) -> ShipmentView {
 data Wanted is http.Query {
   number: BoxNumber?,
   vessel: Vessel?,
+  plan_id: Text?,
+  stack: StackName?,
   from: Text = "",
   limit: PageSize = paging.usual_size,
 }
@@ -39,9 +41,10 @@ data Wanted is http.Query {
 data ShipmentList is Json { shipments: List<ShipmentView>, next: Text? }
 
 fn list(caller: SignedIn<Text>, request: Request, wanted: Wanted) -> ShipmentList {
-  filter = Filter { number: wanted.number, vessel: wanted.vessel }
+  Wanted { number, vessel, plan_id, stack, from, limit } = wanted
+  filter = Filter { number, vessel, plan_id, stack }
   page = database.read(request, state => {
-    access.shipments_to_list(state, caller, filter, wanted.from, wanted.limit)
+    access.shipments_to_list(state, caller, filter, from, limit)
   })
 
   everyone = database.members()

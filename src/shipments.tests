@@ -1,8 +1,8 @@
 import json { Json }
 import server/scenarios { TestClient, anonymous, kill, move_clock, start }
 import ./terminal {
-  book_and_weigh, mailed_code, new_plan, plan_with, planner, put_stack, send_code, sign_up,
-  weighbridge, with_server,
+  book, book_and_weigh, confirmed, weigh, is_refusal, mailed_code, new_plan, plan_with, planner,
+  put_stack, send_code, sign_up, weighbridge, with_server,
 }
 
 // Returns the reply, which shows the plan.
@@ -180,5 +180,112 @@ test "a filtered list goes on from its page, after a sailing and a restart" with
     start([])
     expect found(pat, "vessel=Aurora&limit=2", next) == "ann A1, ann B2 | bo D4"
     expect found(pat, "vessel=Aurora") == "ann F6, bo A1, bo E5, ann A1, ann B2, bo D4"
+  })
+}
+
+test "a planner finds the records of one sailing, or of one stack" with scenarios {
+  with_server(() => {
+    Season { pat, p, q, s, .. } = season()
+    expect found(pat, "plan_id={p}") == "ann A1, ann B2, bo D4"
+    expect found(pat, "plan_id={p}&stack=01") == "ann B2, bo D4"
+    expect found(pat, "plan_id={p}&stack=03") == ""
+    for id in [s, "nope", "{q}&vessel=Aurora", "{p}0", "x".repeat(20_000)] {
+      expect found(pat, "plan_id={id}") == ""
+    }
+
+    expect found(pat, "stack=01") == "bo A1, bo E5, ann C3, ann B2, bo D4"
+    expect found(pat, "stack=1") == ""
+    expect found(pat, "stack=01&number=A1") == "bo A1"
+    expect found(pat, "stack=02&number=A1") == "ann A1"
+
+    expect found(pat, "vessel=&plan_id=&stack=") == "bo A1, bo E5, ann C3, ann A1, ann B2, bo D4"
+    expect is_bad_field(pat, "stack", "a_b") and is_bad_field(pat, "stack", "a".repeat(41))
+  })
+}
+
+test "a shipper can't filter by a plan or a stack, whether or not their box was in it"
+    with scenarios {
+  with_server(() => {
+    Season { ann, p, r, s, .. } = season()
+    plans = [p, r, s, "nope"].map(id => "plan_id={id}")
+    for query in plans + ["stack=01", "stack=03", "stack=02&number=A1", "stack=01&vessel=Aurora"] {
+      expect is_refusal(ann.get("/shipments?{query}"), 403, "forbidden")
+    }
+
+    expect found(ann, "vessel=&plan_id=&stack=") == "ann C3, ann A1, ann B2"
+    expect is_bad_field(ann, "stack", "a_b")
+  })
+}
+
+test "an empty plan has none of the records of one that sailed at the same time" with scenarios {
+  with_server(() => {
+    (ann, pat, bridge) = (sign_up("ann"), planner("pat"), weighbridge())
+    book_and_weigh(ann, bridge, ["A1"])
+    move_clock(-50s)
+    empty = sailed(pat, "Aurora", [])
+    loaded = sailed(pat, "Borealis", [("01", ["A1"])])
+    expect pat.get("/plans/{empty}").text_at("sailed_at")
+      == pat.get("/plans/{loaded}").text_at("sailed_at")
+    expect found(pat, "plan_id={empty}") == "" and found(pat, "vessel=Aurora") == ""
+    expect found(pat, "plan_id={loaded}") == "ann A1"
+  })
+}
+
+// The pages have to be the caller's whole list, with the other records left out.
+fn expect_narrowed(client: TestClient, number: Str, vessel: Str, plan_id: Str, stack: Str) {
+  expected = pages(client, "")[0].filter(record => {
+    [
+      (number, record.number),
+      (vessel, record.vessel),
+      (plan_id, record.plan_id else ""),
+      (stack, record.stack else ""),
+    ].all(((wanted, actual)) => wanted == "" or wanted == actual)
+  })
+
+  query = "number={number}&vessel={vessel.percent_encode()}&plan_id={plan_id}&stack={stack}"
+  for limit in [1, 2] {
+    paged_through = pages(client, "{query}&limit={limit}")
+    expect paged_through.join([]) == expected
+    expect paged_through.size == max(expected.size.ceil_div(limit), 1)
+    expect paged_through[..paged_through.size - 1].all(page => page.size == limit)
+  }
+}
+
+test "every mix of filters has each of its records once, in order and in full pages"
+    with scenarios {
+  (number, vessel) = (each("", "A1", "D4"), each("", "Aurora", "Nørd Star"))
+  with_server(() => {
+    Season { ann, bo, pat, p, q, r, s } = season()
+    for shipper in [ann, bo] { expect_narrowed(shipper, number, vessel, "", "") }
+    for plan_id in ["", p, q, r, s] {
+      for stack in ["", "01", "02"] { expect_narrowed(pat, number, vessel, plan_id, stack) }
+    }
+  })
+}
+
+// A box keeps its dispute's reason if it's then within a looser tolerance.
+test "a page of the largest records is full" with scenarios {
+  with_server(() => {
+    (ann, pat, bridge) = (confirmed("ann"), planner("pat"), weighbridge())
+    numbers = List.filled_by(201, i => i.zero_pad(20))
+    dispute = json.object().put("verified_kg", 700).put("reason", "🚢".repeat(500)).finish()
+    for number in numbers {
+      _ = book(ann, number, 100)
+      _ = weigh(bridge, number, 700)
+      expect ann.post("/boxes/{number}/dispute", dispute).status() == 200
+    }
+
+    kill()
+    start(["TOLERANCE_FLOOR_KG=600"])
+    for number in numbers { _ = weigh(bridge, number, 700) }
+    stacks = numbers.chunks(50).map(boxes => (boxes[0].repeat(2), copy boxes))
+    id = sailed(pat, "🚢".repeat(100), stacks)
+    expect pat.get("/shipments?limit=1").contains("🚢".repeat(500))
+    for (client, query) in [
+      (pat, "plan_id={id}"),
+      (ann, "vessel={"🚢".repeat(100).percent_encode()}"),
+    ] {
+      expect pages(client, "{query}&limit=200").map(page => page.size) == [200, 1]
+    }
   })
 }
