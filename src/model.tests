@@ -458,6 +458,31 @@ fn Clients.expect_to_show(self, model: Model) {
   }
 }
 
+// Each Ship sails at most once, so its plan's records are its vessel's.
+fn Clients.expect_to_find(self, model: Model) {
+  for person in Person.all.filter(person => not model.barred.has(person)) {
+    (client, records) = (@people[Int(person)], model.records_for(person))
+    for ship in Ship.all {
+      aboard = records.filter(record => record.vessel == ship.name)
+      expect found(client, "vessel={ship.name}") == some(aboard)
+      expect found(client, "plan_id={@plans[Int(ship)].trim_prefix("/plans/")}")
+        == if person is :pat { some(aboard) } else { none }
+    }
+
+    for row in Row.all {
+      stowed = records.filter(record => record.stack == some(row.name))
+      expect found(client, "stack={row.name}") == if person is :pat { some(stowed) } else { none }
+    }
+  }
+}
+
+// Returns none if the caller isn't allowed the query.
+fn found(client: TestClient, query: Str) -> List<ShownRecord>? {
+  reply = client.get("/shipments?{query}")
+  if reply.status() == 403 { return none }
+  json.decode<RecordsPage>(reply.body).shipments
+}
+
 fn expect_agreement(steps: [Step]) {
   with_server(() => {
     (ann, bo, pat) = (confirmed("ann"), confirmed("bo"), planner("pat"))
@@ -498,6 +523,9 @@ fn expect_agreement(steps: [Step]) {
 
       clients.expect_to_show(model)
     }
+
+    // Records never change, so once is enough.
+    clients.expect_to_find(model)
   })
 }
 
