@@ -9,7 +9,6 @@ import ./booking { Booking, Status }
 import ./role
 import ./shipment { Filter, Shipment, ShipmentKey }
 import ./state { State }
-import ./stowage { Plan }
 
 // main.stet makes the admin's role the staff role.
 pub type Admin = http.Staff<Text>
@@ -90,6 +89,19 @@ pub fn shipments_to_list(
     every shown in result.items { is_own_record(state, caller.id, shown) }
   }
 
+  claim succeeds
+    == (caller.role >= role.planner or (filter.plan_id is none and filter.stack is none))
+
+  // Each record shows the values that were asked for.
+  claim if succeeds {
+    every shown in result.items {
+      (filter.number is none or filter.number == some(shown.number))
+        and (filter.vessel is none or filter.vessel == some(shown.vessel))
+        and (filter.plan_id is none or filter.plan_id == shown.plan_id)
+        and (filter.stack is none or filter.stack == shown.stack)
+    }
+  }
+
   // A shipper could otherwise learn where their box was, by trying each name.
   is_planner = caller.role >= role.planner
   if not is_planner and (filter.plan_id is not none or filter.stack is not none) {
@@ -114,6 +126,10 @@ fn records_to_list(
     }
   }
 
+  claim if succeeds {
+    every (key, record) in result.items { is_match(state, filter, key, record) }
+  }
+
   rows = match (caller.role >= role.planner, filter.number) {
     (true, none) => {
       var all = state.shipments.all()
@@ -124,7 +140,10 @@ fn records_to_list(
         all = all.under(shipment.rank(sailed_at))
       }
 
-      return all.page(from, limit, (key, record) => matching(state, filter, key, record))
+      return all.page(from, limit, (key, record) => {
+        if not is_match(state, filter, key, record) { return none }
+        (key, record)
+      })
     }
     (false, none) => state.shipments.all_with_key(it => it.shipper, caller.id)
     (_, some(wanted)) => state.shipments.all_with_key(it => it.number, wanted)
@@ -132,29 +151,21 @@ fn records_to_list(
 
   rows.page(from, limit, (key, record) => {
     if caller.role < role.planner and record.booking.shipper_id != caller.id { return none }
-    matching(state, filter, key, record)
+    if not is_match(state, filter, key, record) { return none }
+    (key, record)
   })
 }
 
-fn matching(
-  state: State,
-  filter: Filter,
-  key: ShipmentKey,
-  record: Shipment,
-) -> (ShipmentKey, Shipment)? {
-  if filter.number is some(number) and key.1 != number { return none }
-  if filter.plan_id is some(id) and record.plan_id != id { return none }
-  if filter.stack is some(name) and record.stack != name { return none }
-  if filter.vessel is some(vessel) and plan_of(state, record).vessel != vessel { return none }
-  (key, record)
-}
-
-fn plan_of(state: State, record: Shipment) -> Plan {
-  state.plans.get(record.plan_id) else panic("a plan that has sailed is never deleted")
+fn is_match(state: State, filter: Filter, key: ShipmentKey, record: Shipment) -> Bool {
+  (filter.number is not some(number) or key.1 == number)
+    and (filter.plan_id is not some(id) or record.plan_id == id)
+    and (filter.stack is not some(name) or record.stack == name)
+    and (filter.vessel is not some(vessel)
+      or state.plans.get(record.plan_id)?.vessel == some(vessel))
 }
 
 fn visible(state: State, key: ShipmentKey, record: Shipment, is_planner: Bool) -> VisibleShipment {
-  plan = plan_of(state, record)
+  plan = state.plans.get(record.plan_id) else panic("a plan that has sailed is never deleted")
   VisibleShipment {
     number: key.1,
     booking: record.booking,
