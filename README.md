@@ -56,7 +56,8 @@ That ends the hold, but the stack is still over its limit. Mend it, and sail:
 call $boss PUT /plans/$plan/stacks/01-02 '{"limit_kg":22000,"boxes":["MSCU1234566"]}'
 call $boss POST /plans/$plan/accept
 call $boss POST /plans/$plan/sail
-call $ann GET /shipments
+call $ann GET '/shipments?vessel=Aurora'
+call $boss GET "/shipments?plan_id=$plan&stack=01-02"
 ```
 
 ## Routes
@@ -85,7 +86,7 @@ only if the first try was saved.
 | | `POST /boxes/:number/accept` | `verified_kg`, which has to be the latest |
 | | `POST /boxes/:number/dispute` | The same, and an optional `reason` |
 | | `DELETE /boxes/:number` | Removes a booking that's in no stack. Once it's weighed, only a planner can |
-| | `GET /shipments` | Their own records, or all of them for a planner, by the latest sailing and then by number. It takes `?number=` |
+| | `GET /shipments` | Their own records, or all of them for a planner, by the latest sailing and then by number. It takes the filters under Finding records |
 | Weighbridge | `POST /weighings` | `number`, `verified_kg`, and an optional `weighed_at`, which becomes the weighing's `at` |
 | Planner | `POST /plans`, `GET /plans` | `vessel` |
 | | `GET /plans/:id`, `DELETE /plans/:id` | A plan has `is_accepted`, its `failing` stacks, `held_count`, and `sailed_at` once it has sailed |
@@ -126,6 +127,26 @@ without the memory for a sailing refuses it with 507 or 503, and saves none of i
 | 4,000 | 0.1 s | About 10 MB |
 | 250,000, the most | 12 s | 600 MB. It's refused at `STET_MEMORY=900M`, and sails at `1200M` |
 | Each other plan that has all 250,000 | 4 s more | 50 MB more |
+
+## Finding records
+
+`GET /shipments` takes any mix of these filters, and lists the records that match them all. Send the
+same ones for each page. Every page but the last is full.
+
+| Filter | Keeps the records | Who may use it |
+|-|-|-|
+| `?number=` | Of that box number | A shipper or a planner |
+| `?vessel=` | Whose vessel has exactly that name, byte for byte, on any of its sailings | A shipper or a planner |
+| `?plan_id=` | Of that plan's sailing | A planner |
+| `?stack=` | That sailed in a stack of exactly that name, on any sailing unless `?plan_id=` is given | A planner |
+
+An empty value counts as not given. One that couldn't be a box's number, or a vessel's or a stack's
+name, gets 400 with that `field`. If nothing matches, the list is empty, as it is for a plan that's
+unknown or hasn't sailed. **A shipper gets 403 for `?plan_id=` or `?stack=`,** since the answer
+would tell them where their box was stowed.
+
+A page for a vessel or a stack may go through all the records that the caller can see. That takes up
+to 0.07 s for 100,000, and 0.25 s for 500,000.
 
 ## Barring an account
 
@@ -201,6 +222,8 @@ on every change.
 - A plan's `failing` list has each of its stacks that's over its limit, once and with its mass and
   limit, and has nothing else. What the live feed watches is that plan's revision. Sending the event
   is only tested.
+- Each listed record shows the number, vessel, plan and stack that were asked for. Handing the
+  query's filters to that list, and that its pages have every match once, are only tested.
 
 **Proved of what a shipper learns** from the `/boxes` and `/shipments` routes (src/privacy.stet). It
 covers refusals too, but not timing, and trusts each handler to pass on its real caller and to add
@@ -212,8 +235,9 @@ nothing:
 - Their list has only their own boxes, and doesn't depend on any plan. That its pages don't depend
   on other shippers' boxes is only tested.
 - Their records are only their own, with nothing of a plan but its vessel and time of sailing, and
-  don't depend on any booking or stack. That the pages don't depend on other shippers' records is
-  only tested.
+  don't depend on any booking or on any plan's stacks. Their list is refused exactly when they filter
+  by a plan or a stack. That the pages don't depend on other shippers' records, or on the stack that
+  their own record names, is only tested.
 
 **Checked on every change, and not proved:** that a barred account changes no booking, plan, stack
 or record. That a change has at most one sailing, and that each new record is of a box in it.
@@ -232,6 +256,8 @@ or record. That a change has at most one sailing, and that each new record is of
 - That a shipper is refused when they try to read a plan, and that no other route gives anything
   away. The whole server is run with and without a booking, a weighing, an answer or a plan, and an
   outsider's replies have to be the same (src/access.tests).
+- That every mix of filters lists its records in order and in full pages. On the built server, that
+  a page takes under a second with 100,000 saved records.
 - That watchers are told at once when a stack fails, in each plan that has the box.
 - Races, crashes and a failing disk, in simulation.
 - On the built server, the largest plans, and that weighbridges and planners can go on working once
