@@ -163,9 +163,11 @@ can still be weighed. Barring again removes any that have since qualified. The l
 
 ## What's proved, and what isn't
 
-The proofs take the server library on trust, including its word for who the caller is. They say
-nothing of a request that panics or runs out of time, which saves nothing but a bar's earlier
-batches.
+The proofs take the server library on trust, including its word for who the caller is. **They don't
+promise that a request gets through.** Where a rule below says when something is refused, that's by
+the terminal's own rules. Any request can still panic, or run out of time, memory or disk, as a
+large sailing can, or a weighing that waits for one. A change is then saved whole or not at all,
+though a bar may be several changes.
 
 **Proved of the saved data,** for every route, including one that's added later (src/state.stet).
 These are also checked on every change:
@@ -176,7 +178,8 @@ These are also checked on every change:
 - Only a planner makes, accepts, sails or deletes a plan, adds or removes a stack, or changes a
   stack's limit or its boxes. A weighbridge can withdraw an acceptance, but only of a plan that's
   then overloaded. A deleted plan leaves no stacks behind.
-- Each change to a plan or to one of its stacks raises that plan's revision.
+- Each change to a plan or to one of its stacks raises that plan's revision, a counter that its live
+  feed watches.
 - A booking's shipper and declared mass never change. Only a planner removes one that's been
   weighed, and its weighing and answer go with it.
 - Only a caller with a key sets a verified mass, and nobody puts a box back to unweighed. A box's
@@ -190,10 +193,11 @@ These are also checked on every change:
 - No record, sailed plan or sailed stack is ever changed or removed.
 
 It's proved too, for every route, that no plan becomes accepted or sails with a box in two of its
-stacks, and that an accepted plan never gets its first such box. For acceptance, that isn't checked
-on every change.
+stacks, and that no change puts a box in two stacks of a plan that stays accepted. A plan that an
+older version accepted with such a box is the exception: it stays accepted, but can't sail.
 
-**Proved of today's routes,** from the request as it was parsed to the rows that are saved or read:
+**Proved of today's routes,** from the request as it was parsed to the rows that are saved or read.
+Reading the request and writing the reply are only tested:
 
 - A weighed box has the status `within_tolerance` exactly when SPEC.md's rule says so, for the floor
   and percentage that were saved with its weighing.
@@ -208,22 +212,22 @@ on every change.
 - A plan sails exactly when it's accepted, hasn't sailed, and has no box that's held or in two of
   its stacks. Each of its boxes then has a record that names its plan and stack. Just those bookings
   go, and just those boxes leave the other unsailed plans. Each plan that loses one loses its
-  acceptance, and the rest are left alone.
-- A weighing that gives its time never replaces a later one, and is never saved if that's before a
-  sailing of its number. A weighing of a booked box is refused only for those, or for a time over
-  five minutes ahead, and never for what it does to a stack.
-- Accepting an unsailed plan is never refused if its stacks are all within their limits and share no
-  box, nor is a confirmed shipper's answer for their box's latest mass while it's out of tolerance
-  or disputed. A request can still fail in the library, as on a full disk.
-- The box that's found in two stacks is the lowest such number. The message that names it and its
-  stacks is only tested.
+  acceptance, and the rest are left alone. That's proved of the code that sails a plan. That the
+  route around it adds no refusal or change of its own is only tested.
+- A weighbridge's weighing of a booked box is refused exactly when it gives a time that's before the
+  box's latest weighing, before a sailing of its number, or over five minutes ahead. It's never
+  refused for what it does to a stack. The proof goes by the times that were sent, right or wrong.
+- An unsailed plan can be accepted exactly when its stacks are all within their limits and share no
+  box. If they share several, the one that's found is the lowest number.
+- A confirmed shipper can answer for their box's latest mass exactly while it's out of tolerance or
+  disputed.
 - A bar removes no booking that's weighed, stowed or someone else's, and changes no other booking,
   plan or stack. Once it has succeeded, the account has no unweighed booking outside a stack.
 - A plan's `failing` list has each of its stacks that's over its limit, once and with its mass and
   limit, and has nothing else. What the live feed watches is that plan's revision. Sending the event
   is only tested.
-- Each listed record shows the number, vessel, plan and stack that were asked for. Handing the
-  query's filters to that list, and that its pages have every match once, are only tested.
+- Each listed record matches all the filters. That the query's filters are the ones used, and that
+  the pages have every match once, are only tested.
 
 **Proved of what a shipper learns** from the `/boxes` and `/shipments` routes (src/privacy.stet). It
 covers refusals too, but not timing, and trusts each handler to pass on its real caller and to add
@@ -234,10 +238,10 @@ nothing:
 - Booking depends only on whether the number is taken, and on how many bookings they have.
 - Their list has only their own boxes, and doesn't depend on any plan. That its pages don't depend
   on other shippers' boxes is only tested.
-- Their records are only their own, with nothing of a plan but its vessel and time of sailing, and
-  don't depend on any booking or on any plan's stacks. Their list is refused exactly when they filter
-  by a plan or a stack. That the pages don't depend on other shippers' records, or on the stack that
-  their own record names, is only tested.
+- Their list of records has only their own, and shows nothing of a plan but its vessel and time of
+  sailing. It's refused exactly when they filter by a plan or a stack. It depends only on the saved
+  records and plans, but that its pages give no hint of other shippers' records, of other plans, or
+  of the stack that their box sailed in, is only tested.
 
 **Checked on every change, and not proved:** that a barred account changes no booking, plan, stack
 or record. That a change has at most one sailing, and that each new record is of a box in it.
@@ -263,8 +267,8 @@ or record. That a change has at most one sailing, and that each new record is of
 - On the built server, the largest plans, and that weighbridges and planners can go on working once
   strangers have filled the memory with bookings. A bar on 50,000 bookings, with the memory full and
   not. No test stops the server between a bar's batches.
-- Sailing the largest plan while a weighbridge works. That takes a minute or two, so it isn't in the
-  gate. After `stet build`, run this from the project's folder:
+- Sailing the largest plan while one weighbridge works. That takes a minute or two, so it isn't in
+  the gate. After `stet build`, run this from the project's folder:
 
       stet build slow/sail.stet --dev -o tmp/sail && t=$PWD/tmp && cd $(mktemp -d) &&
         PROGRAM=$t/main PORT=8099 URL=http://127.0.0.1:8099 $t/sail
