@@ -78,3 +78,77 @@ alone in a stack whose limit is 21,000 kg.
 - Data saved before there were holds, a second server on the same folder, and a journal that's cut
   short. That's refused after a clean stop. After a kill it opens without the lost writes, and only
   logs that it removed an incomplete line.
+
+## 2027-01-07, at ec58eb4
+
+I looked where the review above didn't, and found one bug, which lets an overloaded stack sail. The
+code hasn't changed since that review, and I didn't try its two bugs again.
+
+### Bug
+
+**Writes that wait for a sailing are saved out of order, so an overload is lost.**
+
+This was seen on the built server, on four cores. Box X0 is declared at 20,000 kg, and is alone in
+plan Q, in a stack whose limit is 21,000 kg. Plan P has 250,000 other boxes, as above, and takes 9 s
+to sail. Send P's sailing, and then each request on a connection of its own. With no sailing under
+way, both inputs get the right answer.
+
+- **Input A:** X0 was weighed at 20,000 kg earlier, and Q is accepted. 1 s into P's sailing, post a
+  weighing of 22,000 kg with a correct `weighed_at`. 5 s later, send `POST /plans/Q/sail`.
+- **Right answer:** 201, and then 409 `not_accepted`. The server had the weighing 5 s before anyone
+  asked Q to sail, and SPEC.md says that a box's stacks are checked again when it's weighed.
+- **What it did:** Q's sailing got 200, and the weighing got 404. Q has sailed for good, 1,000 kg
+  over its limit, and its stack shows 20,000 kg. That happened 8 times of 8.
+
+And with two weighings:
+
+- **Input B:** 1 s into P's sailing, post a weighing of X0 at 20,100 kg, and 5 s later a reweighing
+  at 22,000 kg. Give neither a time, or give both the same one.
+- **Right answer:** X0 is 22,000 kg, and its stack fails. NOTES.md says that "of two weighings with
+  the same time … the last to arrive stands". README.md warns that an untimed one replaces a newer
+  one if it's late, but these arrived in order.
+- **What it did:** both got 201, the second with `out_of_tolerance`, but X0 was left at 20,100 kg.
+  That happened 10 times of 10 with no time, and 3 of 3 with the same time. Q then showed no failing
+  stack and no hold, and was accepted and sailed. With two different times, the later one stands.
+
+It doesn't take the largest plan. With 25,000 boxes in P, which sails in 0.7 s, and 0.4 s between
+the two requests, A went wrong 18 times of 30, and B 21 of 30. Of two `PUT`s of one stack, the
+earlier won 19 times of 30. Once I also saw weighings, 10 ms apart, swap behind the deletion of P.
+
+The review above has similar harm in its items 2 and 5, but there the weighing is sent late.
+
+### For the owner to decide
+
+1. **A full server locks out anyone who has forgotten their password.** Once strangers' bookings
+   fill `120M` or `256M`, logins work, but `POST /reset` with a good code got 503 every time, in
+   over 20 tries. `POST /forgot` and `POST /address/code` get 507, at first now and then, and mostly
+   after 3,000 more weighings. A shipper who can't get a code can't accept a mass, so their box
+   holds up its plan. NOTES.md mentions none of this.
+2. **The weighbridges' reserve runs out.** On that server at `120M`, first weighings got 507 after
+   about 38,600 of them. NOTES.md says only that the reserve is small.
+3. **A key's 100,001st idempotency key in a day gets 429,** with a `retry-after` of nearly a day,
+   and the weighing isn't saved. The same weighing without the header gets 201. README.md suggests
+   the header and gives no limit, though one plan may have 250,000 boxes.
+4. **A sailing keeps a wrong server clock's time for good.** In a scene, a plan sailed while the
+   clock was a day fast. After it was put right, the number was booked again, and its correctly
+   timed weighing got 409 `superseded`, which README.md says needn't be sent again. That sailing was
+   also listed ahead of a later one.
+5. **An address with `%` or `!` can join and book, but can never be confirmed.** Asking for a code
+   gets 400 `bad_email`, so that shipper can't answer for a box.
+
+### What else I tried, and found right
+
+- Mail through a relay with TLS: good addresses among 40 refused and 40 deferred ones, and an outage
+  with a kill. One stalled mail delays no other, though 20 delayed the next by 83 s.
+- Someone else's code, a confirmation code sent as a reset, and four resets racing with one code.
+- The admin appointing or dismissing themselves, a dismissed planner repeating an idempotency key,
+  a repeated request for a weighbridge's key, and the limit of 100 keys.
+- 100 live feeds that weren't read during 20,000 weighings, each of which was then told of an
+  overload. The 101st gets 429. A feed ended 26 s after its logout.
+- Weighbridges that hang up while they wait for a sailing, whose weighings were all saved. 700
+  stalled request bodies, which held up no login, weighing or acceptance.
+- SIGTERM and a kill during the largest sailing, and its retry. With 24 drafts of its boxes it
+  sailed in 101 s, as README.md's table would have it.
+- 10,000 strangers' logins on a full server, after which the admin could log in. A full disk, in a
+  scene, where a booking, a weighing and a sailing got 507 and saved nothing.
+- Weighings timed in the year 0, in 9999 and on a leap second, and masses that aren't whole numbers.
