@@ -1,5 +1,4 @@
 // What the scripts share: the built server, and its clients.
-import error
 import exec
 import io
 import json { Json }
@@ -32,7 +31,7 @@ pub fn start(more: [exec.EnvVar] = []) -> exec.Child {
   server
 }
 
-fn client_with(token: Str?) -> web.Client {
+pub fn client_with(token: Str?) -> web.Client {
   url = settings.url("URL") else panic("URL isn't set")
   web.Client { site: web.site(url), auth: token.map(secret => web.bearer_from_secret(secret, url)) }
 }
@@ -40,10 +39,15 @@ fn client_with(token: Str?) -> web.Client {
 data Session is Json { token: Text }
 data IssuedKey is Json { key: Text }
 
-fn sign_in(path: Url, name: Str) -> web.Client {
-  login = json.object().put("name", "{name}@example.com").put("password", "a long password")
-  client_with(client_with(none).post_json<Session>(path, login.finish()).token)
+pub fn login_of(name: Str) -> Text {
+  json.object().put("name", "{name}@example.com").put("password", "a long password").finish()
 }
+
+pub fn session_from(path: Url, name: Str) -> Text {
+  client_with(none).post_json<Session>(path, login_of(name)).token
+}
+
+fn sign_in(path: Url, name: Str) -> web.Client { client_with(session_from(path, name)) }
 
 pub fn log_in(name: Str) -> web.Client { sign_in("/login", name) }
 
@@ -72,14 +76,15 @@ pub fn planner(boss: web.Client) -> web.Client {
   pat
 }
 
-pub fn weighbridge(boss: web.Client) -> web.Client {
-  issued = boss.post_json<IssuedKey>("/keys", `{"label":"gate","password":"a long password"}`)
-  client_with(issued.key)
+pub fn issue_key(boss: web.Client) -> Text {
+  boss.post_json<IssuedKey>("/keys", `{"label":"gate","password":"a long password"}`).key
 }
+
+pub fn weighbridge(boss: web.Client) -> web.Client { client_with(issue_key(boss)) }
 
 pub data Bar is Json { id: Text, removed: Int, kept: Int }
 
 // Calls `step` with each number below `count`, from several clients at once.
-pub fn in_parallel(count: Int, step: concurrent fn(Int) fails error.Error) {
+pub fn in_parallel<E>(count: Int, step: concurrent fn(Int) fails E) {
   _ = tasks.map_index(clients, client => for i in client..count by clients { step(i) })
 }
