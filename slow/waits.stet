@@ -4,13 +4,13 @@ import tasks
 import /test/built
 import /test/harbor { Harbor, run_case, weighing }
 
-fn expect_login_and_sailing(quay: Harbor, over: Duration) {
-  run_case("a login just before a sailing of over {over}", _ => {
+fn expect_login_and_sailing(quay: Harbor) {
+  run_case("a login just before the sailing", _ => {
     login = harbor.send(none, "POST /login", built.login_of("ann"))
     _ = tasks.sleep(5ms)
     sailing = quay.sail(quay.p)
     sailing.expect_status(200)
-    sailing.expect_slower_than(over)
+    sailing.expect_slower_than(15s)
     login.expect_status(200)
   })
 }
@@ -36,9 +36,61 @@ fn expect_slow_body_and_sailing(quay: Harbor) {
   })
 }
 
+data Write { token: Text?, route: Text, body: Text = "\{}", status: Int }
+
+// None of these depends on another.
+fn every_kind_of_write(quay: Harbor) -> List<Write> {
+  (boss, key) = (quay.session, quay.key)
+  (ann, leaver) = (built.session_from("/login", "ann"), built.session_from("/join", "leaver"))
+  stack = `{"limit_kg":1,"boxes":[]}`
+  [
+    Write { token: none, route: "POST /join", body: built.login_of("bo"), status: 200 },
+    Write { token: none, route: "POST /login", body: built.login_of("boss"), status: 200 },
+    Write { token: none, route: "POST /forgot", body: `{"name":"ann@example.com"}`, status: 202 },
+    Write { token: leaver, route: "POST /logout", status: 204 },
+    Write { token: ann, route: "POST /address/code", status: 202 },
+    Write { token: ann, route: "POST /boxes", body: `{"number":"A","declared_kg":1}`, status: 201 },
+    Write { token: key, route: "POST /weighings", body: weighing(20_100), status: 201 },
+    Write { token: boss, route: "POST /plans", body: `{"vessel":"Corona"}`, status: 201 },
+    Write { token: boss, route: "POST /plans/{quay.q}/accept", status: 200 },
+    Write { token: boss, route: "PUT /plans/{quay.q}/stacks/02", body: stack, status: 200 },
+    Write { token: boss, route: "POST /keys", body: built.new_key, status: 201 },
+    Write {
+      token: boss,
+      route: "POST /barred",
+      body: `{"address":"shipper0@example.com"}`,
+      status: 200,
+    },
+  ]
+}
+
+// Each write is begun before the sailing, and all its body has come by `lead` before that, which
+// may be negative.
+fn expect_all_writes_and_sailing(quay: Harbor, lead: Duration) {
+  run_case("every kind of write, with a lead of {lead}", _ => {
+    writes = every_kind_of_write(quay)
+    begun = writes.map(write => harbor.begin(write.token, write.route, write.body.size))
+    (sailing, _) = tasks.all(
+      () => {
+        _ = tasks.sleep(200ms)
+        quay.sail(quay.p)
+      },
+      () => {
+        _ = tasks.sleep(200ms - lead)
+        for i, sent in begun { sent.finish(writes[i].body) }
+      },
+    )
+
+    sailing.expect_status(200)
+    sailing.expect_slower_than(15s)
+    for i, sent in begun { sent.expect_status(writes[i].status) }
+  })
+}
+
 fn main() {
   quay = harbor.prepare(250_000)
   quay.add_drafts(6)
-  expect_login_and_sailing(quay, over: 15s)
+  expect_login_and_sailing(quay)
   expect_slow_body_and_sailing(quay)
+  for lead in [5ms, -20ms, -150ms] { expect_all_writes_and_sailing(quay, lead) }
 }
