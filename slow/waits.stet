@@ -89,7 +89,7 @@ fn expect_all_writes_and_sailing(quay: Harbor, lead: Duration) {
 
 fn main() {
   quay = harbor.prepare(250_000)
-  quay.add_drafts(6)
+  quay.add_drafts(9)
   expect_login_and_sailing(quay)
   expect_slow_body_and_sailing(quay)
   for lead in [5ms, -20ms, -150ms] { expect_all_writes_and_sailing(quay, lead) }

@@ -7,13 +7,15 @@ import server/password_reset
 import server/verbs { Verbs }
 import ./addresses { Sender }
 import ./state { database }
+import ./turns
 
 pub fn add_routes(edit router: http.Router<Text>) {
-  router.write("POST /logout", log_out)
-  router.write("POST /forgot", request_reset)
+  router.with(turns.writes, group => {
+    group.write("POST /logout", log_out)
+    group.write("POST /forgot", request_reset)
+  })
 
-  // These hash a password, so they get a longer time limit.
-  router.with(members.slow, group => {
+  router.with(turns.writes_with_password, group => {
     group.write("POST /join", join)
     group.write("POST /login", log_in)
     group.write("POST /reset", reset)

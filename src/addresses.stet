@@ -9,6 +9,7 @@ import server/jobs
 import server/mail
 import server/verbs { Verbs }
 import ./state { database }
+import ./turns
 
 // The address that the terminal's mail comes from.
 pub data Sender { address: smtp.Address }
@@ -24,9 +25,9 @@ pub fn read_relay() -> mail.Relay {
 }
 
 pub fn add_routes(edit router: http.Router<Text>) {
-  router.write("POST /address/code", request_code)
+  router.with(turns.writes, group => group.write("POST /address/code", request_code))
   router.with(
-    http.Options { sensitive: true },
+    http.Options { ..turns.writes, sensitive: true },
     group => group.write("POST /address/confirm", confirm),
   )
   router.background(

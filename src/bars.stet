@@ -10,15 +10,17 @@ import server/verbs { Verbs }
 import ./access { Admin }
 import ./role
 import ./state { database, StackKey, State }
+import ./turns
 
 // The memory that a change holds for each booking that it removes. This is twice what was measured.
 const bytes_per_removal = 2_000
 
 pub fn add_routes(edit router: http.Router<Text>) {
-  // Removing a shipper's whole quota takes longer than a change gets by default.
-  router.with(http.Options { time_limit: 60s }, group => group.write("POST /barred", impose))
   router.read("GET /barred", list)
-  router.write("DELETE /barred/:id", lift)
+  router.with(turns.writes, group => {
+    group.write("POST /barred", impose)
+    group.write("DELETE /barred/:id", lift)
+  })
 }
 
 data NewBar is Json { address: Text }

@@ -14,16 +14,19 @@ import ./paging { PageSize }
 import ./planning
 import ./role
 import ./state { database, StackKey, State }
+import ./turns
 
 const max_bookings_per_shipper = 50_000
 
 pub fn add_routes(edit router: http.Router<Text>) {
-  router.write("POST /boxes", book)
   router.read("GET /boxes", list)
   router.read("GET /boxes/:number", show)
-  router.write("POST /boxes/:number/accept", accept)
-  router.write("POST /boxes/:number/dispute", dispute)
-  router.write("DELETE /boxes/:number", remove)
+  router.with(turns.writes, group => {
+    group.write("POST /boxes", book)
+    group.write("POST /boxes/:number/accept", accept)
+    group.write("POST /boxes/:number/dispute", dispute)
+    group.write("DELETE /boxes/:number", remove)
+  })
 }
 
 pub data ShipperView { address: Text, is_confirmed: Bool }

@@ -7,11 +7,14 @@ import server/verbs { Verbs }
 import ./access { Admin }
 import ./role
 import ./state { database }
+import ./turns
 
 pub fn add_routes(edit router: http.Router<Text>) {
-  router.write("POST /planners", appoint)
   router.read("GET /planners", list)
-  router.write("DELETE /planners/:id", dismiss)
+  router.with(turns.writes, group => {
+    group.write("POST /planners", appoint)
+    group.write("DELETE /planners/:id", dismiss)
+  })
 }
 
 data PlannerView is Json { id: Text, address: Text }

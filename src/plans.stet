@@ -19,19 +19,17 @@ import ./stowage { Plan, Vessel }
 import ./turns
 
 pub fn add_routes(edit router: http.Router<Text>) {
-  router.write("POST /plans", create)
   router.read("GET /plans", list)
   router.read("GET /plans/:id", show)
   router.read("GET /plans/:id/holds", list_holds)
   router.stream("GET /plans/:id/live", watch)
-
-  // These go through a whole plan, which can take more than the second that a change usually gets.
-  router.with(http.Options { time_limit: 60s }, slow => {
-    slow.with_errors(name_the_box, group => group.write("POST /plans/:id/accept", accept))
-    slow.write("DELETE /plans/:id", delete)
+  router.with(turns.writes, writes => {
+    writes.write("POST /plans", create)
+    writes.with_errors(name_the_box, group => group.write("POST /plans/:id/accept", accept))
+    writes.write("DELETE /plans/:id", delete)
   })
 
-  // A sailing also goes through every plan that shares a box, and can't be done in parts. So only
+  // A sailing goes through every plan that shares a box, and can't be done in parts. So only
   // the server's own memory limits it.
   router.with(http.Options { time_limit: 10m, cpu: 60s, memory: system.no_limit }, large => {
     large.with_errors(name_the_box, group => group.write("POST /plans/:id/sail", sail))

@@ -10,12 +10,15 @@ import ./planning
 import ./shipment
 import ./state { database, State }
 import ./stowage { LimitKg, Stack, StackName }
+import ./turns
 
 pub fn add_routes(edit router: http.Router<Text>) {
   router.read("GET /plans/:id/stacks", list)
   router.read("GET /plans/:id/stacks/:name", show)
-  router.write("PUT /plans/:id/stacks/:name", put)
-  router.write("DELETE /plans/:id/stacks/:name", delete)
+  router.with(turns.writes, group => {
+    group.write("PUT /plans/:id/stacks/:name", put)
+    group.write("DELETE /plans/:id/stacks/:name", delete)
+  })
 }
 
 data SlotView { number: Text, kg: Int, status: Status }

@@ -1,10 +1,15 @@
-// Lets a sailing have the store to itself. The store drops a change once another has waited ten
-// seconds for it, and the largest sailings take longer, so at a busy terminal they'd never be
-// saved. Other writes wait here instead.
+// Lets a sailing have the store to itself. Other writes wait here.
 import error
 import semaphore { Semaphore }
 import tasks
 import server/http { Order, Response }
+import server/members
+
+// The store drops a change after ten seconds for the sake of a waiting one that has under two
+// minutes left. So each route that writes has one of these options, and time to outwait a sailing.
+const time_limit = 1h
+pub const writes = http.Options { time_limit }
+pub const writes_with_password = http.Options { ..members.slow, time_limit }
 
 pub locked port Sailings = Semaphore
 

@@ -3,18 +3,18 @@ import json { Json }
 import server/account
 import server/api_keys
 import server/http { Created, Reply, Request, Response }
-import server/members
 import server/verbs { Verbs }
 import ./access { Admin }
 import ./state { database }
+import ./turns
 
 // The keys belong to a team and not to the admin, so a new password doesn't stop the weighbridges.
 const team = "weighbridges"
 
 pub fn add_routes(edit router: http.Router<Text>) {
-  router.with(members.slow, group => group.write("POST /keys", create_key))
+  router.with(turns.writes_with_password, group => group.write("POST /keys", create_key))
   router.read("GET /keys", list_keys)
-  router.write("DELETE /keys/:id", revoke_key)
+  router.with(turns.writes, group => group.write("DELETE /keys/:id", revoke_key))
 }
 
 data NewKey is Json { label: Text, password: account.Password }

@@ -11,13 +11,14 @@ import ./booking { BoxNumber, Status, Weighing }
 import ./mass { Kg, Tolerance }
 import ./planning
 import ./state { database, State }
+import ./turns
 
 // How far a weighbridge's clock may be ahead of the server's.
 const max_clock_lead = 5m
 
 pub fn add_routes(edit router: http.Router<Text>) {
   // A device may hang up and never retry, so even a busy server finishes its write.
-  for_devices = http.Options { caller_kinds: ["team_key"], slow: :finish }
+  for_devices = http.Options { ..turns.writes, caller_kinds: ["team_key"], slow: :finish }
   router.with(for_devices, group => group.write("POST /weighings", weigh))
 }
 

@@ -78,9 +78,7 @@ pub fn planner(boss: web.Client) -> web.Client {
 
 pub const new_key = `{"label":"gate","password":"a long password"}`
 
-pub fn issue_key(boss: web.Client) -> Text {
-  boss.post_json<IssuedKey>("/keys", new_key).key
-}
+pub fn issue_key(boss: web.Client) -> Text { boss.post_json<IssuedKey>("/keys", new_key).key }
 
 pub fn weighbridge(boss: web.Client) -> web.Client { client_with(issue_key(boss)) }
 
