@@ -36,6 +36,17 @@ fn expect_slow_body_and_sailing(quay: Harbor) {
   })
 }
 
+// The server writes too, to record that it has sent a mail.
+fn expect_mail_and_sailing(quay: Harbor) {
+  run_case("codes that are being mailed as the sailing begins", _ => {
+    members = List.filled_by(200, i => built.sign_up("member{i}"))
+    _ = tasks.map(members, member => member.post("/address/code", :empty))
+    sailing = quay.sail(quay.p)
+    sailing.expect_status(200)
+    sailing.expect_slower_than(15s)
+  })
+}
+
 data Write { token: Text?, route: Text, body: Text = "\{}", status: Int }
 
 // None of these depends on another.
@@ -92,5 +103,6 @@ fn main() {
   quay.add_drafts(9)
   expect_login_and_sailing(quay)
   expect_slow_body_and_sailing(quay)
+  expect_mail_and_sailing(quay)
   for lead in [5ms, -20ms, -150ms] { expect_all_writes_and_sailing(quay, lead) }
 }
