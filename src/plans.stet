@@ -2,6 +2,7 @@
 import error
 import json { Json }
 import system
+import tasks
 import server/http { Created, Reply, Request, Response }
 import server/saved_state
 import server/updates
@@ -210,7 +211,7 @@ fn accept(planner: Planner, request: Request, id: Str) -> Response {
 }
 
 fn sail(planner: Planner, request: Request, id: Str) -> Response {
-  turns.run_alone(() => database.write(request, planner.caller, (state, tx) => {
+  turns.run_alone(() => write_again_if_dropped(request, planner, (state, tx) => {
     // `sailing.sail` says when a plan may sail, and what that changes.
     claim if succeeds { state.has_sailed(id) and not (old state).has_sailed(id) }
 
@@ -218,6 +219,28 @@ fn sail(planner: Planner, request: Request, id: Str) -> Response {
     plan = sailing.sail(edit state, tx, id)
     http.json_of(200, plan_view(state, id, plan))
   }))
+}
+
+// The store drops a change of over ten seconds for the library's record of a mail that was on its
+// way. No new mail is asked for meanwhile, so another try soon gets through. But one of over two
+// minutes is also dropped for the store's own upkeep, which comes round again.
+inline fn write_again_if_dropped(
+  request: Request,
+  planner: Planner,
+  change: saved_state.Edit<State, Response>,
+) -> Response {
+  var is_first = true
+  loop {
+    began = Clock.monotonic()
+    {
+      if is_first { return database.write(request, planner.caller, change) }
+      return database.change(planner.caller, change)  // A request may `write` only once.
+    } catch refusal {
+      was_dropped = refusal.cause is :slow and refusal.had_no_effect() and not tasks.is_canceled()
+      if not was_dropped or Clock.monotonic() - began >= 2m { fail refusal }
+      is_first = false
+    }
+  }
 }
 
 // An error's own message can't hold stored text, so `stowed_twice` brings its box and stacks in a
