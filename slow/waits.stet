@@ -3,6 +3,7 @@
 import tasks
 import /test/built
 import /test/harbor { Harbor, run_case, weighing }
+import /test/waits
 
 fn expect_login_and_sailing(quay: Harbor) {
   run_case("a login just before the sailing", _ => {
@@ -100,6 +101,8 @@ fn expect_all_writes_and_sailing(quay: Harbor, lead: Duration) {
 
 fn main() {
   quay = harbor.prepare(250_000)
+  waits.expect_order_of_arrival(quay)
+
   quay.add_drafts(9)
   expect_login_and_sailing(quay)
   expect_slow_body_and_sailing(quay)

@@ -128,11 +128,15 @@ pub fn send(token: Str?, route: Str, body: Str = "") -> Sent {
 
 pub fn Harbor.sail(self, id: Str) -> Sent { send(@session, "POST /plans/{id}/sail") }
 
-pub fn weighing(kg: Int) -> Text {
-  json.object().put("number", "X0").put("verified_kg", kg).finish()
+data Weighing is Json { number: Text = "X0", verified_kg: Int, weighed_at: Moment? }
+
+pub fn weighing(kg: Int, time: Moment? = none) -> Text {
+  json.encode(Weighing { verified_kg: kg, weighed_at: time })
 }
 
-pub fn Harbor.weigh(self, kg: Int) -> Sent { send(@key, "POST /weighings", weighing(kg)) }
+pub fn Harbor.weigh(self, kg: Int, time: Moment? = none) -> Sent {
+  send(@key, "POST /weighings", weighing(kg, time))
+}
 
 // Waits for the reply, and returns all its text.
 pub fn Sent.reply(self) -> Text {
