@@ -1,7 +1,6 @@
 // A container terminal's service, which reconciles each box's declared and verified mass, and keeps
 // the stacks of a stow plan within their limits. NOTES.md lists the rules that must always hold.
 import cores
-import semaphore { Semaphore }
 import settings
 import system
 import server/auth
@@ -25,6 +24,15 @@ import ./state { database, store_options }
 import ./turns
 import ./weighbridges
 import ./weighings
+
+// No route saves anything until its turn has come.
+claim before saved_state.Database.write(_, _, _, _) inside http.run_route {
+  turns.wait_and_hold returned _
+}
+
+claim before saved_state.Database.change(_, _, _) inside http.run_route {
+  turns.wait_and_hold returned _
+}
 
 fn add_routes(edit router: http.Router<Text>) {
   accounts.add_routes(edit router)
@@ -68,7 +76,7 @@ pub fn main() {
   with mail.Transport = addresses.read_relay(),
       settings.Given = settings.give(tolerance),
       settings.Given = settings.give(sender),
-      turns.Sailings = Semaphore.new(1) {
+      turns.Line = turns.Arrivals.new() {
     with saved_state.Store = database.open(store_options) {
       admins.install_from_env()
       cores.each(config.core_count(port), _ => {
@@ -80,7 +88,6 @@ pub fn main() {
           http.coded_errors,
           add_routes,
           store: database.upkeep(),
-          order: turns.AfterSailings {},
         )
       })
     }

@@ -19,6 +19,9 @@ import ./state { database, StackKey, State }
 import ./stowage { Plan, Vessel }
 import ./turns
 
+// This counts from when its turn comes.
+const sailing_time_limit = 10m
+
 pub fn add_routes(edit router: http.Router<Text>) {
   router.read("GET /plans", list)
   router.read("GET /plans/:id", show)
@@ -32,7 +35,7 @@ pub fn add_routes(edit router: http.Router<Text>) {
 
   // A sailing goes through every plan that shares a box, and can't be done in parts. So only
   // the server's own memory limits it.
-  router.with(http.Options { time_limit: 10m, cpu: 60s, memory: system.no_limit }, large => {
+  router.with(http.Options { ..turns.writes, cpu: 60s, memory: system.no_limit }, large => {
     large.with_errors(name_the_box, group => group.write("POST /plans/:id/sail", sail))
   })
 }
@@ -95,6 +98,7 @@ fn plan_view(state: State, id: Str, plan: Plan) -> PlanView {
 data NewPlan is Json { vessel: Vessel }
 
 fn create(planner: Planner, request: Request, new: NewPlan) -> Response {
+  _turn = turns.wait_and_hold(request)
   database.write(request, planner.caller, (state, tx) => {
     claim if succeeds {
       any id: Text {
@@ -187,6 +191,7 @@ fn watch(planner: Planner, edit out: http.Stream, request: Request, id: Str) {
 }
 
 fn accept(planner: Planner, request: Request, id: Str) -> Response {
+  _turn = turns.wait_and_hold(request)
   database.write(request, planner.caller, (state, tx) => {
     // A planner is refused exactly when the plan is missing, has sailed, has a stack that's over
     // its limit, or has a box in two stacks.
@@ -211,14 +216,18 @@ fn accept(planner: Planner, request: Request, id: Str) -> Response {
 }
 
 fn sail(planner: Planner, request: Request, id: Str) -> Response {
-  turns.run_alone(() => write_again_if_dropped(request, planner, (state, tx) => {
-    // `sailing.sail` says when a plan may sail, and what that changes.
-    claim if succeeds { state.has_sailed(id) and not (old state).has_sailed(id) }
+  _turn = turns.wait_and_hold(request, patience: forever)
+  tasks.limit_waits(
+    sailing_time_limit,
+    () => write_again_if_dropped(request, planner, (state, tx) => {
+      // `sailing.sail` says when a plan may sail, and what that changes.
+      claim if succeeds { state.has_sailed(id) and not (old state).has_sailed(id) }
 
-    access.permit_planning(tx)
-    plan = sailing.sail(edit state, tx, id)
-    http.json_of(200, plan_view(state, id, plan))
-  }))
+      access.permit_planning(tx)
+      plan = sailing.sail(edit state, tx, id)
+      http.json_of(200, plan_view(state, id, plan))
+    }),
+  )
 }
 
 // The store drops a change of over ten seconds for the library's record of a mail that was on its
@@ -255,6 +264,7 @@ fn name_the_box(_: Request, refusal: error.Error) -> Response {
 }
 
 fn delete(planner: Planner, request: Request, id: Str) -> Response {
+  _turn = turns.wait_and_hold(request)
   database.write(request, planner.caller, (state, tx) => {
     claim if succeeds {
       not state.plans.has(id) and state.differs_only_in_plan(old state, id)

@@ -1,8 +1,9 @@
-// Lets a sailing have the store to itself. Other writes wait here.
+// Has writes take effect in the order of their arrival, which the store doesn't promise of those
+// that wait for it. They wait in a line here instead.
 import error
-import semaphore { Semaphore }
+import runtime
 import tasks
-import server/http { Order, Response }
+import server/http { Request }
 import server/members
 
 // The store drops a change after ten seconds for the sake of a waiting one that has under two
@@ -11,22 +12,60 @@ const time_limit = 1h
 pub const writes = http.Options { time_limit }
 pub const writes_with_password = http.Options { ..members.slow, time_limit }
 
-pub locked port Sailings = Semaphore
+// A write waits for those that arrived before the previous tick. So two that are two ticks apart
+// keep their order, and closer ones can share a sync of the disk.
+const tick_length = 40ms
 
-pub fn run_alone<R: Any>(work: fn() -> R fails error.Error) -> R {
-  semaphore.with_permit(Sailings, work) catch tasks.CancelReason(_) {
-    fail error.new(503, code: "unavailable")
+const may_be_due = tasks.Notify.new()  // It has a key for each tick.
+
+// The tick at which each unfinished write arrived, in order.
+pub type Arrivals { first_tick_at: MonotonicTime, ticks: List<Int> = [] }
+
+pub fn Arrivals.new() -> Arrivals { Arrivals { first_tick_at: Clock.monotonic() } }
+
+pub locked port Line = Arrivals { join, is_due, leave }
+
+fn Arrivals.join(edit self, arrived_at: MonotonicTime) -> Int {
+  tick = (arrived_at - @first_tick_at).ms().floor_div(tick_length.ms())
+  @ticks.insert(@ticks.partition_point(other => other <= tick), tick)
+  tick
+}
+
+fn Arrivals.is_due(self, tick: Int) -> Bool { tick <= @ticks[0] + 1 }
+
+fn Arrivals.leave(edit self, tick: Int) {
+  _ = @ticks.remove(@ticks.partition_point(other => other < tick))
+  if @ticks.first() is some(oldest) and oldest > tick {
+    for due in oldest..=oldest + 1 { may_be_due.derive(due).wake_all() }
   }
 }
 
-pub data AfterSailings {}
+unique type Place { tick: Int } cleanup Line.leave(tick)
 
-pub AfterSailings is Order<Text> {
-  fn answer(self, edit arrived: http.Arrived<Text>, steps: http.OrderSteps<Text>) -> Response {
-    if arrived.request().method is not "GET" | "HEAD" and not Sailings.is_idle() {
-      run_alone(() => {})
-    }
+// Later writes wait until this is dropped, so give it a name.
+pub unique type Turn { place: Place, began: MonotonicTime } cleanup let_core_catch_up(began)
 
-    http.UsualOrder {}.answer(edit arrived, steps)
+// Waits for the writes that arrived earlier, and fails with 503 once `patience` has run out. A
+// handler isn't called until its body has come, so a slow one holds up nobody.
+pub fn wait_and_hold(request: Request, patience: Duration = 30s) -> Turn {
+  if request.time_limit_ms() < time_limit.ms() { panic("its route lacks `turns.writes`") }
+
+  // A core that's busy with a long change comes to a request late, so this asks the socket.
+  unread_for = Duration.from_ms(runtime.read(:since_received_ms) else 0)
+  place = Place { tick: Line.join(Clock.monotonic() - unread_for) }
+  tick = place.tick
+  if not may_be_due.derive(tick).wait_until(patience, () => Line.is_due(tick)) {
+    fail error.new(503, code: "unavailable")
   }
+
+  Turn { place, began: Clock.monotonic() }
+}
+
+// For a write that changes no box or plan, and that anyone can make slow, as by guessing passwords.
+pub fn wait_without_holding(request: Request) { _turn = wait_and_hold(request) }
+
+// A long change keeps its core busy to the end. The requests that came to that core meanwhile have
+// to join the line before it moves.
+fn let_core_catch_up(began: MonotonicTime) {
+  if Clock.monotonic() - began >= 100ms { _ = tasks.sleep(20ms) }
 }
