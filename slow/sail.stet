@@ -25,14 +25,6 @@ fn weigh(bridge: web.Client, number: Str) {
   _ = bridge.post("/weighings", :json(weighing.finish()))
 }
 
-// A write waits for a sailing, but only for its own 30 seconds, which a slow machine may pass.
-fn weigh_meanwhile(bridge: web.Client) {
-  began = Clock.monotonic()
-  weigh(bridge, "STAYS") catch refusal {
-    if Clock.monotonic() - began < 30s { fail refusal }
-  }
-}
-
 // Stows all the boxes, and returns the plan's id. A stack's numbers are far apart, as they would be
 // on a ship, which makes a sailing slower.
 fn fill(boss: web.Client) -> Text {
@@ -80,7 +72,7 @@ fn main() {
   _ = tasks.all(
     () => boss.post("/plans/{id}/sail", :empty),
     () => {
-      while boss.get_json<Plan>("/plans/{id}").sailed_at is none { weigh_meanwhile(bridge) }
+      while boss.get_json<Plan>("/plans/{id}").sailed_at is none { weigh(bridge, "STAYS") }
     },
   )
 

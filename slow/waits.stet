@@ -99,6 +99,17 @@ fn expect_all_writes_and_sailing(quay: Harbor, lead: Duration) {
   })
 }
 
+fn expect_weighing_to_wait(quay: Harbor) {
+  run_case("a weighing that waits for over 30 s", _ => {
+    sailing = quay.sail(quay.p)
+    _ = tasks.sleep(1s)
+    quay.weigh(22_000).expect_status(201)
+    sailing.expect_status(200)
+    sailing.expect_slower_than(31s)
+    waits.expect_overload(quay, 22_000, 21_000)
+  })
+}
+
 fn main() {
   quay = harbor.prepare(250_000)
   waits.expect_order_of_arrival(quay)
@@ -108,4 +119,7 @@ fn main() {
   expect_slow_body_and_sailing(quay)
   expect_mail_and_sailing(quay)
   for lead in [5ms, -20ms, -150ms] { expect_all_writes_and_sailing(quay, lead) }
+
+  quay.add_drafts(12)
+  expect_weighing_to_wait(quay)
 }

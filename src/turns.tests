@@ -24,6 +24,15 @@ test "while a sailing is being saved, reads go on and writes wait their turn" wi
   })
 }
 
+test "a weighing waits for a sailing of 33 s, and is then judged as usual" with scenarios {
+  with_server(() => {
+    callers = Callers { pat: planner("pat"), bridge: weighbridge(), ann: confirmed("ann") }
+    berth = callers.new_berth("X0", 20_000)
+    expect callers.behind_sailings(1, 33s, patient => patient.make(:weigh_heavy, berth)) == 201
+    expect callers.pat.get(berth.plan).int_at("failing.0.mass_kg") == 22_000
+  })
+}
+
 // A box, alone in an accepted plan whose stack may have 21,000 kg.
 data Berth { number: Text, plan: Text }
 
@@ -33,6 +42,31 @@ fn Callers.new_berth(self, number: Str, kg: Int) -> Berth {
   _ = book(@ann, number, 20_000)
   _ = weigh(@bridge, number, kg)
   Berth { number, plan: plan_with(@pat, 21_000, [number]) }
+}
+
+// Takes a step 1 s after `count` sailings were asked for, each of which takes `length` to save.
+fn Callers.behind_sailings(self, count: Int, length: Duration, step: fn(Callers) -> Int) -> Int {
+  plans = List.filled_by(count, _ => plan_with(@pat, 0, []))
+  (pat, bridge) = (@pat.with_timeout(1h), @bridge.with_timeout(1h))
+  began = server_time()
+  set_disk_fault(:slow(length))
+  (status, _, _) = tasks.all(
+    () => {
+      wait(1s)
+      step(Callers { pat, bridge, ann: @ann.with_timeout(1h) })
+    },
+    () => tasks.each_index(count, i => {
+      wait(200ms * i)
+      expect pat.post("{plans[i]}/sail", "").status() == 200
+    }),
+    () => {
+      _ = tasks.sleep(length * count - 1s)
+      set_disk_fault(:ok)
+    },
+  )
+
+  expect server_time() - began >= length * count
+  status
 }
 
 type Change =
