@@ -33,6 +33,28 @@ test "a weighing waits for a sailing of 33 s, and is then judged as usual" with 
   })
 }
 
+test "only a weighing or a sailing outwaits the longest sailing, or several" with scenarios {
+  set_time_limit(120s)
+  (count, length) = each((1, 10m), (3, 25s))
+  (change, status) = each(
+    (Change.weigh_heavy, 201),
+    (Change.sail, 200),
+    (Change.raise_limit, 503),
+    (Change.dispute, 503),
+  )
+
+  with_server(() => {
+    callers = Callers { pat: planner("pat"), bridge: weighbridge(), ann: confirmed("ann") }
+    berth = callers.new_berth("X0", 20_000)
+    before = callers.outcome(berth)
+    expect callers.behind_sailings(count, length, patient => patient.make(change, berth)) == status
+    expect (callers.outcome(berth) == before) == (status == 503)
+
+    // One that gave up has left the line.
+    expect book(callers.ann, "LATER", 1).status() == 201
+  })
+}
+
 // A box, alone in an accepted plan whose stack may have 21,000 kg.
 data Berth { number: Text, plan: Text }
 
