@@ -45,8 +45,8 @@ unique type Place { tick: Int } cleanup Line.leave(tick)
 // Later writes wait until this is dropped, so give it a name.
 pub unique type Turn { place: Place, began: MonotonicTime } cleanup let_core_catch_up(began)
 
-// Waits for the writes that arrived earlier, and fails with 503 once `patience` has run out. A
-// handler isn't called until its body has come, so a slow one holds up nobody.
+// Waits for the writes that arrived earlier, and fails with 503 once `patience` or the request's
+// hour has run out. A handler isn't called until its body has come, so a slow one holds up nobody.
 pub fn wait_and_hold(request: Request, patience: Duration = 30s) -> Turn {
   if request.time_limit_ms() < time_limit.ms() { panic("its route lacks `turns.writes`") }
 
