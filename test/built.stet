@@ -55,23 +55,34 @@ pub fn admin() -> web.Client { log_in("boss") }
 
 pub fn sign_up(name: Str) -> web.Client { sign_in("/join", name) }
 
-// The mail is printed in the log, so this finds the code of the first member who asks for one.
-fn first_code() -> Text {
-  for _ in 0..300 {
-    if io.read_text(log_file).cut_text("within an hour: ").1 is some(rest) {
-      return rest.cut('"').0
-    }
+// The mail is printed in the log.
+fn mailed_codes() -> List<Text> {
+  io.read_text(log_file).lines().filter_map(line => {
+    rest = try line.cut_text("within an hour: ").1
+    copy rest.cut('"').0
+  })
+}
 
+// Takes a step that leads to a mail, and returns its code.
+pub fn code_after<E>(step: fn() fails E) -> Text {
+  earlier = mailed_codes().size
+  step()
+  for _ in 0..300 {
+    if mailed_codes().get(earlier) is some(code) { return code }
     _ = tasks.sleep(100ms)
   }
 
   panic("no code was mailed")
 }
 
+pub fn confirm_address(member: web.Client) {
+  code = code_after(() => _ = member.post("/address/code", :empty))
+  _ = member.post("/address/confirm", :json(json.object().put("code", code).finish()))
+}
+
 pub fn planner(boss: web.Client) -> web.Client {
   pat = sign_up("pat")
-  _ = pat.post("/address/code", :empty)
-  _ = pat.post("/address/confirm", :json(json.object().put("code", first_code()).finish()))
+  confirm_address(pat)
   _ = boss.post("/planners", :json(`{"address":"pat@example.com"}`))
   pat
 }

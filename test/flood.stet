@@ -34,7 +34,7 @@ fn booking(number: Str) -> Text {
   json.object().put("number", number).put("declared_kg", 10_000).finish()
 }
 
-fn weigh(bridge: web.Client, number: Str, kg: Int, key: Str) {
+pub fn weigh(bridge: web.Client, number: Str, kg: Int, key: Str) {
   weighing = json.object().put("number", number).put("verified_kg", kg).finish()
   _ = write(bridge, "POST", "/weighings", weighing, key)
 }
@@ -60,7 +60,7 @@ fn book_until_full(stranger: web.Client, prefix: Str, sends_keys: Bool) {
 }
 
 // An idempotency key fills memory faster than a booking, but it's refused a little sooner.
-fn flood(strangers: [web.Client]) {
+pub fn flood(strangers: [web.Client]) {
   _ = tasks.map_index(strangers.size, at => {
     book_until_full(strangers[at], "K{at}X", sends_keys: true)
     book_until_full(strangers[at], "N{at}X", sends_keys: false)

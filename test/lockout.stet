@@ -1,0 +1,37 @@
+// Strangers fill the built server's memory. A shipper has to be able to answer for their box all
+// the same, and to reset their password.
+import exec
+import json
+import web
+import ./built
+import ./flood { weigh }
+
+const stranger_count = 20
+
+fn expect_answer_to_work(ann: web.Client) {
+  built.confirm_address(ann)
+  _ = ann.post("/boxes/C1/accept", :json(`{"verified_kg":12000}`))
+}
+
+fn expect_reset_to_work() {
+  guest = built.client_with(none)
+  _ = guest.post("/forgot", :json(`{"name":"nobody@example.com"}`))
+  code = built.code_after(() => _ = guest.post("/forgot", :json(`{"name":"bo@example.com"}`)))
+  reset = json.object().put("code", code).put("password", "another long one").finish()
+  _ = guest.post("/reset", :json(reset))
+  _ = guest.post("/login", :json(`{"name":"bo@example.com","password":"another long one"}`))
+}
+
+fn main() {
+  server = built.start([exec.EnvVar { name: "STET_MEMORY", value: "120M" }])
+  (ann, bridge) = (built.sign_up("ann"), built.weighbridge(built.admin()))
+  built.confirm_address(built.sign_up("bo"))
+  _ = ann.post("/boxes", :json(`{"number":"C1","declared_kg":10000}`))
+  weigh(bridge, "C1", 12_000, "first")
+
+  flood.flood(List.filled_by(stranger_count, i => built.sign_up("stranger{i}")))
+  expect_answer_to_work(ann)
+  expect_reset_to_work()
+  weigh(bridge, "K0X0", 10_000, "second")
+  if exec.stop(server, :term, 10s) is not :exited(0) { panic("the server didn't stop cleanly") }
+}
