@@ -22,7 +22,7 @@ const rounds = 200
 data FailingStack { mass_kg: Int }
 data Plan is Json { id: Text, is_accepted: Bool, failing: List<FailingStack> }
 
-fn write(client: web.Client, method: Str, path: Url, body: Str, key: Str) -> web.Response {
+pub fn write(client: web.Client, method: Str, path: Url, body: Str, key: Str) -> web.Response {
   client.request(path, web.Request {
     method,
     headers: [("idempotency-key", key)],
@@ -40,7 +40,7 @@ pub fn weigh(bridge: web.Client, number: Str, kg: Int, key: Str) {
 }
 
 // Books boxes until they've gone on being refused for lack of room.
-fn book_until_full(stranger: web.Client, prefix: Str, sends_keys: Bool) {
+pub fn book_until_full(stranger: web.Client, prefix: Str, sends_keys: Bool) {
   var refusals = 0
   for i in 0..bookings_per_shipper {
     key = "{i}"

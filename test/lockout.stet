@@ -2,6 +2,7 @@
 // the same, and to reset their password.
 import exec
 import json
+import tasks
 import web
 import ./built
 import ./flood { weigh }
@@ -22,16 +23,44 @@ fn expect_reset_to_work() {
   _ = guest.post("/login", :json(`{"name":"bo@example.com","password":"another long one"}`))
 }
 
-fn main() {
-  server = built.start([exec.EnvVar { name: "STET_MEMORY", value: "120M" }])
+// The idempotency key of a canceling takes more memory than the booking did.
+fn book_cancel_and_join(strangers: [web.Client]) {
+  _ = tasks.map_index(strangers.size, at => {
+    flood.book_until_full(strangers[at], "K{at}X", sends_keys: false)
+    for i in 1..2_000 {
+      _ = flood.write(strangers[at], "DELETE", "/boxes/K{at}X{i}", "", i.zero_pad(200))
+    }
+
+    flood.book_until_full(strangers[at], "N{at}X", sends_keys: false)
+  })
+
+  for i in 0..100 {
+    join = web.Request { method: "POST", body: :json(built.login_of("latecomer{i}")) }
+    if built.client_with(none).send("/join", join).status() == some(507) { return }
+  }
+
+  panic("strangers can go on joining")
+}
+
+fn expect_no_lockout<E>(memory_limit: Setting, fill: fn([web.Client]) fails E) {
+  server = built.start([
+    exec.EnvVar { name: "STET_MEMORY", value: memory_limit },
+    exec.EnvVar { name: "DATA", value: "data{memory_limit}" },
+  ])
+
   (ann, bridge) = (built.sign_up("ann"), built.weighbridge(built.admin()))
   built.confirm_address(built.sign_up("bo"))
   _ = ann.post("/boxes", :json(`{"number":"C1","declared_kg":10000}`))
   weigh(bridge, "C1", 12_000, "first")
 
-  flood.flood(List.filled_by(stranger_count, i => built.sign_up("stranger{i}")))
+  fill(List.filled_by(stranger_count, i => built.sign_up("stranger{i}")))
   expect_answer_to_work(ann)
   expect_reset_to_work()
   weigh(bridge, "K0X0", 10_000, "second")
   if exec.stop(server, :term, 10s) is not :exited(0) { panic("the server didn't stop cleanly") }
+}
+
+fn main() {
+  expect_no_lockout("120M", strangers => flood.flood(strangers))
+  expect_no_lockout("64M", strangers => book_cancel_and_join(strangers))
 }
