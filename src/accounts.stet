@@ -6,6 +6,7 @@ import server/members
 import server/password_reset
 import server/verbs { Verbs }
 import ./addresses { Sender }
+import ./room
 import ./state { database }
 import ./turns
 
@@ -27,6 +28,7 @@ pub fn add_routes(edit router: http.Router<Text>) {
 // The library limits the rate of each public route here.
 fn join(_: Anyone<NoLimit>, request: Request) -> Response {
   turns.wait_without_holding(request)
+  if room.is_full_for_strangers() { fail room.refusal() }
   members.sign_up_by_name(request, database)
 }
 

@@ -13,6 +13,7 @@ import ./mass { Kg }
 import ./paging { PageSize }
 import ./planning
 import ./role
+import ./room
 import ./state { database, StackKey, State }
 import ./turns
 
@@ -70,6 +71,7 @@ data NewBooking is Json { number: BoxNumber, declared_kg: Kg }
 
 fn book(caller: SignedIn<Text>, request: Request, new: NewBooking) -> Response {
   _turn = turns.wait_and_hold(request)
+  is_full = room.is_full_for(caller)
   database.write(request, caller, (state, tx) => {
     claim if succeeds {
       state.bookings.row(new.number)
@@ -77,7 +79,9 @@ fn book(caller: SignedIn<Text>, request: Request, new: NewBooking) -> Response {
         and state.differs_only_in_booking(old state, new.number)
     }
 
-    book_box(edit state, tx, new)
+    reply = book_box(edit state, tx, new)
+    if is_full { fail room.refusal() }  // A repeat, or any other refusal, comes first.
+    reply
   })
 }
 
@@ -191,7 +195,7 @@ fn answer_box(edit state: State, tx: Tx, number: Str, named_kg: Kg, answer: Answ
 // This frees the box's number for its next booking.
 fn remove(caller: SignedIn<Text>, request: Request, number: BoxNumber) -> Response {
   _turn = turns.wait_and_hold(request)
-  database.write(request, caller, (state, tx) => {
+  room.write_removal(request, caller, (state, tx) => {
     claim if succeeds {
       not state.bookings.has(number) and state.differs_only_in_booking(old state, number)
     }

@@ -30,7 +30,7 @@ pub fn write(client: web.Client, method: Str, path: Url, body: Str, key: Str) ->
   })
 }
 
-fn booking(number: Str) -> Text {
+pub fn booking(number: Str) -> Text {
   json.object().put("number", number).put("declared_kg", 10_000).finish()
 }
 

@@ -48,15 +48,17 @@ fn expect_no_lockout<E>(memory_limit: Setting, fill: fn([web.Client]) fails E) {
     exec.EnvVar { name: "DATA", value: "data{memory_limit}" },
   ])
 
-  (ann, bridge) = (built.sign_up("ann"), built.weighbridge(built.admin()))
+  (ann, boss) = (built.sign_up("ann"), built.admin())
+  bridge = built.weighbridge(boss)
   built.confirm_address(built.sign_up("bo"))
-  _ = ann.post("/boxes", :json(`{"number":"C1","declared_kg":10000}`))
+  _ = ann.post("/boxes", :json(flood.booking("C1")))
   weigh(bridge, "C1", 12_000, "first")
 
   fill(List.filled_by(stranger_count, i => built.sign_up("stranger{i}")))
   expect_answer_to_work(ann)
   expect_reset_to_work()
   weigh(bridge, "K0X0", 10_000, "second")
+  for i in 0..1_000 { _ = boss.post("/boxes", :json(flood.booking("STAFF{i}"))) }
   if exec.stop(server, :term, 10s) is not :exited(0) { panic("the server didn't stop cleanly") }
 }
 

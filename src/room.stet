@@ -1,0 +1,42 @@
+// Keeps strangers from using the memory that members need for codes, answers and new passwords.
+import error
+import serving
+import server/http { Request, Response, SignedIn }
+import server/saved_state
+import ./role
+import ./state { database, State }
+
+// The library refuses a busy member's idempotency keys from 70% of the memory, and codes from 75%.
+// A new password's hash has to fit under that too.
+const strangers_percent = 69
+const hash_bytes = 7 << 20
+const page_bytes = 4096
+
+pub fn is_full_for_strangers() -> Bool {
+  serving.lasts_past(strangers_percent, hash_bytes / page_bytes)
+}
+
+// Anyone can become a shipper, so only a planner is known not to be a stranger.
+pub fn is_full_for(caller: SignedIn<Text>) -> Bool {
+  caller.role < role.planner and is_full_for_strangers()
+}
+
+// To a client, this is the same as the library's own refusal.
+pub fn refusal() -> error.Error {
+  error.with_client_message(error.new(507, code: "memory"), "there's no room to save it")
+}
+
+// For a removal, whose idempotency key takes more memory than it frees. With no room for a new key,
+// it's saved without one. A repeat of an earlier request still gets the first reply.
+pub inline fn write_removal(
+  request: Request,
+  caller: SignedIn<Text>,
+  change: saved_state.Edit<State, Response>,
+) -> Response {
+  if not is_full_for(caller) { return database.write(request, caller, change) }
+
+  database.write(request, caller, (_, _) => fail refusal()) catch failure {
+    if failure.status != 507 { fail failure }
+    database.change(caller, change)
+  }
+}
