@@ -60,7 +60,7 @@ fn start_on_saved_data() -> exec.Child {
   built.start([exec.EnvVar { name: "DATA", value: "saved" }])
 }
 
-fn stop(server: exec.Child) {
+pub fn stop(server: exec.Child) {
   if exec.stop(server, :term, 30s) is not :exited(0) { panic("the server didn't stop cleanly") }
 }
 
@@ -91,11 +91,16 @@ pub fn Harbor.add_drafts(self, count: Int) {
   stop(server)
 }
 
-// Runs a case on a server of its own, which starts from a copy of the saved data.
-pub fn run_case<E>(title: Str, case: fn(exec.Child) fails E) {
+// Has the next server start from a copy of the saved data.
+pub fn restore() {
   io.remove_tree("data") catch io.Error { reason: :missing, .. } {}
   io.make_folders("data")
   for name in io.list_names("saved") { io.copy_file("saved/{name}", "data/{name}") }
+}
+
+// Runs a case on a server of its own.
+pub fn run_case<E>(title: Str, case: fn(exec.Child) fails E) {
+  restore()
   server = built.start()
   began = Clock.monotonic()
   case(server)

@@ -1,0 +1,43 @@
+// Sails a plan on the built server, which may have too little memory for that.
+import exec
+import json { Json }
+import ./built
+import ./harbor { Harbor }
+
+data Shipment {}
+data Shipments is Json { shipments: List<Shipment> }
+
+fn expect_sailed(quay: Harbor, has_sailed: Bool) {
+  plan = quay.plan(quay.p)
+  records = quay.boss().get_json<Shipments>("/shipments").shipments
+  if not plan.is_accepted
+      or (plan.sailed_at is not none) != has_sailed
+      or records.is_empty() == has_sailed {
+    panic("the plan isn't as the reply said")
+  }
+}
+
+// Returns whether it sailed.
+pub fn sail_with_memory(quay: Harbor, limit: Setting) -> Bool {
+  memory = [exec.EnvVar { name: "STET_MEMORY", value: limit }]
+  harbor.restore()
+  var server = built.start(memory)
+  reply = quay.sail(quay.p).reply()
+  status = reply.words().get(1) else ""
+  Console.print("{limit}: {status}")
+  if status is not "200" | "503" | "507" {
+    Console.print(reply)
+    panic("the reply is wrong")
+  }
+
+  has_sailed = status == "200"
+  expect_sailed(quay, has_sailed)
+  quay.weigh(20_100).expect_status(201)
+
+  _ = exec.stop(server, :kill, 0s)
+  server = built.start(memory)
+  expect_sailed(quay, has_sailed)
+  quay.weigh(20_200).expect_status(201)
+  harbor.stop(server)
+  has_sailed
+}
