@@ -1,4 +1,5 @@
-// Sails a plan on the built server, which may have too little memory for that.
+// Sails a plan of 25,000 boxes on the built server, with more and more memory until it's enough.
+// slow/memory.stet does the same with the largest plan.
 import exec
 import json { Json }
 import ./built
@@ -40,4 +41,16 @@ pub fn sail_with_memory(quay: Harbor, limit: Setting) -> Bool {
   quay.weigh(20_200).expect_status(201)
   harbor.stop(server)
   has_sailed
+}
+
+// Each stage of a sailing is the one that runs out at some of these.
+const limits: List<Setting> = [
+  "64M", "72M", "80M", "88M", "92M", "96M", "100M", "104M", "108M", "112M", "116M", "120M", "128M",
+  "136M", "160M", "200M",
+]
+
+fn main() {
+  quay = harbor.prepare(25_000)
+  enough = limits.find_where(limit => sail_with_memory(quay, limit)) else panic("it never sails")
+  if enough == 0 { panic("the memory was never short") }
 }
