@@ -4,6 +4,7 @@ import json { Json }
 import system
 import tasks
 import server/http { Created, Reply, Request, Response }
+import server/rules
 import server/saved_state
 import server/updates
 import server/verbs { Verbs }
@@ -14,6 +15,7 @@ import ./holds
 import ./paging { PageQuery }
 import ./planning
 import ./role
+import ./room
 import ./sailing
 import ./state { database, StackKey, State }
 import ./stowage { Plan, Vessel }
@@ -215,19 +217,46 @@ fn accept(planner: Planner, request: Request, id: Str) -> Response {
   })
 }
 
+// Nothing but trying tells whether a sailing will fit in the memory, so it's tried in a task that
+// can be stopped by itself.
 fn sail(planner: Planner, request: Request, id: Str) -> Response {
   _turn = turns.wait_and_hold(request, patience: forever)
   tasks.limit_waits(
     sailing_time_limit,
-    () => write_again_if_dropped(request, planner, (state, tx) => {
-      // `sailing.sail` says when a plan may sail, and what that changes.
-      claim if succeeds { state.has_sailed(id) and not (old state).has_sailed(id) }
+    () => tasks.isolated(() => save_sailing(planner, request, id)),
+  ) catch tasks.StopReport(stop) {
+    report_stopped_sailing(stop, id)
+  }
+}
 
-      access.permit_planning(tx)
-      plan = sailing.sail(edit state, tx, id)
-      http.json_of(200, plan_view(state, id, plan))
-    }),
-  )
+fn save_sailing(planner: Planner, request: Request, id: Str) -> Response {
+  write_again_if_dropped(request, planner, (state, tx) => {
+    // `sailing.sail` says when a plan may sail, and what that changes.
+    claim if succeeds { state.has_sailed(id) and not (old state).has_sailed(id) }
+
+    access.permit_planning(tx)
+    plan = sailing.sail(edit state, tx, id)
+    http.json_of(200, plan_view(state, id, plan))
+  })
+}
+
+// If it had begun to be saved, only the store knows whether it was. A later change sees that.
+fn report_stopped_sailing(stop: tasks.StopReport, id: Str) -> Response {
+  if stop.had_side_effect {
+    latest = database.change(rules.no_caller(), (state, _) => {
+      state.plans.get(id).map(plan => plan_view(state, id, plan))
+    }) catch failure {
+      fail failure.as_partly_done()
+    }
+
+    if latest is some(view) and view.sailed_at is not none { return http.json_of(200, view) }
+  }
+
+  fail match stop.reason {
+    :memory => room.refusal()
+    :canceled | :shutdown => error.new(503, code: "unavailable")
+    :panic | :cpu => error.new(500, "the sailing was stopped")
+  }
 }
 
 // The store drops a change of over ten seconds for the library's record of a mail that was on its
