@@ -2,10 +2,13 @@
 
 ## Open questions
 
-1. **May a shipper filter their records by `?stack=` or `?plan_id=`?** The ticket doesn't say who
-   may use them, and its cases have only a planner do so. A shipper could find their box's stack by
-   trying names, or test a plan's id, and rule 7 lets them see neither. So the rule stands, and they
-   get 403. If they may know, rule 7 has to change, and their records could then show both.
+1. **Does a sailing have to work if it takes over two minutes?** It's allowed ten, but the store
+   drops any change of over two for its own upkeep, which nearly always comes round in that time.
+   The sailing runs to its end, gets 503 and changes nothing. That takes the largest plan and 25 or
+   more drafts of its boxes. The library has no setting for it, so the planner deletes drafts first.
+2. **Should strangers' other writes be limited as their bookings are?** The idempotency keys of
+   their logins, logouts, codes and confirmations take memory for a day, and only the library limits
+   those. Enough of them could use up the room that's kept for members.
 
 ## Rules that must always hold
 
@@ -38,6 +41,12 @@
 14. Across its pages, a filtered list of records has each one that the caller may see and that
     matches all the filters, once and in the usual order, and no other. Every page but the last is
     full.
+15. Changes to boxes and plans that have to wait take effect in the order of their arrival, if
+    they're 0.1 s or more apart. So no plan sails ahead of a waiting weighing that came that much
+    before it. A request has arrived once the server has all of it.
+16. A sailing that's allowed, and has the time and memory, isn't refused because someone else was
+    writing.
+17. Strangers' bookings never stop a shipper from answering for their box.
 
 ## Other rules
 
@@ -82,10 +91,13 @@
   isn't kept.
 - Of two weighings with the same time, to the microsecond, the last to arrive stands. One with no
   time replaces even one that's timed ahead of the server's clock.
-- Once three quarters of the memory is used, new bookings and sign-ups get 507. Weighbridges and
-  planners go on, from a small reserve. A busy weighbridge's new idempotency keys then aren't kept,
-  so a retry of such a weighing is saved again. Deleting a large plan may get 507 too, as one of
-  15,000 boxes does at 120 MB, so delete its stacks first. So may a sailing, as one of 1,000 does.
+- Once three quarters of the memory is used, weighbridges and planners go on from a small reserve. A
+  busy weighbridge's new idempotency keys then aren't kept, so a retry of such a weighing is saved
+  again. Deleting a large plan may get 507 too, as one of 15,000 boxes does at 120 MB, so delete its
+  stacks first. So may a sailing, as one of 1,000 does.
+- While shippers' bookings are refused for lack of room, a repeat of an earlier one still gets its
+  first reply, and a 409 comes before the 507. A sign-up gets 507 whatever it sends. A shipper can
+  cancel, but a new idempotency key isn't kept, so a retry of that gets 404.
 - A dispute can be reworded or changed to an acceptance. An acceptance is final for that mass. A
   weighing that finds another mass clears either, and one that finds the same mass doesn't.
 - Nothing is mailed when a box is out of tolerance. Shippers find those boxes by listing them.
@@ -111,9 +123,11 @@
   Deleting a plan of that size holds up other writes, even weighings, for a second or two.
   Barring such a shipper does for about a second. Accepting such a plan does for 0.2 s, and 0.04 s
   more for each other plan that has all its boxes.
-- Every other write waits for a sailing, which is allowed ten minutes. One that has waited 30 s gets
-  503 and isn't saved, even a weighing. That takes the largest plan, and about five more like it
-  that share its boxes, so delete such drafts first.
+- A sailing's ten minutes count from its turn. No write waits for more than an hour in all.
+- A login, a sign-up, a reset or a request for a key waits its turn, but holds up no later write.
+- A write that was under way as a sailing began, or came within 0.1 s of it, may wait for all of it.
+- If a mail is on its way as a sailing of over 10 s begins, the sailing is made again, and takes
+  twice as long. Its idempotency key then isn't kept, so a repeat gets 409 `has_sailed`.
 - A plan that was saved before there were holds has them counted at each read, which takes up to
   0.4 s for the largest, until it's next accepted. A page of holds goes through the terminal's
   bookings, so it can take as long if there are 250,000.

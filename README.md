@@ -20,7 +20,7 @@ each. NOTES.md has the open questions and the finer rules.
 | `TOLERANCE_FLOOR_KG`, `TOLERANCE_BASIS_POINTS` | The tolerance, by default 500 and 200 (2%) |
 | `HOST`, `PORT`, `HOSTS`, `DATA` | Where it listens (127.0.0.1:8080), the names that it answers to, and its data folder (`data`) |
 | `STET_BEHIND_PROXY` | Set it to `https` behind a proxy. Otherwise all callers share one address's limits on sign-ups and mailed codes, and one can use them up |
-| `STET_MEMORY` | The memory that it may use, by default all of the machine's. Under `112M`, nobody can log in once it's full |
+| `STET_MEMORY` | The memory that it may use, by default all of the machine's. See When memory is short. Under `112M`, nobody can log in once three quarters is used |
 
 This books a box, stows it, and then finds it too heavy. The admin can do all that a planner can.
 
@@ -119,14 +119,42 @@ and `stack`. Records don't count toward a shipper's bookings, and a bar leaves t
 so keep all the data under half of `STET_MEMORY`, and give the disk five times its size, since the
 journal grows between rewrites.
 
-**Other writes wait for a sailing,** and get 503 if that takes over 30 s. Reads go on. A server
-without the memory for a sailing refuses it with 507 or 503, and saves none of it.
+**A sailing that's short of memory gets 507, and changes nothing.** There's no estimate beforehand:
+it's tried, and refused if it runs out. It needs about 3 KB for each box, which has to fit with the
+data in three quarters of `STET_MEMORY`. Raise that, or delete other plans that have its boxes.
+
+**A sailing is allowed ten minutes, but one of over two nearly always gets 503,** and changes
+nothing, since the store drops it for its own upkeep. Delete other plans that have its boxes.
 
 | Boxes | Time | Memory while it's saved |
 |-|-|-|
 | 4,000 | 0.1 s | About 10 MB |
-| 250,000, the most | 12 s | 600 MB. It's refused at `STET_MEMORY=900M`, and sails at `1200M` |
+| 250,000, the most | 12 s | 600 to 750 MB. It's refused at `STET_MEMORY=800M`, and sails at `1200M` |
 | Each other plan that has all 250,000 | 4 s more | 50 MB more |
+
+## Writes that wait
+
+Writes wait for a long change, such as a sailing or the deletion of a large plan, while reads go on.
+**Changes to boxes and plans then take effect in the order of their arrival,** unless they're under
+0.1 s apart. A request has arrived once the server has all its body, and holds up nobody until then.
+
+A weighing or a sailing waits for as long as it takes, up to an hour, so have weighbridges and any
+proxy allow at least ten minutes for a reply. Any other write gets 503 after 30 s, and isn't saved.
+
+There's room for about three waiting writes or live feeds for each MB of `STET_MEMORY`, or for a
+quarter of `ulimit -Hn` if that's less. Past that the server is overloaded, and even a weighing may
+get 503.
+
+## When memory is short
+
+Anyone can sign up and book, so **sign-ups and shippers' bookings get 507 once the data comes within
+7 MB of 69% of `STET_MEMORY`.** That keeps room for members to get a code, confirm their address,
+answer for a box and reset their password. Planners and weighbridges go on.
+
+Weighings, plans and records can use up that room too. A reset then gets 503, from 7 MB under three
+quarters of the memory, and a code or an answer 507, from three quarters. **If that happens, restart
+with a larger `STET_MEMORY`.** Barring strangers and deleting plans that aren't needed may free
+enough. The same goes for data that an earlier version let strangers fill.
 
 ## Finding records
 
@@ -166,7 +194,7 @@ can still be weighed. Barring again removes any that have since qualified. The l
 The proofs take the server library on trust, including its word for who the caller is. **They don't
 promise that a request gets through.** Where a rule below says when something is refused, that's by
 the terminal's own rules. Any request can still panic, or run out of time, memory or disk, as a
-large sailing can, or a weighing that waits for one. A change is then saved whole or not at all,
+large sailing can. A change is then saved whole or not at all,
 though a bar may be several changes.
 
 **Proved of the saved data,** for every route, including one that's added later (src/state.stet).
@@ -195,6 +223,10 @@ These are also checked on every change:
 It's proved too, for every route, that no plan becomes accepted or sails with a box in two of its
 stacks, and that no change puts a box in two stacks of a plan that stays accepted. A plan that an
 older version accepted with such a box is the exception: it stays accepted, but can't sail.
+
+It's proved of every route that it makes no change of its own until it has waited in the line of
+writes (src/main.stet). That leaves out the library's writes for accounts and codes. That a route
+keeps its place while it saves, and the line's order, are only tested.
 
 **Proved of today's routes,** from the request as it was parsed to the rows that are saved or read.
 Reading the request and writing the reply are only tested:
@@ -235,7 +267,8 @@ nothing:
 
 - Showing, answering for or canceling a box depends only on their own booking of that number. The
   exception is that canceling an unweighed one tells them whether it's in any stack.
-- Booking depends only on whether the number is taken, and on how many bookings they have.
+- Booking depends only on whether the number is taken, and on how many bookings they have. The
+  refusal for lack of memory is outside that proof.
 - Their list has only their own boxes, and doesn't depend on any plan. That its pages don't depend
   on other shippers' boxes is only tested.
 - Their list of records has only their own, and shows nothing of a plan but its vessel and time of
@@ -267,8 +300,14 @@ or record. That a change has at most one sailing, and that each new record is of
 - On the built server, the largest plans, and that weighbridges and planners can go on working once
   strangers have filled the memory with bookings. A bar on 50,000 bookings, with the memory full and
   not. No test stops the server between a bar's batches.
-- Sailing the largest plan while one weighbridge works. That takes a minute or two, so it isn't in
-  the gate. After `stet build`, run this from the project's folder:
+- The order of writes that wait, for each pair of nine kinds of change, and how long each waits. On
+  the built server, that order behind a sailing of 25,000 boxes.
+- On the built server, that a shipper can answer and reset their password once strangers have filled
+  it, and that a sailing of 25,000 boxes sails or changes nothing at several sizes of memory.
+- Sailing the largest plan: while a weighbridge works (slow/sail.stet), while every kind of write
+  waits or is under way (slow/waits.stet), and with too little memory (slow/memory.stet). Those take
+  minutes, so they aren't in the gate. After `stet build`, run each like this from the project's
+  folder:
 
       stet build slow/sail.stet --dev -o tmp/sail && t=$PWD/tmp && cd $(mktemp -d) &&
         PROGRAM=$t/main PORT=8099 URL=http://127.0.0.1:8099 $t/sail
