@@ -1,15 +1,5 @@
 # Notes
 
-## Open questions
-
-1. **Does a sailing have to work if it takes over two minutes?** It's allowed ten, but the store
-   drops any change of over two for its own upkeep, which nearly always comes round in that time.
-   The sailing runs to its end, gets 503 and changes nothing. That takes the largest plan and 25 or
-   more drafts of its boxes. The library has no setting for it, so the planner deletes drafts first.
-2. **Should strangers' other writes be limited as their bookings are?** The idempotency keys of
-   their logins, logouts, codes and confirmations take memory for a day, and only the library limits
-   those. Enough of them could use up the room that's kept for members.
-
 ## Rules that must always hold
 
 1. A box is within tolerance exactly when the gap between its two masses is at most the greater of
@@ -132,3 +122,6 @@
   0.4 s for the largest, until it's next accepted. A page of holds goes through the terminal's
   bookings, so it can take as long if there are 250,000.
 - Once this version has made, accepted or sailed a plan, the one before it won't open the data.
+- A sailing of over two minutes needn't work. It nearly always gets 503 and changes nothing.
+- Strangers' logins, logouts, codes and confirmations have only the library's limits. Their
+  idempotency keys take memory for a day, and could use up the room that's kept for members.
