@@ -189,6 +189,17 @@ can still be weighed. Barring again removes any that have since qualified. The l
   left. Then the account is barred first, and the bookings go in batches before the reply. **If a
   bar gets no 200, send it again,** since it may have been saved in part.
 
+## Known limits
+
+- A retry of a removed booking's weighing goes to the number's next booking, which can then sail
+  unweighed.
+- A weighbridge clock that's up to five minutes fast can get a true reweighing refused, so an
+  overload can sail.
+- A sailing keeps a wrong server clock's time for good.
+- A key's 100,001st idempotency key in a day gets 429, and that weighing isn't saved.
+- An address with `%` or `!` can join and book, but can't be confirmed.
+- On a full server the weighbridges' reserve can run out, and weighings then get 507.
+
 ## What's proved, and what isn't
 
 The proofs take the server library on trust, including its word for who the caller is. **They don't
