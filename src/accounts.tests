@@ -1,6 +1,14 @@
 import server/scenarios { anonymous, as_user }
 import ./terminal { admin, book, reset_password, sign_up, weigh, weighbridge, with_server }
 
+test "logging out ends only that session" with scenarios {
+  with_server(() => {
+    (first, second) = (sign_up("ann"), terminal.log_in("ann"))
+    expect first.post("/logout", "").status() == 204
+    expect first.get("/boxes").status() == 401 and second.get("/boxes").status() == 200
+  })
+}
+
 test "an address's owner takes it back from a stranger who signed up with it" with scenarios {
   with_server(() => {
     strangers_login = `{"name":"ann@example.com","password":"not really ann"}`

@@ -1,5 +1,5 @@
 import server/scenarios { anonymous, becomes_true, checkpoint, power_loss, set_peer, start, wait }
-import ./terminal { is_refusal, mailed_code, send_code, sign_up, with_server }
+import ./terminal { book, is_refusal, mailed_code, send_code, sign_up, with_server }
 
 test "a code goes only to its member's address, and confirms only that" with scenarios {
   with_server(() => {
@@ -11,6 +11,15 @@ test "a code goes only to its member's address, and confirms only that" with sce
     expect send_code(anonymous(), code).status() == 401
     expect send_code(ann, code).status() == 204
     expect since.places_reached(code) == [:mail("ann@example.com")]
+  })
+}
+
+test "an address with % or ! can join and book, but is mailed no code" with scenarios {
+  name = each("a%b", "a!b")
+  with_server(() => {
+    member = sign_up(name)
+    expect book(member, "A1", 10_000).status() == 201
+    expect is_refusal(member.post("/address/code", ""), 400, "bad_email")
   })
 }
 

@@ -1,8 +1,8 @@
 import tasks
 import server/scenarios { TestClient, anonymous, kill, start }
 import ./terminal {
-  answer, confirmed, is_refusal, mailed_code, new_plan, put_stack, planner, send_code, sign_up,
-  status_of, weigh, weighbridge, with_server,
+  answer, confirmed, is_bad_field, is_refusal, mailed_code, new_plan, put_stack, planner, send_code,
+  sign_up, status_of, weigh, weighbridge, with_server,
 }
 
 test "a booking survives a crash, and its box can't be booked again" with scenarios {
@@ -106,6 +106,21 @@ test "a dispute can be given up, but an acceptance is final" with scenarios {
     accepted = answer(ann, "accept", "A", 12_000)
     expect accepted.text_at("status") == "accepted" and not accepted.contains("chassis")
     expect is_refusal(answer(ann, "dispute", "A", 12_000), 409, "already_accepted")
+  })
+}
+
+fn dispute_with(shipper: TestClient, reason: Str) -> scenarios.Reply {
+  sent = json.object().put("verified_kg", 12_000).put("reason", reason)
+  shipper.post("/boxes/A/dispute", sent.finish())
+}
+
+test "a dispute's reason has at most 500 characters, however many bytes they take" with scenarios {
+  with_server(() => {
+    (ann, longest) = (confirmed("ann"), "ø".repeat(500))
+    _ = weigh_too_heavy(ann)
+    expect dispute_with(ann, longest).status() == 200
+    expect is_bad_field(dispute_with(ann, longest + "ø"), "reason")
+    expect ann.get("/boxes/A").text_at("dispute_reason") == longest
   })
 }
 

@@ -2,7 +2,7 @@
 import json
 import server/access_test { Customer }
 import server/request_search
-import server/scenarios { as_user }
+import server/scenarios { as_user, main_host, run_command, start }
 import ./terminal {
   admin, answer, bar, sign_up, book, book_and_weigh, confirmed, issue_key, log_in, new_plan,
   planner, put_stack, reset_password, weigh, with_server,
@@ -64,4 +64,24 @@ test "each route keeps shippers apart" with scenarios {
 test "no sequence of requests breaks a rule" (seed: request_search.Seed) with scenarios {
   set_time_limit(5m)
   request_search.run(with_server, seed, set_up_customer)
+}
+
+fn has_folder(name: Str) -> Bool { main_host().edit_disk(disk => disk.folders.has(name)) }
+
+test "a bad setting is named, and stops the start before any data is made" with scenarios {
+  (name, bad, good) = each(
+    ("TOLERANCE_BASIS_POINTS", "TOLERANCE_BASIS_POINTS=10001", "10000"),
+    ("TOLERANCE_FLOOR_KG", "TOLERANCE_FLOOR_KG=-1", "0"),
+    ("MAIL_FROM", "", "terminal@example.com"),
+  )
+
+  // A scene makes the usual data folder itself, so this names another.
+  others = terminal.settings().filter(setting => not setting.starts_with(name)) + ["DATA=fresh"]
+  scenarios.run(main, autostart: false, settings: others, () => {
+    ended = run_command(bad)
+    expect ended.exit_code == 2 and ended.stderr.contains(name) and not has_folder("fresh")
+
+    start(["{name}={good}"])
+    expect has_folder("fresh")
+  })
 }

@@ -1,8 +1,8 @@
 import tasks
 import server/scenarios { OpenStream, TestClient }
 import ./terminal {
-  admin, answer, book, confirmed, is_refusal, new_plan, planner, put_stack, sign_up, weigh,
-  weighbridge, with_server,
+  admin, answer, book, column, confirmed, is_bad_field, is_refusal, new_plan, planner, put_stack,
+  sign_up, weigh, weighbridge, with_server,
 }
 
 test "planners share their plans, which are listed newest first" with scenarios {
@@ -16,6 +16,25 @@ test "planners share their plans, which are listed newest first" with scenarios 
     expect pat.get(second).status() == 404 and pat.delete(second).status() == 404
     expect pat.get("/plans").int_at("plans.size") == 1
     expect pat.post("/plans", `{"vessel":" "}`).status() == 400
+  })
+}
+
+test "plans are listed a page at a time" with scenarios {
+  with_server(() => {
+    pat = planner("pat")
+    for vessel in ["Aurora", "Borealis", "Corona"] { _ = new_plan(pat, vessel) }
+    first = pat.get("/plans?limit=2")
+    expect column(first, "plans", "vessel") == ["Corona", "Borealis"]
+
+    last = pat.get("/plans?limit=2&from={first.text_at("next")}")
+    expect column(last, "plans", "vessel") == ["Aurora"] and not last.body.contains(`"next"`)
+  })
+}
+
+test "a vessel's name has at most 100 characters" with scenarios {
+  with_server(() => {
+    too_long = json.object().put("vessel", "a".repeat(101)).finish()
+    expect is_bad_field(planner("pat").post("/plans", too_long), "vessel")
   })
 }
 

@@ -26,6 +26,29 @@ test "a plan with no boxes sails once it's accepted, at the server's time" with 
   })
 }
 
+test "a sailing's idempotency key gets the first reply again, even after a restart" with scenarios {
+  with_server(() => {
+    pat = planner("pat")
+    book_and_weigh(sign_up("ann"), weighbridge(), ["A1"])
+    plan = plan_with(pat, 10_000, ["A1"])
+    retrying = pat.with_header("idempotency-key", "s1")
+    first = retrying.post("{plan}/sail", "")
+    second = retrying.post("{plan}/sail", "")
+    kill()
+    start([])
+    third = retrying.post("{plan}/sail", "")
+    for reply in [first, second, third] {
+      expect reply.status() == 200 and reply.body == first.body
+    }
+
+    for other in [pat.with_header("idempotency-key", "s2"), pat] {
+      expect is_refusal(other.post("{plan}/sail", ""), 409, "has_sailed")
+    }
+
+    expect pat.get("/shipments").int_at("shipments.size") == 1
+  })
+}
+
 test "boxes that sail leave every other plan" with scenarios {
   with_server(() => {
     pat = planner("pat")

@@ -1,8 +1,8 @@
 import json { Json }
 import server/scenarios { TestClient, anonymous, kill, move_clock, start }
 import ./terminal {
-  book, book_and_weigh, confirmed, weigh, is_refusal, mailed_code, new_plan, plan_with, planner,
-  put_stack, send_code, sign_up, weighbridge, with_server,
+  book, book_and_weigh, confirmed, weigh, is_bad_field, is_refusal, mailed_code, new_plan,
+  plan_with, planner, put_stack, send_code, sign_up, weighbridge, with_server,
 }
 
 // Returns the reply, which shows the plan.
@@ -118,9 +118,8 @@ fn found(client: TestClient, query: Str, first: Str = "") -> Text {
     .join(" | ")
 }
 
-fn is_bad_field(client: TestClient, field: Str, value: Str) -> Bool {
-  reply = client.get("/shipments?{field}={value}")
-  reply.status() == 400 and reply.text_at("field") == field
+fn is_bad_filter(client: TestClient, field: Str, value: Str) -> Bool {
+  is_bad_field(client.get("/shipments?{field}={value}"), field)
 }
 
 test "a vessel's records are found on each of its sailings, and a shipper finds only their own"
@@ -137,7 +136,7 @@ test "a vessel's records are found on each of its sailings, and a shipper finds 
     expect found(bo, "vessel=Aurora") == "bo A1, bo E5, bo D4"
     expect found(bo, "vessel=N%C3%B8rd%20Star") == ""
 
-    expect is_bad_field(pat, "vessel", "%20") and is_bad_field(pat, "vessel", "a".repeat(101))
+    expect is_bad_filter(pat, "vessel", "%20") and is_bad_filter(pat, "vessel", "a".repeat(101))
   })
 }
 
@@ -167,7 +166,7 @@ test "a vessel's name is matched byte for byte" with scenarios {
       expect found(pat, "vessel={name.percent_encode()}") == "ann {at}"
     }
 
-    expect is_bad_field(pat, "vessel", "%FF")
+    expect is_bad_filter(pat, "vessel", "%FF")
   })
 }
 
@@ -199,7 +198,7 @@ test "a planner finds the records of one sailing, or of one stack" with scenario
     expect found(pat, "stack=02&number=A1") == "ann A1"
 
     expect found(pat, "vessel=&plan_id=&stack=") == "bo A1, bo E5, ann C3, ann A1, ann B2, bo D4"
-    expect is_bad_field(pat, "stack", "a_b") and is_bad_field(pat, "stack", "a".repeat(41))
+    expect is_bad_filter(pat, "stack", "a_b") and is_bad_filter(pat, "stack", "a".repeat(41))
   })
 }
 
@@ -213,7 +212,7 @@ test "a shipper can't filter by a plan or a stack, whether or not their box was 
     }
 
     expect found(ann, "vessel=&plan_id=&stack=") == "ann C3, ann A1, ann B2"
-    expect is_bad_field(ann, "stack", "a_b")
+    expect is_bad_filter(ann, "stack", "a_b")
   })
 }
 

@@ -2,8 +2,8 @@
 import tasks
 import server/scenarios { Reply, TestClient, kill, start }
 import ./terminal {
-  admin, answer, bar, book, book_and_weigh, confirmed, is_refusal, new_plan, plan_with, planner,
-  put_stack, server_time, status_of, weigh, weigh_at, weighbridge, with_server,
+  admin, answer, bar, book, book_and_weigh, column, confirmed, is_refusal, new_plan, plan_with,
+  planner, put_stack, server_time, status_of, weigh, weigh_at, weighbridge, with_server,
 }
 
 type Cast { ann: TestClient, bo: TestClient, pat: TestClient, bridge: TestClient, aurora: Text }
@@ -12,11 +12,6 @@ fn cast() -> Cast {
   (ann, bo, pat) = (confirmed("ann"), confirmed("bo"), planner("pat"))
   aurora = new_plan(pat, "Aurora")
   Cast { ann, bo, pat, bridge: weighbridge(), aurora }
-}
-
-// One field of each item in a list.
-fn column(reply: Reply, list: Str, field: Str) -> List<Text> {
-  List.filled_by(reply.int_at("{list}.size"), i => reply.text_at("{list}.{i}.{field}"))
 }
 
 fn Cast.leave_boxes_unsettled(self) {
