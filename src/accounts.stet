@@ -27,24 +27,24 @@ pub fn add_routes(edit router: http.Router<Text>) {
 
 // The library limits the rate of each public route here.
 fn join(_: Anyone<NoLimit>, request: Request) -> Response {
-  turns.wait_without_holding(request)
+  turns.wait_and_step_aside(request)
   if room.is_full_for_strangers() { fail room.refusal() }
   members.sign_up_by_name(request, database)
 }
 
 fn log_in(_: Anyone<NoLimit>, request: Request) -> Response {
-  turns.wait_without_holding(request)
+  turns.wait_and_step_aside(request)
   members.log_in_by_name(request, database)
 }
 
 fn log_out(caller: SignedIn<Text>, request: Request) -> Response {
-  _turn = turns.wait_and_hold(request)
+  _turn = turns.wait_for_turn(request)
   members.log_out(request, caller, database)
 }
 
 // Anyone can sign up with any address, so this is also how its real owner takes it back.
 fn request_reset(_: Anyone<NoLimit>, request: Request) -> Response {
-  turns.wait_without_holding(request)
+  turns.wait_and_step_aside(request)
   password_reset.request_code(request, account.text_in(request, "name"), database)
   http.empty(202)
 }
@@ -57,7 +57,7 @@ fn mail_reset_codes() {
 }
 
 fn reset(_: Anyone<NoLimit>, request: Request) -> Response {
-  turns.wait_without_holding(request)
+  turns.wait_and_step_aside(request)
   (code, password) = (account.text_in(request, "code"), account.password_in(request))
   password_reset.finish(request, code, password, database, (_, _) => http.empty(204))
 }

@@ -38,7 +38,7 @@ pub fn add_routes(edit router: http.Router<Text>) {
 // The code goes to the address that the caller signed up with. That may be someone else's, so the
 // library limits the mail to each address.
 fn request_code(caller: SignedIn<Text>, request: Request) -> Response {
-  _turn = turns.wait_and_hold(request)
+  _turn = turns.wait_for_turn(request)
   member = error.found(database.members().get(caller.id))
   email_codes.request(request, member.name, database)
   http.empty(202)
@@ -59,7 +59,7 @@ fn mail_code(address: smtp.Address, code: Str) {
 data Confirmation is Json { code: Text }
 
 fn confirm(caller: SignedIn<Text>, request: Request, sent: Confirmation) -> Response {
-  _turn = turns.wait_and_hold(request)
+  _turn = turns.wait_for_turn(request)
   owner = caller.owner()
   database.write(request, caller, (_, tx) => {
     email_codes.confirm(edit tx, owner, sent.code, database)

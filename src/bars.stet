@@ -32,7 +32,7 @@ fn impose(admin: Admin, request: Request, sent: NewBar) -> Response {
   claim before bar_in_full(_, _, address, _, _) { address == sent.address }
   claim before bar_in_part(_, address, _) { address == sent.address }
 
-  _turn = turns.wait_and_hold(request)
+  _turn = turns.wait_for_turn(request)
   var removed = 0
   loop {
     most = removals_that_fit()
@@ -173,7 +173,7 @@ fn list(_: Admin, request: Request) -> BarList {
 }
 
 fn lift(admin: Admin, request: Request, id: Str) -> Response {
-  _turn = turns.wait_and_hold(request)
+  _turn = turns.wait_for_turn(request)
   database.write(request, admin, (_, tx) => {
     if tx.members.get(id)?.disabled != some(true) { fail error.not_found() }
     members.enable(edit tx, id, members.as_staff(admin), database)

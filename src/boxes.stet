@@ -70,7 +70,7 @@ pub fn box_view(number: Str, booking: Booking, everyone: Members) -> BoxView {
 data NewBooking is Json { number: BoxNumber, declared_kg: Kg }
 
 fn book(caller: SignedIn<Text>, request: Request, new: NewBooking) -> Response {
-  _turn = turns.wait_and_hold(request)
+  _turn = turns.wait_for_turn(request)
   is_full = room.is_full_for(caller)
   database.write(request, caller, (state, tx) => {
     claim if succeeds {
@@ -152,7 +152,7 @@ fn save_answer(
   named_kg: Kg,
   answer: Answer,
 ) -> Response {
-  _turn = turns.wait_and_hold(request)
+  _turn = turns.wait_for_turn(request)
   database.write(request, caller, (state, tx) => {
     // The box's confirmed shipper can always answer for its latest mass, while that's open.
     claim succeeds
@@ -194,7 +194,7 @@ fn answer_box(edit state: State, tx: Tx, number: Str, named_kg: Kg, answer: Answ
 
 // This frees the box's number for its next booking.
 fn remove(caller: SignedIn<Text>, request: Request, number: BoxNumber) -> Response {
-  _turn = turns.wait_and_hold(request)
+  _turn = turns.wait_for_turn(request)
   room.write_removal(request, caller, (state, tx) => {
     claim if succeeds {
       not state.bookings.has(number) and state.differs_only_in_booking(old state, number)

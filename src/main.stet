@@ -28,12 +28,12 @@ import ./weighings
 // No route changes the tables until its turn has come. The library's own writes, for accounts and
 // codes, are made another way, and aren't covered.
 claim before saved_state.Database.write(_, _, _, _) inside http.run_route {
-  turns.wait_and_hold returned _
+  turns.wait_for_turn returned _
 }
 
 // The start's change has no turn, since nothing is served yet.
 claim before saved_state.Database.change(_, _, _) inside http.run_route, admins.install_from_env {
-  turns.wait_and_hold returned _ or members.add_admin_from_env returned _
+  turns.wait_for_turn returned _ or members.add_admin_from_env returned _
 }
 
 fn add_routes(edit router: http.Router<Text>) {

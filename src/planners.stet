@@ -22,7 +22,7 @@ data Appointment is Json { address: Text }
 
 // `by_name` finds only a confirmed address, so the role can't go to a stranger who typed it.
 fn appoint(admin: Admin, request: Request, sent: Appointment) -> Response {
-  _turn = turns.wait_and_hold(request)
+  _turn = turns.wait_for_turn(request)
   database.write(request, admin, (_, tx) => {
     if tx.members.any_by_name(sent.address)?.disabled == some(true) {
       fail error.conflict("that account is barred", code: "is_barred")
@@ -48,7 +48,7 @@ fn list(_: Admin, request: Request) -> PlannerList {
 }
 
 fn dismiss(admin: Admin, request: Request, id: Str) -> Response {
-  _turn = turns.wait_and_hold(request)
+  _turn = turns.wait_for_turn(request)
   database.write(request, admin, (_, tx) => {
     members.set_role(edit tx, id, role.shipper, members.as_staff(admin), database)
     http.empty(204)

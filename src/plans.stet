@@ -100,7 +100,7 @@ fn plan_view(state: State, id: Str, plan: Plan) -> PlanView {
 data NewPlan is Json { vessel: Vessel }
 
 fn create(planner: Planner, request: Request, new: NewPlan) -> Response {
-  _turn = turns.wait_and_hold(request)
+  _turn = turns.wait_for_turn(request)
   database.write(request, planner.caller, (state, tx) => {
     claim if succeeds {
       any id: Text {
@@ -193,7 +193,7 @@ fn watch(planner: Planner, edit out: http.Stream, request: Request, id: Str) {
 }
 
 fn accept(planner: Planner, request: Request, id: Str) -> Response {
-  _turn = turns.wait_and_hold(request)
+  _turn = turns.wait_for_turn(request)
   database.write(request, planner.caller, (state, tx) => {
     // A planner is refused exactly when the plan is missing, has sailed, has a stack that's over
     // its limit, or has a box in two stacks.
@@ -220,7 +220,7 @@ fn accept(planner: Planner, request: Request, id: Str) -> Response {
 // Nothing but trying tells whether a sailing will fit in the memory, so it's tried in a task that
 // can be stopped by itself.
 fn sail(planner: Planner, request: Request, id: Str) -> Response {
-  _turn = turns.wait_and_hold(request, patience: forever)
+  _turn = turns.wait_for_turn(request, patience: forever)
   tasks.limit_waits(
     sailing_time_limit,
     () => tasks.isolated(() => save_sailing(planner, request, id)),
@@ -293,7 +293,7 @@ fn name_the_box(_: Request, refusal: error.Error) -> Response {
 }
 
 fn delete(planner: Planner, request: Request, id: Str) -> Response {
-  _turn = turns.wait_and_hold(request)
+  _turn = turns.wait_for_turn(request)
   database.write(request, planner.caller, (state, tx) => {
     claim if succeeds {
       not state.plans.has(id) and state.differs_only_in_plan(old state, id)

@@ -80,7 +80,7 @@ data NewStack is Json { limit_kg: LimitKg, boxes: BoxNumbers }
 // A stack that's over its limit is saved too, so that a planner can work on it. The plan
 // can't be accepted meanwhile.
 fn put(planner: Planner, request: Request, id: Str, name: StackName, new: NewStack) -> Response {
-  _turn = turns.wait_and_hold(request)
+  _turn = turns.wait_for_turn(request)
   database.write(request, planner.caller, (state, tx) => {
     // The stack is saved as it was sent, and a planner has to accept its plan again.
     claim if succeeds {
@@ -99,7 +99,7 @@ fn put(planner: Planner, request: Request, id: Str, name: StackName, new: NewSta
 }
 
 fn delete(planner: Planner, request: Request, id: Str, name: StackName) -> Response {
-  _turn = turns.wait_and_hold(request)
+  _turn = turns.wait_for_turn(request)
   database.write(request, planner.caller, (state, tx) => {
     claim if succeeds {
       not state.stacks.has((id, name))

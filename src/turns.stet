@@ -46,8 +46,8 @@ unique type Place { tick: Int } cleanup Line.leave(tick)
 pub unique type Turn { place: Place, began: MonotonicTime } cleanup let_core_catch_up(began)
 
 // Waits for the writes that arrived earlier, and fails with 503 once `patience` or the request's
-// hour has run out. A handler isn't called until its body has come, so a slow one holds up nobody.
-pub fn wait_and_hold(request: Request, patience: Duration = 30s) -> Turn {
+// hour has run out. A handler isn't called until its body has come, so a slow one delays nobody.
+pub fn wait_for_turn(request: Request, patience: Duration = 30s) -> Turn {
   if request.time_limit_ms() < time_limit.ms() { panic("its route lacks `turns.writes`") }
 
   // A core that's busy with a long change comes to a request late, so this asks the socket.
@@ -61,8 +61,9 @@ pub fn wait_and_hold(request: Request, patience: Duration = 30s) -> Turn {
   Turn { place, began: Clock.monotonic() }
 }
 
-// For a write that changes no box or plan, and that anyone can make slow, as by guessing passwords.
-pub fn wait_without_holding(request: Request) { _turn = wait_and_hold(request) }
+// Waits as `wait_for_turn` does, but then lets later writes go ahead. It's for a write that changes
+// no box or plan, and that anyone can make slow, as by guessing passwords.
+pub fn wait_and_step_aside(request: Request) { _turn = wait_for_turn(request) }
 
 // A long change keeps its core busy to the end. The requests that came to that core meanwhile have
 // to join the line before it moves.

@@ -21,7 +21,7 @@ data NewKey is Json { label: Text, password: account.Password }
 
 // This asks for the password, since a key outlasts the session that made it.
 fn create_key(admin: Admin, request: Request, new: NewKey) -> Response {
-  turns.wait_without_holding(request)
+  turns.wait_and_step_aside(request)
   api_keys.create(
     request,
     http.caller_of_staff(admin),
@@ -43,7 +43,7 @@ fn list_keys(_: Admin) -> KeyList {
 // A revoked key stays in the list until its room is needed, so that its weighings can still be
 // traced to a label.
 fn revoke_key(admin: Admin, request: Request, id: Str) -> Response {
-  _turn = turns.wait_and_hold(request)
+  _turn = turns.wait_for_turn(request)
   database.write(request, admin, (_, tx) => {
     api_keys.revoke(edit tx, :team(team), id, keep_listed: true)
     http.empty(204)

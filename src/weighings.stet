@@ -26,7 +26,7 @@ data NewWeighing is Json { number: BoxNumber, verified_kg: Kg, weighed_at: Momen
 data Receipt is Json { number: Text, verified_kg: Int, status: Status }
 
 fn weigh(device: SignedIn<Text>, request: Request, new: NewWeighing) -> Response {
-  _turn = turns.wait_and_hold(request, patience: forever)  // A device may never retry.
+  _turn = turns.wait_for_turn(request, patience: forever)  // A device may never retry.
   tolerance = copy settings.Given<Tolerance>.get()
   write_even_if_full(request, device, (state, tx) => {
     // A weighing of a booked box is refused only for the time that it gives, whatever its mass does
