@@ -13,7 +13,7 @@ pub fn page(state: State, plan_id: Str, from: Str, limit: Int) -> store.Page<Hol
   state.bookings.all().page(from, limit, (number, booking) => {
     if not booking.is_held() { return none }
 
-    keys = state.stacks.all_with_key(it => it.box, number).under(plan_id).keys()
+    keys = state.stacks_with(plan_id, number).keys()
     if keys.is_empty() { return none }
     Hold { number, booking, stacks: keys.map(key => key.1) }
   })
@@ -31,7 +31,7 @@ fn count_afresh(state: State, plan_id: Str) -> Int {
   for row in state.stacks.all().under(plan_id) {
     key = row.key()
     total += row.value().slots.count(slot => {
-      state.is_held(slot.number) and first_stacks(state, plan_id, slot.number, 1) == [key]
+      state.is_held(slot.number) and is_first_stack(state, key, slot.number)
     })
   }
 
@@ -41,11 +41,16 @@ fn count_afresh(state: State, plan_id: Str) -> Int {
 // What a stack adds to its plan's count, which is its held boxes that no other of the stacks has.
 pub fn count_only_in(state: State, key: StackKey) -> Int {
   stack = state.stacks.get(key) else return 0
-  stack.slots.count(slot => {
-    state.is_held(slot.number) and first_stacks(state, key.0, slot.number, 2) == [key]
-  })
+  stack.slots.count(slot => state.is_held(slot.number) and is_only_stack(state, key, slot.number))
 }
 
-fn first_stacks(state: State, plan_id: Str, number: Str, most: Int) -> List<StackKey> {
-  state.stacks.all_with_key(it => it.box, number).under(plan_id).limit(most).keys()
+// Whether this is the first of its plan's stacks to have the box.
+fn is_first_stack(state: State, key: StackKey, number: Str) -> Bool {
+  state.stacks_with(key.0, number).limit(1).keys() == [key]
+}
+
+// Whether this is the only one of its plan's stacks to have the box. A second would settle that, so
+// it looks no further.
+fn is_only_stack(state: State, key: StackKey, number: Str) -> Bool {
+  state.stacks_with(key.0, number).limit(2).keys() == [key]
 }

@@ -95,7 +95,7 @@ pub fn accept(edit state: State, plan_id: Str) -> Plan {
 
 pub fn refuse_double_stowage(state: State, plan_id: Str) {
   if lowest_stowed_twice(state, plan_id) is some(number) {
-    names = stacks_with(state, plan_id, number).map(key => key.1)
+    names = state.stacks_with(plan_id, number).keys().map(key => key.1)
     fail error.with_sentence(
       error.conflict("a box is in more than one stack", code: "stowed_twice"),
       `box {number} is in more than one stack: {stacks}`,
@@ -134,15 +134,17 @@ fn lowest_stowed_twice(state: State, plan_id: Str) -> Text? {
       }
 
       if lowest is some(found) and not slot.number < found { continue }
-      if stacks_with(state, plan_id, slot.number).size > 1 { lowest = slot.number }
+      if is_stowed_twice(state, plan_id, slot.number) { lowest = slot.number }
     }
   }
 
   lowest
 }
 
-fn stacks_with(state: State, plan_id: Str, number: Str) -> List<StackKey> {
-  claim (result.size > 1) == state.stows_twice(plan_id, number)
+// This goes through the box's stacks in every plan, since the prover can't tell that the narrower
+// walk of `State.stacks_with` misses none.
+fn is_stowed_twice(state: State, plan_id: Str, number: Str) -> Bool {
+  claim result == state.stows_twice(plan_id, number)
 
   keys = state.stacks.all_with_key(it => it.box, number).keys().filter(key => key.0 == plan_id)
   prove every key: StackKey {
@@ -153,7 +155,7 @@ fn stacks_with(state: State, plan_id: Str, number: Str) -> List<StackKey> {
     keys[0] != keys[1] and keys.has(keys[0]) and keys.has(keys[1])
   }
 
-  keys
+  keys.size > 1
 }
 
 // Records that one of the plan's stacks or boxes has changed.

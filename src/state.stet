@@ -80,6 +80,16 @@ pub fn State.is_stowed(self, number: Str) -> Bool {
   @stacks.count_by(it => it.box, number) > 0
 }
 
+// Walks the plan's stacks that have the box, in the order of their names. A plan that has sailed
+// has none.
+pub inline fn State.stacks_with(
+  self,
+  plan_id: Str,
+  number: Str,
+) -> store.Iter<StackKey, Stack, store.InMemory, store.ByIndex<StackKey>> {
+  @stacks.all_with_key(it => it.box, number).under(plan_id)
+}
+
 pub fn State.is_held(self, number: Str) -> Bool {
   @bookings.get(number) is some(booking) and booking.is_held()
 }
