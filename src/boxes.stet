@@ -6,6 +6,7 @@ import json { Json }
 import server/http { Created, Reply, Request, Response, SignedIn }
 import server/members { Members }
 import server/saved_state { Tx }
+import server/store
 import server/verbs { Verbs }
 import ./access
 import ./booking { Answer, Booking, BoxNumber, Reason, Status }
@@ -113,13 +114,41 @@ data BoxList is Json { boxes: List<BoxView>, next: Text? }
 
 fn list(caller: SignedIn<Text>, request: Request, wanted: Wanted) -> BoxList {
   page = database.read(request, state => {
-    access.bookings_to_list(state, caller, wanted.status, wanted.from, wanted.limit)
+    bookings_to_list(state, caller, wanted.status, wanted.from, wanted.limit)
   })
 
   everyone = database.members()
   boxes = page.items.map(((number, booking)) => box_view(number, booking, everyone))
   BoxList { boxes, next: page.next }
 }
+
+// A page of the bookings that the caller may see, in the order of their numbers. With a `status`,
+// it's only those that have it.
+fn bookings_to_list(
+  state: State,
+  caller: SignedIn<Text>,
+  status: Status?,
+  from: Str,
+  limit: Int,
+) -> store.Page<(Text, Booking)> {
+  claim if succeeds and caller.role < role.planner {
+    every (number, booking) in result.items {
+      state.bookings.row(number) == some(booking) and booking.shipper_id == caller.id
+    }
+  }
+
+  rows = match (access.sees_every_shipper(caller), status) {
+    (true, none) => return state.bookings.all().page(from, limit, numbered)
+    (true, some(wanted)) => state.bookings.all_with_key(it => it.status, wanted.name)
+    (false, none) => state.bookings.all_with_key(it => it.shipper, caller.id)
+    (false, some(wanted)) =>
+      state.bookings.all_with_key(it => it.shipper_and_status, (caller.id, wanted.name))
+  }
+
+  rows.page(from, limit, numbered)
+}
+
+fn numbered(number: Text, booking: Booking) -> (Text, Booking)? { (number, booking) }
 
 data Acceptance is Json { verified_kg: Kg }
 data Dispute is Json { verified_kg: Kg, reason: Reason = "" }

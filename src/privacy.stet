@@ -4,6 +4,7 @@
 // shipper may call.
 part of boxes
 
+import ./records
 import ./shipment
 
 type Outcome<T> = replied(T) | refused(error.Error)
@@ -52,12 +53,12 @@ pub fn listing_tells_nothing(
   claim result
 
   other.bookings = copy one.bookings
-  first = outcome(() => access.bookings_to_list(one, caller, status, from, limit))
-  second = outcome(() => access.bookings_to_list(other, caller, status, from, limit))
+  first = outcome(() => bookings_to_list(one, caller, status, from, limit))
+  second = outcome(() => bookings_to_list(other, caller, status, from, limit))
   proof_only(identical(first, second))
 }
 
-// A list of records doesn't depend on any booking or stack. `shipments_to_list` says whose records
+// A list of records doesn't depend on any booking or stack. `records.page` says whose records
 // it has, and what it takes from their plans.
 pub fn listing_records_tells_nothing(
   one: State,
@@ -71,8 +72,8 @@ pub fn listing_records_tells_nothing(
 
   other.shipments = copy one.shipments
   other.plans = copy one.plans
-  first = outcome(() => access.shipments_to_list(one, caller, filter, from, limit))
-  second = outcome(() => access.shipments_to_list(other, caller, filter, from, limit))
+  first = outcome(() => records.page(one, caller, filter, from, limit))
+  second = outcome(() => records.page(other, caller, filter, from, limit))
   proof_only(identical(first, second))
 }
 

@@ -3,7 +3,7 @@ import error
 import serving
 import server/http { Request, Response, SignedIn }
 import server/saved_state
-import ./role
+import ./access
 import ./state { database, State }
 
 // The library refuses a busy member's idempotency keys from 70% of the memory, and codes from 75%.
@@ -16,9 +16,8 @@ pub fn is_full_for_strangers() -> Bool {
   serving.lasts_past(strangers_percent, hash_bytes / page_bytes)
 }
 
-// Anyone can become a shipper, so only a planner is known not to be a stranger.
 pub fn is_full_for(caller: SignedIn<Text>) -> Bool {
-  caller.role < role.planner and is_full_for_strangers()
+  access.may_be_stranger(caller) and is_full_for_strangers()
 }
 
 // To a client, this is the same as the library's own refusal.

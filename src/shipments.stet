@@ -4,10 +4,10 @@ import json { Json }
 import server/http { Request, SignedIn }
 import server/members { Members }
 import server/verbs { Verbs }
-import ./access { VisibleShipment }
 import ./booking { BoxNumber }
 import ./boxes { BoxView }
 import ./paging { PageSize }
+import ./records { VisibleShipment }
 import ./shipment { Filter }
 import ./state { database }
 import ./stowage { StackName, Vessel }
@@ -43,9 +43,7 @@ data ShipmentList is Json { shipments: List<ShipmentView>, next: Text? }
 fn list(caller: SignedIn<Text>, request: Request, wanted: Wanted) -> ShipmentList {
   Wanted { number, vessel, plan_id, stack, from, limit } = wanted
   filter = Filter { number, vessel, plan_id, stack }
-  page = database.read(request, state => {
-    access.shipments_to_list(state, caller, filter, from, limit)
-  })
+  page = database.read(request, state => records.page(state, caller, filter, from, limit))
 
   everyone = database.members()
   shipments = page.items.map(visible => shipment_view(visible, everyone))
