@@ -15,6 +15,7 @@ import ./paging { PageSize }
 import ./planning
 import ./role
 import ./room
+import ./saving
 import ./state { database, StackKey, State }
 import ./turns
 
@@ -224,7 +225,7 @@ fn answer_box(edit state: State, tx: Tx, number: Str, named_kg: Kg, answer: Answ
 // This frees the box's number for its next booking.
 fn remove(caller: SignedIn<Text>, request: Request, number: BoxNumber) -> Response {
   _turn = turns.wait_for_turn(request)
-  room.write_removal(request, caller, (state, tx) => {
+  saving.write_removal(request, caller, (state, tx) => {
     claim if succeeds {
       not state.bookings.has(number) and state.differs_only_in_booking(old state, number)
     }

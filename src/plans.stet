@@ -17,6 +17,7 @@ import ./planning
 import ./role
 import ./room
 import ./sailing
+import ./saving
 import ./state { database, StackKey, State }
 import ./stowage { Plan, Vessel }
 import ./turns
@@ -230,7 +231,7 @@ fn sail(planner: Planner, request: Request, id: Str) -> Response {
 }
 
 fn save_sailing(planner: Planner, request: Request, id: Str) -> Response {
-  write_again_if_dropped(request, planner, (state, tx) => {
+  saving.write_sailing(request, planner.caller, (state, tx) => {
     // `sailing.sail` says when a plan may sail, and what that changes.
     claim if succeeds { state.has_sailed(id) and not (old state).has_sailed(id) }
 
@@ -256,28 +257,6 @@ fn report_stopped_sailing(stop: tasks.StopReport, id: Str) -> Response {
     :memory => room.refusal()
     :canceled | :shutdown => error.new(503, code: "unavailable")
     :panic | :cpu => error.new(500, "the sailing was stopped")
-  }
-}
-
-// The store drops a change of over ten seconds for the library's record of a mail that was on its
-// way. No new mail is asked for meanwhile, so another try soon gets through. But one of over two
-// minutes is also dropped for the store's own upkeep, which comes round again.
-inline fn write_again_if_dropped(
-  request: Request,
-  planner: Planner,
-  change: saved_state.Edit<State, Response>,
-) -> Response {
-  var is_first = true
-  loop {
-    began = Clock.monotonic()
-    {
-      if is_first { return database.write(request, planner.caller, change) }
-      return database.change(planner.caller, change)  // A request may `write` only once.
-    } catch refusal {
-      was_dropped = refusal.cause is :slow and refusal.had_no_effect() and not tasks.is_canceled()
-      if not was_dropped or Clock.monotonic() - began >= 2m { fail refusal }
-      is_first = false
-    }
   }
 }
 

@@ -1,10 +1,8 @@
 // Keeps strangers from using the memory that members need for codes, answers and new passwords.
 import error
 import serving
-import server/http { Request, Response, SignedIn }
-import server/saved_state
+import server/http { SignedIn }
 import ./access
-import ./state { database, State }
 
 // The library refuses a busy member's idempotency keys from 70% of the memory, and codes from 75%.
 // A new password's hash has to fit under that too.
@@ -23,19 +21,4 @@ pub fn is_full_for(caller: SignedIn<Text>) -> Bool {
 // To a client, this is the same as the library's own refusal.
 pub fn refusal() -> error.Error {
   error.with_client_message(error.new(507, code: "memory"), "there's no room to save it")
-}
-
-// For a removal, whose idempotency key takes more memory than it frees. With no room for a new key,
-// it's saved without one. A repeat of an earlier request still gets the first reply.
-pub inline fn write_removal(
-  request: Request,
-  caller: SignedIn<Text>,
-  change: saved_state.Edit<State, Response>,
-) -> Response {
-  if not is_full_for(caller) { return database.write(request, caller, change) }
-
-  database.write(request, caller, (_, _) => fail refusal()) catch failure {
-    if failure.status != 507 { fail failure }
-    database.change(caller, change)
-  }
 }

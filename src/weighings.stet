@@ -3,14 +3,12 @@ import error
 import json { Json }
 import settings
 import server/http { Created, Reply, Request, Response, SignedIn }
-import server/rules
-import server/saved_state
 import server/verbs { Verbs }
 import ./access
 import ./booking { BoxNumber, Status, Weighing }
 import ./mass { Kg, Tolerance }
 import ./planning
-import ./state { database, State }
+import ./saving
 import ./turns
 
 // How far a weighbridge's clock may be ahead of the server's.
@@ -28,7 +26,7 @@ data Receipt is Json { number: Text, verified_kg: Int, status: Status }
 fn weigh(device: SignedIn<Text>, request: Request, new: NewWeighing) -> Response {
   _turn = turns.wait_for_turn(request, patience: forever)  // A device may never retry.
   tolerance = copy settings.Given<Tolerance>.get()
-  write_even_if_full(request, device, (state, tx) => {
+  saving.write_weighing(request, device, (state, tx) => {
     // A weighing of a booked box is refused only for the time that it gives, whatever its mass does
     // to a stack.
     claim succeeds
@@ -71,17 +69,4 @@ fn weigh(device: SignedIn<Text>, request: Request, new: NewWeighing) -> Response
     planning.recheck_holds(edit state, number, was_held)
     Created(Receipt { number, verified_kg, status: booking.status() }).respond()
   })
-}
-
-// When memory is short, the library refuses a busy device's new idempotency keys, even in a change
-// that's allowed when full. The mass matters more than its key, so it's then saved without one.
-inline fn write_even_if_full(
-  request: Request,
-  device: SignedIn<Text>,
-  change: saved_state.Edit<State, Response>,
-) -> Response {
-  database.write(request, device, change) catch refusal {
-    if refusal.cause is not :no_memory or not refusal.had_no_effect() { fail refusal }
-    database.change(rules.caller(device), change)
-  }
 }
