@@ -18,6 +18,7 @@ import ./mass { Tolerance }
 import ./planners
 import ./plans
 import ./role
+import ./sailings
 import ./shipments
 import ./stacks
 import ./state { database, store_options }
@@ -43,6 +44,7 @@ fn add_routes(edit router: http.Router<Text>) {
   boxes.add_routes(edit router)
   planners.add_routes(edit router)
   plans.add_routes(edit router)
+  sailings.add_routes(edit router)
   shipments.add_routes(edit router)
   stacks.add_routes(edit router)
   weighbridges.add_routes(edit router)

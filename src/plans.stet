@@ -1,10 +1,7 @@
 // The routes by which planners keep stow plans. All planners share all plans.
 import error
 import json { Json }
-import system
-import tasks
 import server/http { Created, Reply, Request, Response }
-import server/rules
 import server/saved_state
 import server/updates
 import server/verbs { Verbs }
@@ -15,15 +12,9 @@ import ./holds
 import ./paging { PageQuery }
 import ./planning
 import ./role
-import ./room
-import ./sailing
-import ./saving
 import ./state { database, StackKey, State }
 import ./stowage { Plan, Vessel }
 import ./turns
-
-// This counts from when its turn comes.
-const sailing_time_limit = 10m
 
 pub fn add_routes(edit router: http.Router<Text>) {
   router.read("GET /plans", list)
@@ -35,17 +26,11 @@ pub fn add_routes(edit router: http.Router<Text>) {
     writes.with_errors(name_the_box, group => group.write("POST /plans/:id/accept", accept))
     writes.write("DELETE /plans/:id", delete)
   })
-
-  // A sailing goes through every plan that shares a box, and can't be done in parts. So only
-  // the server's own memory limits it.
-  router.with(http.Options { ..turns.writes, cpu: 60s, memory: system.no_limit }, large => {
-    large.with_errors(name_the_box, group => group.write("POST /plans/:id/sail", sail))
-  })
 }
 
-data FailingStack { name: Text, mass_kg: Int, limit_kg: Int }
+pub data FailingStack { name: Text, mass_kg: Int, limit_kg: Int }
 
-data PlanView is Json {
+pub data PlanView is Json {
   id: Text,
   vessel: Text,
   is_accepted: Bool,
@@ -79,7 +64,7 @@ spec fn lists_failing(failing: [FailingStack], state: State, id: Str) -> Bool {
   has_each and has_no_other and has_no_repeat
 }
 
-fn plan_view(state: State, id: Str, plan: Plan) -> PlanView {
+pub fn plan_view(state: State, id: Str, plan: Plan) -> PlanView {
   claim lists_failing(result.failing, state, id)
 
   keys = state.stacks.all_with_key(it => it.failing, id).keys()
@@ -218,51 +203,9 @@ fn accept(planner: Planner, request: Request, id: Str) -> Response {
   })
 }
 
-// Nothing but trying tells whether a sailing will fit in the memory, so it's tried in a task that
-// can be stopped by itself.
-fn sail(planner: Planner, request: Request, id: Str) -> Response {
-  _turn = turns.wait_for_turn(request, patience: forever)
-  tasks.limit_waits(
-    sailing_time_limit,
-    () => tasks.isolated(() => save_sailing(planner, request, id)),
-  ) catch tasks.StopReport(stop) {
-    report_stopped_sailing(stop, id)
-  }
-}
-
-fn save_sailing(planner: Planner, request: Request, id: Str) -> Response {
-  saving.write_sailing(request, planner.caller, (state, tx) => {
-    // `sailing.sail` says when a plan may sail, and what that changes.
-    claim if succeeds { state.has_sailed(id) and not (old state).has_sailed(id) }
-
-    access.permit_planning(tx)
-    plan = sailing.sail(edit state, tx, id)
-    http.json_of(200, plan_view(state, id, plan))
-  })
-}
-
-// If it had begun to be saved, only the store knows whether it was. A later change sees that.
-fn report_stopped_sailing(stop: tasks.StopReport, id: Str) -> Response {
-  if stop.had_side_effect {
-    latest = database.change(rules.no_caller(), (state, _) => {
-      state.plans.get(id).map(plan => plan_view(state, id, plan))
-    }) catch failure {
-      fail failure.as_partly_done()
-    }
-
-    if latest is some(view) and view.sailed_at is not none { return http.json_of(200, view) }
-  }
-
-  fail match stop.reason {
-    :memory => room.refusal()
-    :canceled | :shutdown => error.new(503, code: "unavailable")
-    :panic | :cpu => error.new(500, "the sailing was stopped")
-  }
-}
-
 // An error's own message can't hold stored text, so `stowed_twice` brings its box and stacks in a
 // sentence.
-fn name_the_box(_: Request, refusal: error.Error) -> Response {
+pub fn name_the_box(_: Request, refusal: error.Error) -> Response {
   if refusal.client_code() != "stowed_twice" { fail refusal }
 
   (sentence, values) = refusal.sentence() else panic("refuse_double_stowage gives it one")
