@@ -122,136 +122,35 @@ pub State is saved_state.Stored {
   }
 
   // This runs after every change, whichever route made it. If a rule is broken, nothing is saved.
+  //
+  // Write a new rule with `keeps_rule` and a `proved require` of its result, so that it's also
+  // proved that no route breaks it. That proof starts from any rows at all. So use `guard_rule`,
+  // which only checks, for a rule that depends on the library or on what earlier changes have kept
+  // true, and state what can be proved of it as this function's last lines do.
   fn rules(before: State, after: State, edit tx: Tx) {
     // A new table won't compile until it's listed here.
     State { bookings, plans, stacks, shipments } = after
 
     // The library refuses such a caller first, which a proof can't see.
-    is_let_in = not role.is_barred(tx)
-      or (bookings.all_changes(before.bookings, (_, _, _) => false)
-        and plans.all_changes(before.plans, (_, _, _) => false)
-        and stacks.all_changes(before.stacks, (_, _, _) => false)
-        and shipments.all_changes(before.shipments, (_, _, _) => false))
-    tx.guard_rule("a barred account changes nothing", is_let_in)
-
-    as_declared = bookings.all_changes(before.bookings, (_, was, now) => may_declare(tx, was, now))
-    kept_as_declared = tx.keeps_rule("a booking stays as its shipper declared it", as_declared)
-    proved require kept_as_declared
-
-    by_weighbridge = bookings.all_changes(before.bookings, (_, was, now) => may_weigh(tx, was, now))
-    kept_by_weighbridge = tx.keeps_rule("only a weighbridge sets a verified mass", by_weighbridge)
-    proved require kept_by_weighbridge
-
-    in_order = bookings.all_changes(before.bookings, (_, was, now) => is_in_order(tx, was, now))
-    kept_in_order = tx.keeps_rule("a weighing that gives its time replaces no later one", in_order)
-    proved require kept_in_order
-
-    answers_stand = bookings.all_changes(before.bookings, (_, was, now) => answer_stands(was, now))
-    kept_answers_stand = tx.keeps_rule("an answer stands until the mass changes", answers_stand)
-    proved require kept_answers_stand
-
-    by_shipper = bookings.all_changes(before.bookings, (_, was, now) => may_answer(tx, was, now))
-    kept_by_shipper =
-      tx.keeps_rule("only a box's confirmed shipper answers for its mass", by_shipper)
-    proved require kept_by_shipper
-
-    as_stowed = stacks.all_changes(before.stacks, (_, was, now) => may_stow(tx, was, now))
-    kept_as_stowed = tx.keeps_rule("a stack stays as a planner stowed it", as_stowed)
-    proved require kept_as_stowed
-
-    by_planner = plans.all_changes(before.plans, (id, was, now) => {
-      may_plan(tx, was, now, is_overloaded: after.failing_count(id) > 0)
-    })
-
-    kept_by_planner = tx.keeps_rule("only a planner makes, accepts or deletes a plan", by_planner)
-    proved require kept_by_planner
-
-    // A stack can go out of date by its own change, or by one to a booking that it already had. The
-    // index is slow to read once a sailing has edited it, so that's looked up in `before`.
-    is_current = stacks.all_changes(before.stacks, (key, _, _) => after.is_stack_current(key))
-      and bookings.all_changes(before.bookings, (number, _, now) => {
-        keys = before.stacks.all_with_key(it => it.box, number).keys()
-        keys.all(key => after.is_slot_current(key, number, now))
-      })
-
-    tx.guard_rule("a stack counts each box at its current mass", is_current)
-
-    within_limits = plans.all_changes(before.plans, (id, _, _) => after.is_plan_sound(id))
-      and stacks.all_changes(before.stacks, (key, _, _) => after.is_plan_sound(key.0))
-    tx.guard_rule("an accepted plan has no failing stack", within_limits)
-
-    // A stack that's left behind would keep its boxes booked, and make their weighings fail.
-    none_left = plans.all_changes(
-      before.plans,
-      (id, _, now) => now is not none or stacks.count_under(id) == 0,
+    tx.guard_rule(
+      "a barred account changes nothing",
+      not role.is_barred(tx)
+        or (bookings.all_changes(before.bookings, (_, _, _) => false)
+          and plans.all_changes(before.plans, (_, _, _) => false)
+          and stacks.all_changes(before.stacks, (_, _, _) => false)
+          and shipments.all_changes(before.shipments, (_, _, _) => false)),
     )
-    kept_none_left = tx.keeps_rule("a plan's stacks are deleted with it", none_left)
-    proved require kept_none_left
 
-    is_announced = stacks.all_changes(before.stacks, (key, _, _) => {
-      plan = plans.get(key.0) else return not stacks.has(key)
-      first = before.plans.get(key.0) else return true
-      plan.revision > first.revision
-    })
+    booking_rules(before, after, edit tx)
+    plan_rules(before, after, edit tx)
+    sailing_rules(before, after, edit tx)
 
-    kept_is_announced =
-      tx.keeps_rule("a stack changes only along with its plan's revision", is_announced)
-    proved require kept_is_announced
-
-    is_revised = plans.all_changes(before.plans, (_, was, now) => {
-      (some(first), some(last)) = (was, now) else return true
-      last.revision > first.revision
-    })
-
-    kept_is_revised = tx.keeps_rule("each change to a plan raises its revision", is_revised)
-    proved require kept_is_revised
-
-    is_final = plans.all_old_rows(before.plans, plan => plan.sailed_at is none)
-      and stacks.all_old_rows(before.stacks, stack => stack.sailed_at is none)
-      and shipments.all_old_rows(before.shipments, _ => false)
-    tx.guard_rule("what has sailed is never changed or lost", is_final)
-
-    sails_whole = plans.all_changes(before.plans, (id, was, now) => after.may_sail(id, was, now))
-      and stacks.all_changes(before.stacks, (key, was, now) => after.sails_with_plan(key, was, now))
-    tx.guard_rule("a plan sails as it was accepted, with a record of each box", sails_whole)
-
-    is_loadable = shipments.all_changes(before.shipments, (_, _, now) => {
-      now is not some(record) or not record.booking.is_held()
-    })
-
-    kept_is_loadable = tx.keeps_rule("no held box sails", is_loadable)
-    proved require kept_is_loadable
-
-    sails_once = shipments.all_changes(before.shipments, (key, _, now) => {
-      record = now else return true
-      before.bookings.get(key.1) == some(record.booking)
-        and not bookings.has(key.1)
-        and after.is_aboard(key, record)
-    })
-
-    // A sailing has one key for each number, so a second record would take a second sailing.
-    sailings = plans.total_change(before.plans, plan => if plan.sailed_at is none { 0 } else { 1 })
-    tx.guard_rule("a booking sails once, and becomes its record", sails_once and sailings <= 1)
-
-    // The `guard_rule`s look only at the rows that changed. These say what holds of all the rows,
-    // and are proved of every route. A new store starts out that way.
+    // The rules look only at the rows that changed. These lines, like those that end
+    // `sailing_rules`, say what holds of all the rows, and are proved of every route but never run.
+    // A new store starts out that way.
     if not tx.skips_proof {
       proved require if before.has_current_stacks() { after.has_current_stacks() }
       proved require if before.has_sound_plans() { after.has_sound_plans() }
-
-      proved require if before.has_stacks_in_step() { after.has_stacks_in_step() and is_final }
-
-      proved require every id: Text {
-        if after.has_sailed(id) and not before.has_sailed(id) {
-          after.plans.row(id)?.is_accepted == some(true) and before.stows_each_once(id)
-        }
-      }
-
-      proved require every key: ShipmentKey {
-        if shipments.row(key) is some(record) and not before.shipments.has(key) {
-          before.bookings.row(key.1) == some(record.booking) and not bookings.has(key.1)
-        }
-      }
 
       // This is said plan by plan, since saved data may have an accepted one that breaks it.
       proved require every id: Text {
@@ -261,7 +160,39 @@ pub State is saved_state.Stored {
   }
 }
 
-// ## Who may change a row from `was` to `now`
+// ## The rules for bookings
+
+fn booking_rules(before: State, after: State, edit tx: Tx) {
+  declarations_stand = tx.keeps_rule(
+    "a booking stays as its shipper declared it",
+    after.bookings.all_changes(before.bookings, (_, was, now) => may_declare(tx, was, now)),
+  )
+  proved require declarations_stand
+
+  only_weighbridges_weigh = tx.keeps_rule(
+    "only a weighbridge sets a verified mass",
+    after.bookings.all_changes(before.bookings, (_, was, now) => may_weigh(tx, was, now)),
+  )
+  proved require only_weighbridges_weigh
+
+  weighings_are_in_order = tx.keeps_rule(
+    "a weighing that gives its time replaces no later one",
+    after.bookings.all_changes(before.bookings, (_, was, now) => is_in_order(tx, was, now)),
+  )
+  proved require weighings_are_in_order
+
+  answers_stand = tx.keeps_rule(
+    "an answer stands until the mass changes",
+    after.bookings.all_changes(before.bookings, (_, was, now) => answer_stands(was, now)),
+  )
+  proved require answers_stand
+
+  only_shippers_answer = tx.keeps_rule(
+    "only a box's confirmed shipper answers for its mass",
+    after.bookings.all_changes(before.bookings, (_, was, now) => may_answer(tx, was, now)),
+  )
+  proved require only_shippers_answer
+}
 
 // A shipper can cancel their booking until it's weighed, and a planner can remove any.
 fn may_declare(tx: Tx, was: Booking?, now: Booking?) -> Bool {
@@ -314,6 +245,69 @@ fn may_answer(tx: Tx, was: Booking?, now: Booking?) -> Bool {
   booking.answer is none or is_unchanged or is_theirs
 }
 
+// ## The rules for plans and their stacks
+
+fn plan_rules(before: State, after: State, edit tx: Tx) {
+  only_planners_stow = tx.keeps_rule(
+    "a stack stays as a planner stowed it",
+    after.stacks.all_changes(before.stacks, (_, was, now) => may_stow(tx, was, now)),
+  )
+  proved require only_planners_stow
+
+  only_planners_plan = tx.keeps_rule(
+    "only a planner makes, accepts or deletes a plan",
+    after.plans.all_changes(before.plans, (id, was, now) => {
+      may_plan(tx, was, now, is_overloaded: after.failing_count(id) > 0)
+    }),
+  )
+  proved require only_planners_plan
+
+  // A stack can go out of date by its own change, or by one to a booking that it already had. The
+  // index is slow to read once a sailing has edited it, so that's looked up in `before`.
+  tx.guard_rule(
+    "a stack counts each box at its current mass",
+    after.stacks.all_changes(before.stacks, (key, _, _) => after.is_stack_current(key))
+      and after.bookings.all_changes(before.bookings, (number, _, now) => {
+        keys = before.stacks.all_with_key(it => it.box, number).keys()
+        keys.all(key => after.is_slot_current(key, number, now))
+      }),
+  )
+
+  tx.guard_rule(
+    "an accepted plan has no failing stack",
+    after.plans.all_changes(before.plans, (id, _, _) => after.is_plan_sound(id))
+      and after.stacks.all_changes(before.stacks, (key, _, _) => after.is_plan_sound(key.0)),
+  )
+
+  // A stack that's left behind would keep its boxes booked, and make their weighings fail.
+  no_stack_is_left = tx.keeps_rule(
+    "a plan's stacks are deleted with it",
+    after.plans.all_changes(before.plans, (id, _, now) => {
+      now is not none or after.stacks.count_under(id) == 0
+    }),
+  )
+  proved require no_stack_is_left
+
+  stacks_raise_revision = tx.keeps_rule(
+    "a stack changes only along with its plan's revision",
+    after.stacks.all_changes(before.stacks, (key, _, _) => {
+      plan = after.plans.get(key.0) else return not after.stacks.has(key)
+      first = before.plans.get(key.0) else return true
+      plan.revision > first.revision
+    }),
+  )
+  proved require stacks_raise_revision
+
+  plans_raise_revision = tx.keeps_rule(
+    "each change to a plan raises its revision",
+    after.plans.all_changes(before.plans, (_, was, now) => {
+      (some(first), some(last)) = (was, now) else return true
+      last.revision > first.revision
+    }),
+  )
+  proved require plans_raise_revision
+}
+
 // A weighing or an answer can change a plan's revision and its count of holds. A weighing can also
 // withdraw its acceptance, if it's now overloaded.
 fn may_plan(tx: Tx, was: Plan?, now: Plan?, is_overloaded: Bool) -> Bool {
@@ -337,8 +331,6 @@ fn may_stow(tx: Tx, was: Stack?, now: Stack?) -> Bool {
   role.weighbridge_key(tx.user_id) is not none and last.is_stowed_as(first)
 }
 
-// ## What's checked of the stacks and plans that change
-
 fn State.is_stack_current(self, key: StackKey) -> Bool {
   stack = @stacks.get(key) else return true
   stack.sailed_at is not none
@@ -356,6 +348,62 @@ fn State.is_slot_current(self, key: StackKey, number: Str, booking: Booking?) ->
 
 fn State.is_plan_sound(self, id: Str) -> Bool {
   @plans.get(id)?.is_accepted != some(true) or @failing_count(id) == 0
+}
+
+// ## The rules for sailings
+
+fn sailing_rules(before: State, after: State, edit tx: Tx) {
+  sailing_is_final = after.plans.all_old_rows(before.plans, plan => plan.sailed_at is none)
+    and after.stacks.all_old_rows(before.stacks, stack => stack.sailed_at is none)
+    and after.shipments.all_old_rows(before.shipments, _ => false)
+  tx.guard_rule("what has sailed is never changed or lost", sailing_is_final)
+
+  tx.guard_rule(
+    "a plan sails as it was accepted, with a record of each box",
+    after.plans.all_changes(before.plans, (id, was, now) => after.may_sail(id, was, now))
+      and after.stacks.all_changes(before.stacks, (key, was, now) => {
+        after.sails_with_plan(key, was, now)
+      }),
+  )
+
+  no_held_box_sails = tx.keeps_rule(
+    "no held box sails",
+    after.shipments.all_changes(before.shipments, (_, _, now) => {
+      now is not some(record) or not record.booking.is_held()
+    }),
+  )
+  proved require no_held_box_sails
+
+  // A sailing has one key for each number, so a second record would take a second sailing.
+  sailings =
+    after.plans.total_change(before.plans, plan => if plan.sailed_at is none { 0 } else { 1 })
+  tx.guard_rule(
+    "a booking sails once, and becomes its record",
+    sailings <= 1 and after.shipments.all_changes(before.shipments, (key, _, now) => {
+      record = now else return true
+      before.bookings.get(key.1) == some(record.booking)
+        and not after.bookings.has(key.1)
+        and after.is_aboard(key, record)
+    }),
+  )
+
+  if not tx.skips_proof {
+    proved require if before.has_stacks_in_step() {
+      after.has_stacks_in_step() and sailing_is_final
+    }
+
+    proved require every id: Text {
+      if after.has_sailed(id) and not before.has_sailed(id) {
+        after.plans.row(id)?.is_accepted == some(true) and before.stows_each_once(id)
+      }
+    }
+
+    proved require every key: ShipmentKey {
+      if after.shipments.row(key) is some(record) and not before.shipments.has(key) {
+        before.bookings.row(key.1) == some(record.booking) and not after.bookings.has(key.1)
+      }
+    }
+  }
 }
 
 // A plan sails only if it stood accepted, and then so do all its stacks.
@@ -385,7 +433,7 @@ fn State.is_aboard(self, key: ShipmentKey, record: Shipment) -> Bool {
   }) else false
 }
 
-// ## What's proved of them all
+// ## What's proved of all the rows
 
 // Until it sails, each stack counts each of its boxes at the verified mass, or at the declared one
 // if there's none.
