@@ -1,11 +1,10 @@
 // Each of these runs in two worlds that differ only in a secret. Then Bo and a guest try every
 // route, and the test fails if they're sent anything different.
-import json
 import server/scenarios { Reply, TestClient, anonymous }
 import server/two_worlds { Worlds }
 import ./terminal {
-  answer, book, book_and_weigh, plan_with, confirmed, log_in, new_plan, planner, put_stack,
-  reset_password, weigh, weighbridge, with_server,
+  answer, book, book_and_weigh, confirmed, log_in, plan_of, plan_with, planner, reset_password,
+  sail, shows_accepted, weigh, weighbridge, with_server,
 }
 
 // Bo's box B1 isn't weighed yet, and B2 is out of tolerance.
@@ -66,9 +65,7 @@ test "no other shipper can tell what has become of Ann's box, even from a stack 
     (ann, pat, bridge) = (confirmed("ann"), planner("pat"), weighbridge())
     bo = set_up_bo(bridge)
     _ = book(ann, "A1", 10_000)
-    plan = new_plan(pat, "Aurora")
-    _ = put_stack(pat, plan, "01", 32_000, ["A1", "B1", "B2"])
-    expect pat.post("{plan}/accept", "").status() == 200
+    expect shows_accepted(pat.get(plan_with(pat, 32_000, ["A1", "B1", "B2"])))
 
     _ = worlds.secretly(owner: ann, outsiders: [bo, anonymous()], () => {
       weighed = weigh(bridge, "A1", 12_000)
@@ -84,19 +81,11 @@ test "no other shipper can tell what has become of Ann's box, even from a stack 
   })
 }
 
-// Returns the reply that made the plan, so that the outsiders try its id.
-fn stow(pat: TestClient, vessel: Str, stacks: [(Text, Int)], boxes: List<Text>) -> Reply {
-  made = pat.post("/plans", json.object().put("vessel", vessel).finish())
-  plan = "/plans/{made.text_at("id")}"
-  for (name, limit_kg) in stacks {
-    expect put_stack(pat, plan, name, limit_kg, boxes).status() == 200
-  }
-
-  _ = pat.post("{plan}/accept", "")
-
-  // The outsiders only try a route that has worked for someone.
-  expect pat.post("{plan_with(pat, 0, [])}/sail", "").status() == 200
-  made
+// Returns a reply that shows the plan, so that the outsiders try its id. They only try a route that
+// has worked for someone, so this also sails another plan.
+fn bait_outsiders(pat: TestClient, plan: Str) -> Reply {
+  _ = sail(pat, plan_with(pat, 0, []))
+  pat.get(plan)
 }
 
 // Canceling a box of their own that's stowed is meant to be refused.
@@ -109,7 +98,7 @@ test "a shipper can't tell that there's a plan, even one that has their boxes" w
       bo = set_up_bo(weighbridge())
       _ = book(ann, "A1", 10_000)
       _ = worlds.secretly(owner: pat, outsiders: [bo, anonymous()], () => {
-        stow(pat, "Aurora", [("01", limit_kg)], ["A1", "B1", "B2"])
+        bait_outsiders(pat, plan_with(pat, limit_kg, ["A1", "B1", "B2"]))
       })
 
       // It's refused only for their own boxes that they could otherwise cancel.
@@ -129,8 +118,11 @@ test "a shipper whose box is stowed can't tell where, or with what, or whether i
     _ = worlds.secretly_either(
       owner: pat,
       outsiders: [bo, anonymous()],
-      () => stow(pat, "Aurora", [("01", 10_000)], ["B1"]),
-      () => stow(pat, "Borealis", [("02", 0), ("03", 0)], ["A1", "B2", "B1"]),
+      () => bait_outsiders(pat, plan_with(pat, 10_000, ["B1"])),
+      () => {
+        boxes: List<Text> = ["A1", "B2", "B1"]
+        bait_outsiders(pat, plan_of(pat, "Borealis", 0, [("02", boxes), ("03", boxes)]))
+      },
     )
 
     expect terminal.is_refusal(bo.delete("/boxes/B1"), 409, "in_a_stack")
@@ -144,25 +136,16 @@ test "a shipper can't tell that a number of theirs has since sailed for someone 
     (ann, pat, bridge) = (confirmed("ann"), planner("pat"), weighbridge())
     bo = set_up_bo(bridge)
     book_and_weigh(bo, bridge, ["A1", "B3"])
-    expect pat.post("{plan_with(pat, 20_000, ["A1", "B3"])}/sail", "").status() == 200
+    _ = sail(pat, plan_with(pat, 20_000, ["A1", "B3"]))
     _ = worlds.secretly(owner: ann, outsiders: [bo, anonymous()], () => {
       book_and_weigh(ann, bridge, ["A1"])
-      pat.post("{plan_with(pat, 10_000, ["A1"])}/sail", "")
+      sail(pat, plan_with(pat, 10_000, ["A1"]))
     })
 
     queries = ["", "&number=A1", "&vessel=Aurora", "&vessel=Aurora&number=A1"]
     worlds.also_get(queries.map(query => "/shipments?limit=1{query}"))
     pry(edit worlds, bo)
   })
-}
-
-fn sail_in(pat: TestClient, stack: Str) -> Reply {
-  plan = new_plan(pat, "Aurora")
-  _ = put_stack(pat, plan, stack, 10_000, ["B3"])
-  _ = pat.post("{plan}/accept", "")
-  sailed = pat.post("{plan}/sail", "")
-  expect sailed.status() == 200
-  sailed
 }
 
 test "a shipper can't tell which stack their box sailed in" with scenarios {
@@ -173,8 +156,8 @@ test "a shipper can't tell which stack their box sailed in" with scenarios {
     sailed = worlds.secretly_either(
       owner: pat,
       outsiders: [bo, anonymous()],
-      () => sail_in(pat, "01"),
-      () => sail_in(pat, "02"),
+      () => sail(pat, plan_of(pat, "Aurora", 10_000, [("01", ["B3"])])),
+      () => sail(pat, plan_of(pat, "Aurora", 10_000, [("02", ["B3"])])),
     )
 
     _ = bo.delete("/plans/{sailed.text_at("id")}/stacks/01")

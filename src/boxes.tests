@@ -1,8 +1,8 @@
 import tasks
 import server/scenarios { TestClient, anonymous, kill, start }
 import ./terminal {
-  answer, confirmed, is_bad_field, is_refusal, mailed_code, new_plan, put_stack, planner, send_code,
-  sign_up, status_of, weigh, weighbridge, with_server,
+  answer, column, confirmed, is_bad_field, is_refusal, mailed_code, new_plan, put_stack, planner,
+  send_code, sign_up, status_of, weigh, weighbridge, with_server,
 }
 
 test "a booking survives a crash, and its box can't be booked again" with scenarios {
@@ -151,8 +151,7 @@ test "an acceptance that races a weighing never covers the new mass" with scenar
 }
 
 fn listed(client: TestClient, query: Str) -> List<Text> {
-  reply = client.get("/boxes{query}")
-  List.filled_by(reply.int_at("boxes.size"), i => reply.text_at("boxes.{i}.number"))
+  column(client.get("/boxes{query}"), "boxes", "number")
 }
 
 test "a shipper lists their own boxes, and a planner everyone's" with scenarios {

@@ -2,7 +2,7 @@ import tasks
 import server/scenarios { OpenStream, TestClient }
 import ./terminal {
   admin, answer, book, column, confirmed, is_bad_field, is_refusal, new_plan, planner, put_stack,
-  sign_up, weigh, weighbridge, with_server,
+  shows_accepted, sign_up, weigh, weighbridge, with_server,
 }
 
 test "planners share their plans, which are listed newest first" with scenarios {
@@ -58,8 +58,6 @@ fn stowed_plan(pat: TestClient) -> Text {
   _ = put_stack(pat, plan, "01", 10_100, ["A"])
   plan
 }
-
-fn shows_accepted(reply: scenarios.Reply) -> Bool { reply.json_at("is_accepted") == "true" }
 
 test "a plan is accepted only once every stack is within its limit" with scenarios {
   with_server(() => {

@@ -1,13 +1,9 @@
 import tasks
 import time
-import server/scenarios { TestClient, kill, start, stored_rows }
+import server/scenarios { kill, start, stored_rows }
 import ./terminal {
   admin, bar, book, book_and_weigh, plan_with, is_refusal, new_plan, planner, put_stack,
-  server_time, sign_up, weighbridge, with_server,
-}
-
-fn is_accepted(pat: TestClient, plan: Str) -> Bool {
-  pat.get(plan).json_at("is_accepted") == "true"
+  server_time, shows_accepted, sign_up, weighbridge, with_server,
 }
 
 test "a plan with no boxes sails once it's accepted, at the server's time" with scenarios {
@@ -20,7 +16,9 @@ test "a plan with no boxes sails once it's accepted, at the server's time" with 
 
     began = server_time()
     sailed = pat.post("{plan}/sail", "")
-    expect sailed.status() == 200 and sailed.body == pat.get(plan).body and is_accepted(pat, plan)
+    expect sailed.status() == 200
+      and sailed.body == pat.get(plan).body
+      and shows_accepted(pat.get(plan))
     expect time.parse(sailed.text_at("sailed_at")) is some(at) and began <= at <= server_time()
     expect pat.get("/plans").text_at("plans.0.sailed_at") == sailed.text_at("sailed_at")
   })
@@ -55,13 +53,13 @@ test "boxes that sail leave every other plan" with scenarios {
     book_and_weigh(sign_up("ann"), weighbridge(), ["A1", "B2", "C3"])
     (p, q) = (plan_with(pat, 30_000, ["A1"]), plan_with(pat, 30_000, ["C3", "A1", "B2"]))
     (r, s) = (plan_with(pat, 30_000, ["B2"]), plan_with(pat, 9_000, ["A1"]))
-    expect is_accepted(pat, q) and pat.get(s).int_at("failing.size") == 1
+    expect shows_accepted(pat.get(q)) and pat.get(s).int_at("failing.size") == 1
     watchers = [p, q, r, s].map(plan => pat.stream("{plan}/live"))
     for live in watchers { _ = live.next(100ms) }
 
     expect pat.post("{p}/sail", "").status() == 200
     expect watchers.map(live => live.read_for(1s).size) == [1, 1, 0, 1]
-    expect [p, q, r].map(plan => is_accepted(pat, plan)) == [true, false, true]
+    expect [p, q, r].map(plan => shows_accepted(pat.get(plan))) == [true, false, true]
 
     left = pat.get("{q}/stacks/01")
     expect left.text_at("boxes.0.number") == "C3" and left.text_at("boxes.1.number") == "B2"
@@ -120,7 +118,7 @@ test "whatever fails, a sailing is saved whole or not at all" with scenarios {
 
     has_sailed = pat.get(plan).contains("sailed_at")
     if reply.end is :status(200) { expect has_sailed }
-    expect is_accepted(pat, other) != has_sailed
+    expect shows_accepted(pat.get(other)) != has_sailed
     counts = [
       stored_rows("shipments").size,
       pat.get("/boxes").int_at("boxes.size"),

@@ -1,99 +1,8 @@
 import json { Json }
 import server/scenarios { TestClient, anonymous, kill, move_clock, start }
 import ./terminal {
-  book, book_and_weigh, confirmed, weigh, is_bad_field, is_refusal, mailed_code, new_plan,
-  plan_with, planner, put_stack, send_code, sign_up, weighbridge, with_server,
-}
-
-// Returns the reply, which shows the plan.
-fn sail(pat: TestClient, numbers: List<Text>) -> scenarios.Reply {
-  sailed = pat.post("{plan_with(pat, 100_000, numbers)}/sail", "")
-  expect sailed.status() == 200
-  sailed
-}
-
-// Reads the list one record at a time.
-fn paged(client: TestClient, query: Str = "") -> List<Text> {
-  var numbers = List<Text>(), from = ""
-  loop {
-    page = client.get("/shipments?limit=1&from={from}&{query}")
-    expect page.int_at("shipments.size") == 1
-    numbers.push(page.text_at("shipments.0.number"))
-    if not page.body.contains(`"next"`) { return numbers }
-    from = page.text_at("next")
-  }
-}
-
-test "records come by the latest sailing and then in byte order, a page at a time" with scenarios {
-  is_clock_still = each(false, true)
-  with_server(() => {
-    (ann, bo, pat, bridge) = (sign_up("ann"), sign_up("bo"), planner("pat"), weighbridge())
-
-    // The store's time stands still until the clock has caught up.
-    if is_clock_still { move_clock(-50s) }
-    book_and_weigh(ann, bridge, ["A9", "A10", "1"])
-    _ = sail(pat, ["A9", "1", "A10"])
-    book_and_weigh(bo, bridge, ["A9", "B"])
-    _ = sail(pat, ["B", "A9"])
-    book_and_weigh(ann, bridge, ["A9"])
-    _ = sail(pat, ["A9"])
-
-    expect paged(pat) == ["A9", "A9", "B", "1", "A10", "A9"]
-    expect paged(ann) == ["A9", "1", "A10", "A9"] and paged(bo) == ["A9", "B"]
-    expect [pat, ann, bo].map(client => paged(client, "number=A9").size) == [3, 2, 1]
-    expect pat.get("/shipments?number=A").int_at("shipments.size") == 0
-    expect pat.get("/shipments?number=a9").status() == 400
-    expect anonymous().get("/shipments").status() == 401
-  })
-}
-
-test "a record has what its box showed at sailing, and only a planner sees where it was"
-    with scenarios {
-  with_server(() => {
-    (ann, pat) = (sign_up("ann"), planner("pat"))
-    book_and_weigh(ann, weighbridge(), ["A"])
-    box = ann.get("/boxes/A").body.trim_suffix("}")
-    plan = sail(pat, ["A"])
-    expect send_code(ann, mailed_code(ann)).status() == 204
-
-    record = box + `,"vessel":"Aurora","sailed_at":` + plan.json_at("sailed_at")
-    place = `,"plan_id":` + plan.json_at("id") + `,"stack":"01"`
-    expect ann.get("/shipments").json_at("shipments.0") == record + "}"
-    expect pat.get("/shipments").json_at("shipments.0") == record + place + "}"
-  })
-}
-
-// ## Filters
-
-// Returns the id of a new plan, which is accepted.
-fn accepted(pat: TestClient, vessel: Str, stacks: [(Text, List<Text>)]) -> Text {
-  plan = new_plan(pat, vessel)
-  for (name, boxes) in stacks {
-    expect put_stack(pat, plan, name, 40_000, boxes).status() == 200
-  }
-
-  pat.post("{plan}/accept", "").text_at("id")
-}
-
-fn sailed(pat: TestClient, vessel: Str, stacks: [(Text, List<Text>)]) -> Text {
-  id = accepted(pat, vessel, stacks)
-  expect pat.post("/plans/{id}/sail", "").status() == 200
-  id
-}
-
-// The plans `p`, `q` and `r` have sailed in that order, and `s` hasn't.
-type Season { ann: TestClient, bo: TestClient, pat: TestClient, p: Text, q: Text, r: Text, s: Text }
-
-fn season() -> Season {
-  (ann, bo, pat, bridge) = (sign_up("ann"), sign_up("bo"), planner("pat"), weighbridge())
-  book_and_weigh(ann, bridge, ["A1", "B2", "C3", "F6"])
-  book_and_weigh(bo, bridge, ["D4", "E5"])
-  p = sailed(pat, "Aurora", [("01", ["B2", "D4"]), ("02", ["A1"])])
-  q = sailed(pat, "Nørd Star", [("01", ["C3"])])
-  book_and_weigh(bo, bridge, ["A1"])
-  r = sailed(pat, "Aurora", [("01", ["E5", "A1"])])
-  s = accepted(pat, "Aurora", [("01", ["F6"])])
-  Season { ann, bo, pat, p, q, r, s }
+  book, book_and_weigh, confirmed, is_bad_field, is_refusal, mailed_code, plan_of, plan_with,
+  planner, sail, send_code, shows_accepted, sign_up, weigh, weighbridge, with_server,
 }
 
 data Shipper { address: Text }
@@ -116,6 +25,73 @@ fn found(client: TestClient, query: Str, first: Str = "") -> Text {
   pages(client, query, first)
     .map(page => page.map(it => "{it.shipper.address.cut('@').0} {it.number}").join(", "))
     .join(" | ")
+}
+
+test "records come by the latest sailing and then in byte order, a page at a time" with scenarios {
+  is_clock_still = each(false, true)
+  with_server(() => {
+    (ann, bo, pat, bridge) = (sign_up("ann"), sign_up("bo"), planner("pat"), weighbridge())
+
+    // The store's time stands still until the clock has caught up.
+    if is_clock_still { move_clock(-50s) }
+    book_and_weigh(ann, bridge, ["A9", "A10", "1"])
+    _ = sail(pat, plan_with(pat, 100_000, ["A9", "1", "A10"]))
+    book_and_weigh(bo, bridge, ["A9", "B"])
+    _ = sail(pat, plan_with(pat, 100_000, ["B", "A9"]))
+    book_and_weigh(ann, bridge, ["A9"])
+    _ = sail(pat, plan_with(pat, 100_000, ["A9"]))
+
+    expect found(pat, "limit=1") == "ann A9 | bo A9 | bo B | ann 1 | ann A10 | ann A9"
+    expect found(ann, "limit=1") == "ann A9 | ann 1 | ann A10 | ann A9"
+    expect found(bo, "limit=1") == "bo A9 | bo B"
+    expect [pat, ann, bo].map(client => found(client, "number=A9&limit=1"))
+      == ["ann A9 | bo A9 | ann A9", "ann A9 | ann A9", "bo A9"]
+    expect pat.get("/shipments?number=A").int_at("shipments.size") == 0
+    expect pat.get("/shipments?number=a9").status() == 400
+    expect anonymous().get("/shipments").status() == 401
+  })
+}
+
+test "a record has what its box showed at sailing, and only a planner sees where it was"
+    with scenarios {
+  with_server(() => {
+    (ann, pat) = (sign_up("ann"), planner("pat"))
+    book_and_weigh(ann, weighbridge(), ["A"])
+    box = ann.get("/boxes/A").body.trim_suffix("}")
+    plan = sail(pat, plan_with(pat, 100_000, ["A"]))
+    expect send_code(ann, mailed_code(ann)).status() == 204
+
+    record = box + `,"vessel":"Aurora","sailed_at":` + plan.json_at("sailed_at")
+    place = `,"plan_id":` + plan.json_at("id") + `,"stack":"01"`
+    expect ann.get("/shipments").json_at("shipments.0") == record + "}"
+    expect pat.get("/shipments").json_at("shipments.0") == record + place + "}"
+  })
+}
+
+// ## Filters
+
+// The plans `p`, `q` and `r` have sailed in that order, and `s` hasn't.
+type Season { ann: TestClient, bo: TestClient, pat: TestClient, p: Text, q: Text, r: Text, s: Text }
+
+fn season() -> Season {
+  (ann, bo, pat, bridge) = (sign_up("ann"), sign_up("bo"), planner("pat"), weighbridge())
+  book_and_weigh(ann, bridge, ["A1", "B2", "C3", "F6"])
+  book_and_weigh(bo, bridge, ["D4", "E5"])
+  p = sail(pat, plan_of(pat, "Aurora", 40_000, [("01", ["B2", "D4"]), ("02", ["A1"])]))
+  q = sail(pat, plan_of(pat, "Nørd Star", 40_000, [("01", ["C3"])]))
+  book_and_weigh(bo, bridge, ["A1"])
+  r = sail(pat, plan_of(pat, "Aurora", 40_000, [("01", ["E5", "A1"])]))
+  s = pat.get(plan_with(pat, 40_000, ["F6"]))
+  expect shows_accepted(s)
+  Season {
+    ann,
+    bo,
+    pat,
+    p: p.text_at("id"),
+    q: q.text_at("id"),
+    r: r.text_at("id"),
+    s: s.text_at("id"),
+  }
 }
 
 fn is_bad_filter(client: TestClient, field: Str, value: Str) -> Bool {
@@ -159,7 +135,7 @@ test "a vessel's name is matched byte for byte" with scenarios {
     ]
     for at, name in names {
       book_and_weigh(ann, bridge, ["{at}"])
-      _ = sailed(pat, name, [("01", ["{at}"])])
+      _ = sail(pat, plan_of(pat, name, 40_000, [("01", ["{at}"])]))
     }
 
     for at, name in names {
@@ -221,8 +197,8 @@ test "an empty plan has none of the records of one that sailed at the same time"
     (ann, pat, bridge) = (sign_up("ann"), planner("pat"), weighbridge())
     book_and_weigh(ann, bridge, ["A1"])
     move_clock(-50s)
-    empty = sailed(pat, "Aurora", [])
-    loaded = sailed(pat, "Borealis", [("01", ["A1"])])
+    empty = sail(pat, plan_of(pat, "Aurora", 40_000, [])).text_at("id")
+    loaded = sail(pat, plan_of(pat, "Borealis", 40_000, [("01", ["A1"])])).text_at("id")
     expect pat.get("/plans/{empty}").text_at("sailed_at")
       == pat.get("/plans/{loaded}").text_at("sailed_at")
     expect found(pat, "plan_id={empty}") == "" and found(pat, "vessel=Aurora") == ""
@@ -278,7 +254,7 @@ test "a page of the largest records is full" with scenarios {
     start(["TOLERANCE_FLOOR_KG=600"])
     for number in numbers { _ = weigh(bridge, number, 700) }
     stacks = numbers.chunks(50).map(boxes => (boxes[0].repeat(2), copy boxes))
-    id = sailed(pat, "🚢".repeat(100), stacks)
+    id = sail(pat, plan_of(pat, "🚢".repeat(100), 40_000, stacks)).text_at("id")
     expect pat.get("/shipments?limit=1").contains("🚢".repeat(500))
     for (client, query) in [
       (pat, "plan_id={id}"),

@@ -128,13 +128,31 @@ pub fn book_and_weigh(shipper: TestClient, bridge: TestClient, numbers: List<Tex
   }
 }
 
-// Returns a plan whose one stack is 01. It's accepted if that's within its limit.
-pub fn plan_with(pat: TestClient, limit_kg: Int, numbers: List<Text>) -> Text {
-  plan = new_plan(pat, "Aurora")
-  expect put_stack(pat, plan, "01", limit_kg, numbers).status() == 200
+// Makes a plan of these stacks, which all have one limit, and returns its path. It's accepted if it
+// can be.
+pub fn plan_of(pat: TestClient, vessel: Str, limit_kg: Int, stacks: [(Text, List<Text>)]) -> Text {
+  plan = new_plan(pat, vessel)
+  for (name, boxes) in stacks {
+    expect put_stack(pat, plan, name, limit_kg, boxes).status() == 200
+  }
+
   _ = pat.post("{plan}/accept", "")
   plan
 }
+
+// The same for Aurora, with the one stack 01.
+pub fn plan_with(pat: TestClient, limit_kg: Int, numbers: List<Text>) -> Text {
+  plan_of(pat, "Aurora", limit_kg, [("01", numbers)])
+}
+
+// Expects the plan to sail. The reply shows it.
+pub fn sail(pat: TestClient, plan: Str) -> Reply {
+  sailed = pat.post("{plan}/sail", "")
+  expect sailed.status() == 200
+  sailed
+}
+
+pub fn shows_accepted(reply: Reply) -> Bool { reply.json_at("is_accepted") == "true" }
 
 pub fn status_of(client: TestClient, number: Str) -> Text {
   client.get("/boxes/{number}").text_at("status")

@@ -3,7 +3,7 @@ import time
 import server/scenarios { TestClient, anonymous, kill, start }
 import ./terminal {
   admin, answer, book, book_and_weigh, plan_with, confirmed, is_refusal, issue_key, new_plan,
-  planner, put_stack, server_time, sign_up, status_of, weigh_at, weighbridge, with_server,
+  planner, put_stack, sail, server_time, sign_up, status_of, weigh_at, weighbridge, with_server,
 }
 
 test "a weighing sets the box's status, and a later one replaces it" with scenarios {
@@ -136,7 +136,7 @@ test "a weighing from before its number's latest sailing is refused, to the micr
     (ann, pat, bridge) = (sign_up("ann"), planner("pat"), weighbridge())
     times = List.filled_by(2, _ => {
       book_and_weigh(ann, bridge, ["A"])
-      sailed = pat.post("{plan_with(pat, 10_000, ["A"])}/sail", "")
+      sailed = sail(pat, plan_with(pat, 10_000, ["A"]))
       time.parse(sailed.text_at("sailed_at")) else panic("it isn't a time")
     })
 
