@@ -1,6 +1,5 @@
 // Sails the largest plan on the built server, while a weighbridge goes on working. It takes about
 // two minutes, so run it by hand, as README.md says.
-import exec
 import json { Json }
 import tasks
 import web
@@ -76,8 +75,7 @@ fn main() {
     },
   )
 
-  _ = exec.stop(server, :kill, 0s)
-  server = built.start()
+  server = built.kill_and_restart(server)
   expect_all_records(boss)
   if boss.get_json<Boxes>("/boxes").boxes != [Box { number: "STAYS" }] { panic("a box is left") }
   if boss.get_json<Plan>("/plans/{draft}").is_accepted
@@ -85,5 +83,5 @@ fn main() {
     panic("the other plan still has the boxes")
   }
 
-  if exec.stop(server, :term, 10s) is not :exited(0) { panic("the server didn't stop cleanly") }
+  built.stop(server)
 }

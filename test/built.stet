@@ -31,6 +31,16 @@ pub fn start(more: [exec.EnvVar] = []) -> exec.Child {
   server
 }
 
+// Expects the server to stop cleanly, within `grace`.
+pub fn stop(server: exec.Child, grace: Duration = 10s) {
+  if exec.stop(server, :term, grace) is not :exited(0) { panic("the server didn't stop cleanly") }
+}
+
+pub fn kill_and_restart(server: exec.Child, more: [exec.EnvVar] = []) -> exec.Child {
+  _ = exec.stop(server, :kill, 0s)
+  start(more)
+}
+
 pub fn client_with(token: Str?) -> web.Client {
   url = settings.url("URL") else panic("URL isn't set")
   web.Client { site: web.site(url), auth: token.map(secret => web.bearer_from_secret(secret, url)) }

@@ -158,5 +158,5 @@ fn main() {
   _ = pat.post("/plans/{large}/accept", :empty)
   expect_sailing_to_work(pat, large, "BOX{rounds}")
   expect_bar_to_work(pat, bridge)
-  if exec.stop(server, :term, 10s) is not :exited(0) { panic("the server didn't stop cleanly") }
+  built.stop(server)
 }

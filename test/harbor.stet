@@ -12,6 +12,9 @@ import ./built { in_parallel }
 const boxes_per_stack = 50
 const bookings_per_shipper = 50_000
 
+// A server with many drafts has a lot of data to close.
+pub const time_to_stop = 30s
+
 // `p` and `q` are the plans' ids.
 pub data Harbor { box_count: Int, session: Text, key: Text, p: Text = "", q: Text = "" }
 
@@ -60,10 +63,6 @@ fn start_on_saved_data() -> exec.Child {
   built.start([exec.EnvVar { name: "DATA", value: "saved" }])
 }
 
-pub fn stop(server: exec.Child) {
-  if exec.stop(server, :term, 30s) is not :exited(0) { panic("the server didn't stop cleanly") }
-}
-
 // Saves the data that each case starts from.
 pub fn prepare(box_count: Int) -> Harbor {
   server = start_on_saved_data()
@@ -80,7 +79,7 @@ pub fn prepare(box_count: Int) -> Harbor {
   harbor.q = harbor.new_plan()
   harbor.stow(harbor.q, "01", 21_000, ["X0"])
   for id in [harbor.p, harbor.q] { _ = harbor.boss().post("/plans/{id}/accept", :empty) }
-  stop(server)
+  built.stop(server, time_to_stop)
   harbor
 }
 
@@ -88,7 +87,7 @@ pub fn prepare(box_count: Int) -> Harbor {
 pub fn Harbor.add_drafts(self, count: Int) {
   server = start_on_saved_data()
   for _ in 0..count { _ = @large_plan() }
-  stop(server)
+  built.stop(server, time_to_stop)
 }
 
 // Has the next server start from a copy of the saved data.
@@ -105,7 +104,7 @@ pub fn run_case<E>(title: Str, case: fn(exec.Child) fails E) {
   began = Clock.monotonic()
   case(server)
   Console.print("{title}: {Clock.monotonic() - began}")
-  stop(server)
+  built.stop(server, time_to_stop)
 }
 
 // ## Requests whose timing matters

@@ -59,7 +59,7 @@ fn expect_no_lockout<E>(memory_limit: Setting, fill: fn([web.Client]) fails E) {
   expect_reset_to_work()
   weigh(bridge, "K0X0", 10_000, "second")
   for i in 0..1_000 { _ = boss.post("/boxes", :json(flood.booking("STAFF{i}"))) }
-  if exec.stop(server, :term, 10s) is not :exited(0) { panic("the server didn't stop cleanly") }
+  built.stop(server)
 }
 
 fn main() {

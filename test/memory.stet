@@ -35,11 +35,10 @@ pub fn sail_with_memory(quay: Harbor, limit: Setting) -> Bool {
   expect_sailed(quay, has_sailed)
   quay.weigh(20_100).expect_status(201)
 
-  _ = exec.stop(server, :kill, 0s)
-  server = built.start(memory)
+  server = built.kill_and_restart(server, memory)
   expect_sailed(quay, has_sailed)
   quay.weigh(20_200).expect_status(201)
-  harbor.stop(server)
+  built.stop(server, harbor.time_to_stop)
   has_sailed
 }
 

@@ -1,5 +1,4 @@
 // Filters 100,000 records on the built server, after a restart.
-import exec
 import json { Json }
 import web
 import ./built { in_parallel }
@@ -78,8 +77,7 @@ fn main() {
   sailings = List.filled_by(sailing_count, sailing => sailing)
   ids = sailings.map(sailing => sail(boss, ann, bridge, vessel_of(sailing)))
 
-  _ = exec.stop(server, :kill, 0s)
-  server = built.start()
+  server = built.kill_and_restart(server)
   far_apart = records([0, sailing_count - 1])
   expect_found(ann, far_apart, vessel: vessel_of(0))
   expect_found(ann, [], vessel: "Borealis")
@@ -89,5 +87,5 @@ fn main() {
   expect_found(boss, records([0], 70, boxes_per_stack), plan_id: ids[0], stack: "7")
   expect_found(boss, records(sailings, 70, boxes_per_stack), stack: "7")
   expect_found(boss, [], stack: "none")
-  if exec.stop(server, :term, 10s) is not :exited(0) { panic("the server didn't stop cleanly") }
+  built.stop(server)
 }

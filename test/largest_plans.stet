@@ -1,5 +1,4 @@
 // Runs the built server with the largest plans that the limits allow, on real sockets and files.
-import exec
 import json { Json }
 import web
 import ./built { in_parallel }
@@ -107,8 +106,7 @@ fn main() {
   for cargo in [single, repeated] { overload(bridge, cargo) }
 
   // The weighings are really on the disk.
-  _ = exec.stop(server, :kill, 0s)
-  server = built.start()
+  server = built.kill_and_restart(server)
   for id in [sound, unsound] {
     plan = boss.get_json<Plan>("/plans/{id}")
     overloaded = plan.failing.count(stack => stack.mass_kg == boxes_per_stack * box_kg + 1)
@@ -125,5 +123,5 @@ fn main() {
   if (bar.removed, bar.kept) != (49_000, 1_000) { panic("the bar removed the wrong bookings") }
 
   _ = boss.request("/boxes/BOX0", web.Request { method: "DELETE" })
-  if exec.stop(server, :term, 10s) is not :exited(0) { panic("the server didn't stop cleanly") }
+  built.stop(server)
 }
