@@ -103,8 +103,6 @@ pub fn issue_key(boss: web.Client) -> Text { boss.post_json<IssuedKey>("/keys", 
 
 pub fn weighbridge(boss: web.Client) -> web.Client { client_with(issue_key(boss)) }
 
-pub data Bar is Json { id: Text, removed: Int, kept: Int }
-
 // Calls `step` with each number below `count`, from several clients at once.
 pub fn in_parallel<E>(count: Int, step: concurrent fn(Int) fails E) {
   _ = tasks.map_index(clients, client => for i in client..count by clients { step(i) })

@@ -1,6 +1,7 @@
 // Runs the built server with the largest plans that the limits allow, on real sockets and files.
 import json { Json }
 import web
+import ./api
 import ./built { in_parallel }
 
 const stack_count = 5_000
@@ -119,7 +120,7 @@ fn main() {
   }
 
   // This shipper has a full quota, of which one box in each stack was weighed.
-  bar = boss.post_json<built.Bar>("/barred", `{"address":"ONE0@example.com"}`)
+  bar = boss.post_json<api.Bar>("/barred", `{"address":"ONE0@example.com"}`)
   if (bar.removed, bar.kept) != (49_000, 1_000) { panic("the bar removed the wrong bookings") }
 
   _ = boss.request("/boxes/BOX0", web.Request { method: "DELETE" })

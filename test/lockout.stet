@@ -4,10 +4,9 @@ import exec
 import json
 import tasks
 import web
+import ./api { keyed }
 import ./built
-import ./flood { weigh }
-
-const stranger_count = 20
+import ./crowd
 
 fn expect_answer_to_work(ann: web.Client) {
   built.confirm_address(ann)
@@ -26,12 +25,13 @@ fn expect_reset_to_work() {
 // The idempotency key of a canceling takes more memory than the booking did.
 fn book_cancel_and_join(strangers: [web.Client]) {
   _ = tasks.map_index(strangers.size, at => {
-    flood.book_until_full(strangers[at], "K{at}X", sends_keys: false)
+    crowd.book_until_full(strangers[at], "K{at}X", sends_keys: false)
     for i in 1..2_000 {
-      _ = flood.write(strangers[at], "DELETE", "/boxes/K{at}X{i}", "", i.zero_pad(200))
+      canceling = keyed(strangers[at], i.zero_pad(200))
+      _ = canceling.request("/boxes/K{at}X{i}", web.Request { method: "DELETE" })
     }
 
-    flood.book_until_full(strangers[at], "N{at}X", sends_keys: false)
+    crowd.book_until_full(strangers[at], "N{at}X", sends_keys: false)
   })
 
   for i in 0..100 {
@@ -51,18 +51,18 @@ fn expect_no_lockout<E>(memory_limit: Setting, fill: fn([web.Client]) fails E) {
   (ann, boss) = (built.sign_up("ann"), built.admin())
   bridge = built.weighbridge(boss)
   built.confirm_address(built.sign_up("bo"))
-  _ = ann.post("/boxes", :json(flood.booking("C1")))
-  weigh(bridge, "C1", 12_000, "first")
+  api.book(ann, "C1")
+  api.weigh(keyed(bridge, "first"), "C1", 12_000)
 
-  fill(List.filled_by(stranger_count, i => built.sign_up("stranger{i}")))
+  fill(crowd.sign_up())
   expect_answer_to_work(ann)
   expect_reset_to_work()
-  weigh(bridge, "K0X0", 10_000, "second")
-  for i in 0..1_000 { _ = boss.post("/boxes", :json(flood.booking("STAFF{i}"))) }
+  api.weigh(keyed(bridge, "second"), "K0X0", 10_000)
+  for i in 0..1_000 { api.book(boss, "STAFF{i}") }
   built.stop(server)
 }
 
 fn main() {
-  expect_no_lockout("120M", strangers => flood.flood(strangers))
+  expect_no_lockout("120M", strangers => crowd.flood(strangers))
   expect_no_lockout("64M", strangers => book_cancel_and_join(strangers))
 }
