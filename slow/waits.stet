@@ -1,8 +1,10 @@
 // Writes to the built server while the largest plan sails. It takes several minutes, so run it by
 // hand, as README.md says.
 import tasks
+import /test/api
 import /test/built
-import /test/harbor { Harbor, run_case, weighing }
+import /test/cargo { most_stacks }
+import /test/harbor { Harbor, run_case }
 import /test/waits
 
 fn expect_login_and_sailing(quay: Harbor) {
@@ -17,7 +19,7 @@ fn expect_login_and_sailing(quay: Harbor) {
 }
 
 fn expect_slow_body_and_sailing(quay: Harbor) {
-  body = weighing(20_100)
+  body = api.weighing("X0", 20_100)
   run_case("a weighing whose body comes just after the sailing", _ => {
     slow = harbor.begin(quay.key, "POST /weighings", body.size)
     _ = tasks.sleep(5ms)
@@ -62,7 +64,7 @@ fn every_kind_of_write(quay: Harbor) -> List<Write> {
     Write { token: leaver, route: "POST /logout", status: 204 },
     Write { token: ann, route: "POST /address/code", status: 202 },
     Write { token: ann, route: "POST /boxes", body: `{"number":"A","declared_kg":1}`, status: 201 },
-    Write { token: key, route: "POST /weighings", body: weighing(20_100), status: 201 },
+    Write { token: key, route: "POST /weighings", body: api.weighing("X0", 20_100), status: 201 },
     Write { token: boss, route: "POST /plans", body: `{"vessel":"Corona"}`, status: 201 },
     Write { token: boss, route: "POST /plans/{quay.q}/accept", status: 200 },
     Write { token: boss, route: "PUT /plans/{quay.q}/stacks/02", body: stack, status: 200 },
@@ -111,7 +113,7 @@ fn expect_weighing_to_wait(quay: Harbor) {
 }
 
 fn main() {
-  quay = harbor.prepare(250_000)
+  quay = harbor.prepare(most_stacks)
   waits.expect_order_of_arrival(quay)
 
   quay.add_drafts(9)

@@ -4,6 +4,7 @@ import exec
 import web
 import ./api { bookings_per_shipper, keyed }
 import ./built { in_parallel }
+import ./cargo { Cargo }
 import ./crowd
 
 // This is about the least at which the library keeps memory aside for logins.
@@ -16,24 +17,15 @@ const earlier_weighings = 1_100
 // A few writes may fit in what's left over, so each kind is made this many times.
 const rounds = 200
 
+// 30,000 boxes, whose numbers are as long as they can be.
+const large_cargo = Cargo { stack_count: 600, prefix: "L", box_digits: 19 }
+
 // Stows a box in a new plan, and finds it too heavy. Returns the plan's id.
 fn overload(pat: web.Client, bridge: web.Client, number: Str) -> Text {
   id = api.new_plan(keyed(pat, "make-{number}"), "Aurora")
   api.put_stack(keyed(pat, "stow-{number}"), id, "01", 10_000, [number])
   api.accept(keyed(pat, "accept-{number}"), id)
   api.weigh(keyed(bridge, "heavy-{number}"), number, 12_000)
-  id
-}
-
-// Fills a plan with 30,000 boxes, and returns its id.
-fn large_plan(pat: web.Client) -> Text {
-  id = api.new_plan(pat, "Borealis")
-  in_parallel(600, i => {
-    boxes = List.filled_by(50, tier => "L{(i * 50 + tier).zero_pad(19)}")
-    for number in boxes { api.book(pat, number) }
-    api.put_stack(pat, id, "{i}", 500_000, boxes)
-  })
-
   id
 }
 
@@ -81,7 +73,8 @@ fn main() {
     api.weigh(keyed(bridge, "first-BOX{i}"), "BOX{i}", 10_000)
   })
 
-  large = large_plan(pat)
+  large_cargo.book(pat)
+  large = large_cargo.stow(pat, "Borealis")
   eve = built.sign_up("eve")
   in_parallel(bookings_per_shipper, i => api.book(eve, eves_box(i)))
   crowd.flood(crowd.sign_up())

@@ -3,90 +3,51 @@
 // accepted.
 import exec
 import io
-import json { Json }
 import net
 import settings
 import web
-import ./built { in_parallel }
-
-const boxes_per_stack = 50
-const bookings_per_shipper = 50_000
+import ./api { Plan }
+import ./built
+import ./cargo { Cargo }
 
 // A server with many drafts has a lot of data to close.
 pub const time_to_stop = 30s
 
-// `p` and `q` are the plans' ids.
-pub data Harbor { box_count: Int, session: Text, key: Text, p: Text = "", q: Text = "" }
-
-pub data FailingStack { name: Text, mass_kg: Int, limit_kg: Int }
-
-pub data Plan is Json {
-  id: Text,
-  is_accepted: Bool,
-  failing: List<FailingStack>,
-  held_count: Int,
-  sailed_at: Moment?,
-}
+// `cargo` is P's boxes, and `p` and `q` are the plans' ids.
+pub data Harbor { cargo: Cargo, session: Text, key: Text, p: Text, q: Text }
 
 pub fn Harbor.boss(self) -> web.Client { built.client_with(@session) }
 
-pub fn Harbor.plan(self, id: Str) -> Plan { @boss().get_json<Plan>("/plans/{id}") }
-
-fn number_of(i: Int) -> Text { "MSCU{i.zero_pad(7)}" }
-
-fn Harbor.book_and_weigh(self, shipper: web.Client, number: Str, kg: Int) {
-  box = json.object().put("number", number)
-  _ = shipper.post("/boxes", :json(box.put("declared_kg", kg).finish()))
-  _ = built.client_with(@key).post("/weighings", :json(box.put("verified_kg", kg).finish()))
-}
-
-fn Harbor.new_plan(self) -> Text { @boss().post_json<Plan>("/plans", `{"vessel":"Aurora"}`).id }
-
-fn Harbor.stow(self, id: Str, name: Str, limit_kg: Int, boxes: List<Text>) {
-  stack = json.object().put("limit_kg", limit_kg).put("boxes", boxes).finish()
-  request = web.Request { method: "PUT", body: :json(stack) }
-  _ = @boss().request("/plans/{id}/stacks/{name}", request)
-}
-
-// Makes a plan of every box but X0, and returns its id.
-fn Harbor.large_plan(self) -> Text {
-  (id, stack_count) = (@new_plan(), @box_count / boxes_per_stack)
-  in_parallel(stack_count, i => {
-    boxes = List.filled_by(boxes_per_stack, tier => number_of(tier * stack_count + i))
-    @stow(id, "{i}", 500_000, boxes)
-  })
-
-  id
-}
+pub fn Harbor.plan(self, id: Str) -> Plan { api.get_plan(@boss(), id) }
 
 fn start_on_saved_data() -> exec.Child {
   built.start([exec.EnvVar { name: "DATA", value: "saved" }])
 }
 
-// Saves the data that each case starts from.
-pub fn prepare(box_count: Int) -> Harbor {
+// Saves the data that each case starts from, with this many full stacks in P.
+pub fn prepare(stack_count: Int) -> Harbor {
   server = start_on_saved_data()
   session = built.session_from("/login", "boss")
-  var harbor = Harbor { box_count, session, key: built.issue_key(built.client_with(session)) }
-  shipper_count = box_count.ceil_div(bookings_per_shipper)
-  shippers = List.filled_by(shipper_count, i => built.sign_up("shipper{i}"))
-  in_parallel(box_count, i => {
-    harbor.book_and_weigh(shippers[i / bookings_per_shipper], number_of(i), 10_000)
-  })
+  boss = built.client_with(session)
+  key = built.issue_key(boss)
+  bridge = built.client_with(key)
 
-  harbor.book_and_weigh(built.sign_up("ann"), "X0", 20_000)
-  harbor.p = harbor.large_plan()
-  harbor.q = harbor.new_plan()
-  harbor.stow(harbor.q, "01", 21_000, ["X0"])
-  for id in [harbor.p, harbor.q] { _ = harbor.boss().post("/plans/{id}/accept", :empty) }
+  cargo = Cargo { stack_count, layout: :far_apart }
+  cargo.book_by_new_shippers("shipper", bridge)
+  api.book(built.sign_up("ann"), "X0", 20_000)
+  api.weigh(bridge, "X0", 20_000)
+
+  (p, q) = (cargo.stow(boss), api.new_plan(boss, "Aurora"))
+  api.put_stack(boss, q, "01", 21_000, ["X0"])
+  for id in [p, q] { api.accept(boss, id) }
   built.stop(server, time_to_stop)
-  harbor
+  Harbor { cargo, session, key, p, q }
 }
 
 // Adds plans of all P's boxes to the saved data, each of which makes its sailing longer.
 pub fn Harbor.add_drafts(self, count: Int) {
   server = start_on_saved_data()
-  for _ in 0..count { _ = @large_plan() }
+  for _ in 0..count { _ = @cargo.stow(@boss()) }
   built.stop(server, time_to_stop)
 }
 
@@ -132,14 +93,8 @@ pub fn send(token: Str?, route: Str, body: Str = "") -> Sent {
 
 pub fn Harbor.sail(self, id: Str) -> Sent { send(@session, "POST /plans/{id}/sail") }
 
-data Weighing is Json { number: Text = "X0", verified_kg: Int, weighed_at: Moment? }
-
-pub fn weighing(kg: Int, time: Moment? = none) -> Text {
-  json.encode(Weighing { verified_kg: kg, weighed_at: time })
-}
-
 pub fn Harbor.weigh(self, kg: Int, time: Moment? = none) -> Sent {
-  send(@key, "POST /weighings", weighing(kg, time))
+  send(@key, "POST /weighings", api.weighing("X0", kg, time))
 }
 
 // Waits for the reply, and returns all its text.

@@ -49,7 +49,7 @@ const limits: List<Setting> = [
 ]
 
 fn main() {
-  quay = harbor.prepare(25_000)
+  quay = harbor.prepare(stack_count: 500)
   enough = limits.find_where(limit => sail_with_memory(quay, limit)) else panic("it never sails")
   if enough == 0 { panic("the memory was never short") }
 }

@@ -1,47 +1,34 @@
 // Filters 100,000 records on the built server, after a restart.
 import json { Json }
 import web
-import ./built { in_parallel }
+import ./api
+import ./built
+import ./cargo { Cargo }
 
 const sailing_count = 25
-const stack_count = 400
-const boxes_per_stack = 10
-const box_count = stack_count * boxes_per_stack
-
-data Plan is Json { id: Text }
-data Shipment { number: Text, vessel: Text }
-data Shipments is Json { shipments: List<Shipment>, next: Text? }
 
 // Every sailing has the same numbers.
-fn number_of(i: Int) -> Text { "MSCU{i.zero_pad(7)}" }
+const load = Cargo { stack_count: 400, boxes_per_stack: 10 }
+
+data Shipment { number: Text, vessel: Text }
+data Shipments is Json { shipments: List<Shipment>, next: Text? }
 
 // The first sailing and the last share a name, so all the others lie between its records.
 fn vessel_of(sailing: Int) -> Text { "Aurora{sailing % (sailing_count - 1)}" }
 
 // Returns the plan's id.
 fn sail(boss: web.Client, ann: web.Client, bridge: web.Client, vessel: Str) -> Text {
-  in_parallel(box_count, i => {
-    box = json.object().put("number", number_of(i))
-    _ = ann.post("/boxes", :json(box.put("declared_kg", 10_000).finish()))
-    _ = bridge.post("/weighings", :json(box.put("verified_kg", 10_000).finish()))
-  })
-
-  id = boss.post_json<Plan>("/plans", json.object().put("vessel", vessel).finish()).id
-  in_parallel(stack_count, i => {
-    boxes = List.filled_by(boxes_per_stack, tier => number_of(i * boxes_per_stack + tier))
-    stack = json.object().put("limit_kg", 100_000).put("boxes", boxes).finish()
-    _ = boss.request("/plans/{id}/stacks/{i}", web.Request { method: "PUT", body: :json(stack) })
-  })
-
-  _ = boss.post("/plans/{id}/accept", :empty)
-  _ = boss.post("/plans/{id}/sail", :empty)
+  load.book(ann, bridge)
+  id = load.stow(boss, vessel)
+  api.accept(boss, id)
+  api.sail(boss, id)
   id
 }
 
 // The records of these boxes on these sailings, the latest sailing first.
-fn records(sailings: [Int], first_box: Int = 0, count: Int = box_count) -> List<Shipment> {
+fn records(sailings: [Int], first_box: Int = 0, count: Int = load.box_count()) -> List<Shipment> {
   sailings.reversed().flat_map(sailing => List.filled_by(count, i => {
-    Shipment { number: number_of(first_box + i), vessel: vessel_of(sailing) }
+    Shipment { number: load.number(first_box + i), vessel: vessel_of(sailing) }
   }))
 }
 
@@ -84,8 +71,8 @@ fn main() {
   expect_found(boss, far_apart, vessel: vessel_of(0))
   expect_found(boss, [], vessel: "Borealis")
   expect_found(boss, records([0]), plan_id: ids[0])
-  expect_found(boss, records([0], 70, boxes_per_stack), plan_id: ids[0], stack: "7")
-  expect_found(boss, records(sailings, 70, boxes_per_stack), stack: "7")
+  expect_found(boss, records([0], 70, load.boxes_per_stack), plan_id: ids[0], stack: "7")
+  expect_found(boss, records(sailings, 70, load.boxes_per_stack), stack: "7")
   expect_found(boss, [], stack: "none")
   built.stop(server)
 }

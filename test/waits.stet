@@ -3,7 +3,8 @@
 import exec
 import json { Json }
 import tasks
-import ./harbor { FailingStack, Harbor, run_case, Sent }
+import ./api { FailingStack }
+import ./harbor { Harbor, run_case, Sent }
 
 data Weighing { verified_kg: Int }
 data Box is Json { status: Text, weighing: Weighing }
@@ -71,8 +72,7 @@ fn expect_last_weighing_to_stand(quay: Harbor, route: Str, status: Int, time: Mo
 }
 
 fn save_stack(quay: Harbor, limit_kg: Int) -> Sent {
-  stack = json.object().put("limit_kg", limit_kg).put("boxes", ["X0"]).finish()
-  harbor.send(quay.session, "PUT /plans/{quay.q}/stacks/01", stack)
+  harbor.send(quay.session, "PUT /plans/{quay.q}/stacks/01", api.stack(limit_kg, ["X0"]))
 }
 
 fn expect_last_stack_to_stand(quay: Harbor) {
@@ -95,4 +95,4 @@ pub fn expect_order_of_arrival(quay: Harbor) {
   expect_last_stack_to_stand(quay)
 }
 
-fn main() { expect_order_of_arrival(harbor.prepare(25_000)) }
+fn main() { expect_order_of_arrival(harbor.prepare(stack_count: 500)) }
