@@ -3,12 +3,11 @@
 // accepted.
 import exec
 import io
-import net
-import settings
 import web
 import ./api { Plan }
 import ./built
 import ./cargo { Cargo }
+import ./wire { Sent }
 
 // A server with many drafts has a lot of data to close.
 pub const time_to_stop = 30s
@@ -25,7 +24,7 @@ fn start_on_saved_data() -> exec.Child {
 }
 
 // Saves the data that each case starts from, with this many full stacks in P.
-pub fn prepare(stack_count: Int) -> Harbor {
+pub fn Harbor.prepare(stack_count: Int) -> Harbor {
   server = start_on_saved_data()
   session = built.session_from("/login", "boss")
   boss = built.client_with(session)
@@ -52,7 +51,7 @@ pub fn Harbor.add_drafts(self, count: Int) {
 }
 
 // Has the next server start from a copy of the saved data.
-pub fn restore() {
+pub fn restore_data() {
   io.remove_tree("data") catch io.Error { reason: :missing, .. } {}
   io.make_folders("data")
   for name in io.list_names("saved") { io.copy_file("saved/{name}", "data/{name}") }
@@ -60,7 +59,7 @@ pub fn restore() {
 
 // Runs a case on a server of its own.
 pub fn run_case<E>(title: Str, case: fn(exec.Child) fails E) {
-  restore()
+  restore_data()
   server = built.start()
   began = Clock.monotonic()
   case(server)
@@ -68,51 +67,9 @@ pub fn run_case<E>(title: Str, case: fn(exec.Child) fails E) {
   built.stop(server, time_to_stop)
 }
 
-// ## Requests whose timing matters
-// Each has a connection of its own, and is sent without waiting for the reply.
+pub fn Harbor.sail(self, id: Str) -> Sent { wire.send(@session, "POST /plans/{id}/sail") }
 
-pub type Sent { connection: net.Conn, at: MonotonicTime }
-
-// Sends a request's headers, and none of its body.
-pub fn begin(token: Str?, route: Str, body_size: Int) -> Sent {
-  port = settings.port("PORT") else panic("PORT isn't set")
-  connection = net.connect("127.0.0.1", port)
-  connection.add("{route} HTTP/1.1\r\nhost: 127.0.0.1:{port}\r\nconnection: close\r\n")
-  if token is some(secret) { connection.add("authorization: Bearer {secret}\r\n") }
-  connection.add("content-type: application/json\r\ncontent-length: {body_size}\r\n\r\n")
-  Sent { connection, at: Clock.monotonic() }
-}
-
-pub fn Sent.finish(self, body: Str) { @connection.add(body) }
-
-pub fn send(token: Str?, route: Str, body: Str = "") -> Sent {
-  sent = begin(token, route, body.size)
-  if not body.is_empty() { sent.finish(body) }
-  sent
-}
-
-pub fn Harbor.sail(self, id: Str) -> Sent { send(@session, "POST /plans/{id}/sail") }
-
+// Weighs X0.
 pub fn Harbor.weigh(self, kg: Int, time: Moment? = none) -> Sent {
-  send(@key, "POST /weighings", api.weighing("X0", kg, time))
-}
-
-// Waits for the reply, and returns all its text.
-pub fn Sent.reply(self) -> Text {
-  var bytes = List<u8>()
-  while @connection.next() is some(more) { bytes.append(more) }
-  bytes.utf8_lossy()
-}
-
-pub fn Sent.expect_status(self, status: Int, code: Str = "") {
-  reply = @reply()
-  if not reply.starts_with("HTTP/1.1 {status} ") or not reply.contains(code) {
-    Console.print("expected {status} {code}, but got {reply}")
-    panic("the reply is wrong")
-  }
-}
-
-// A faster machine may need more drafts, for a case to be what it says.
-pub fn Sent.expect_slower_than(self, least: Duration) {
-  if Clock.monotonic() - @at <= least { panic("the sailing was too quick, so add more drafts") }
+  wire.send(@key, "POST /weighings", api.weighing("X0", kg, time))
 }

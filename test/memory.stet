@@ -3,14 +3,14 @@
 import exec
 import json { Json }
 import ./built
-import ./harbor { Harbor }
+import ./harbor { Harbor, restore_data, time_to_stop }
 
 data Shipment {}
 data Shipments is Json { shipments: List<Shipment> }
 
-fn expect_sailed(quay: Harbor, has_sailed: Bool) {
-  plan = quay.plan(quay.p)
-  records = quay.boss().get_json<Shipments>("/shipments").shipments
+fn expect_sailed(harbor: Harbor, has_sailed: Bool) {
+  plan = harbor.plan(harbor.p)
+  records = harbor.boss().get_json<Shipments>("/shipments").shipments
   if not plan.is_accepted
       or (plan.sailed_at is not none) != has_sailed
       or records.is_empty() == has_sailed {
@@ -19,11 +19,11 @@ fn expect_sailed(quay: Harbor, has_sailed: Bool) {
 }
 
 // Returns whether it sailed.
-pub fn sail_with_memory(quay: Harbor, limit: Setting) -> Bool {
+pub fn sail_with_memory(harbor: Harbor, limit: Setting) -> Bool {
   memory = [exec.EnvVar { name: "STET_MEMORY", value: limit }]
-  harbor.restore()
+  restore_data()
   var server = built.start(memory)
-  reply = quay.sail(quay.p).reply()
+  reply = harbor.sail(harbor.p).reply()
   status = reply.words().get(1) else ""
   Console.print("{limit}: {status}")
   if status is not "200" | "503" | "507" {
@@ -32,13 +32,13 @@ pub fn sail_with_memory(quay: Harbor, limit: Setting) -> Bool {
   }
 
   has_sailed = status == "200"
-  expect_sailed(quay, has_sailed)
-  quay.weigh(20_100).expect_status(201)
+  expect_sailed(harbor, has_sailed)
+  harbor.weigh(20_100).expect_status(201)
 
   server = built.kill_and_restart(server, memory)
-  expect_sailed(quay, has_sailed)
-  quay.weigh(20_200).expect_status(201)
-  built.stop(server, harbor.time_to_stop)
+  expect_sailed(harbor, has_sailed)
+  harbor.weigh(20_200).expect_status(201)
+  built.stop(server, time_to_stop)
   has_sailed
 }
 
@@ -49,7 +49,7 @@ const limits: List<Setting> = [
 ]
 
 fn main() {
-  quay = harbor.prepare(stack_count: 500)
-  enough = limits.find_where(limit => sail_with_memory(quay, limit)) else panic("it never sails")
+  harbor = Harbor.prepare(stack_count: 500)
+  enough = limits.find_where(limit => sail_with_memory(harbor, limit)) else panic("it never sails")
   if enough == 0 { panic("the memory was never short") }
 }
