@@ -38,7 +38,4 @@ pub fn Sent.expect_status(self, status: Int, code: Str = "") {
   }
 }
 
-// A faster machine may need more drafts, for a case to be what it says.
-pub fn Sent.expect_slower_than(self, least: Duration) {
-  if Clock.monotonic() - @at <= least { panic("the sailing was too quick, so add more drafts") }
-}
+pub fn Sent.elapsed(self) -> Duration { Clock.monotonic() - @at }
