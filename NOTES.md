@@ -27,7 +27,7 @@
     someone else's.
 12. No plan sails with a held box, a box stowed twice, or a stack over its limit.
 13. A booking sails at most once, and what has sailed is never changed or lost. A sailing is saved
-    whole or not at all. Records and sailed plans are kept for good, and nothing archives them.
+    whole or not at all.
 14. Across its pages, a filtered list of records has each one that the caller may see and that
     matches all the filters, once and in the usual order, and no other. Every page but the last is
     full.
@@ -40,88 +40,96 @@
 
 ## Other rules
 
-- A box is judged by the floor and the percentage that were in force when it was last weighed.
-- A dispute ends when the box is weighed again and the mass differs, or when the shipper accepts
-  after all. Meanwhile stacks count the disputed mass.
-- A held box holds up a sailing, but not an acceptance. No planner can waive a hold, so a box whose
-  shipper won't or can't accept its mass has to be reweighed within tolerance, or left behind.
-- A plan is accepted or sailed as it stands, even if another planner has just changed it.
-- A sailed plan's `has_sailed` comes before `not_booked`, and before the 404 for deleting a stack
-  that it doesn't have. A plan that hasn't sailed shows no `sailed_at`.
-- Sailings are listed by `sailed_at`. One that would have the same time as an earlier one's records
-  gets the next free microsecond.
-- A shipper's `?stack=` or `?plan_id=` gets 403 whatever it would match, unless it's empty. A value
-  that couldn't be a name gets its 400 first.
-- A record shows whether its shipper's address was confirmed at the sailing, and not whether it is
-  now.
-- An address is confirmed once, and stays confirmed. An answer needs no new code.
-- Only a box's latest weighing is kept. A planner removes a booking that never sails, and that keeps
-  no record, even of a dispute. Until it's sailed or removed, the box's next shipper is refused, and
-  its next weighing goes to the old booking, where the old shipper sees it and it clears their
-  answer.
-- A late weighing from a box's last voyage is known only by its `weighed_at`. If it has none, or one
-  that's at or after the sailing, it goes to the new booking.
-- Anyone who signs up is a shipper. So a stranger can take a number first, or fill the memory with
-  as few as 1,300 bookings a MB, until the admin bars them.
-- A barred account can't reset its password: no code is mailed, and an earlier one stops working.
-  Its address stays taken, so if a stranger used someone else's, lift the bar for its owner to reset
-  it.
-- A bar that wouldn't fit in the memory that's left is saved in batches, the first of which bars the
-  account. At `STET_MEMORY=120M` that's one of over about 800 bookings on a full server.
-- A barred account can't answer for the boxes that it keeps. Lifting a bar restores no session.
-- Any change to a plan's stacks by a planner withdraws its acceptance, and so does a weighing that
-  overloads one. Only a planner restores it, even if a later weighing mends the stack.
-- A stack that's over its limit can be saved. One that's exactly at its limit is within it.
-- A box can be saved in several stacks, of one plan or of several, and counts in full in each. A
-  plan that was saved as accepted with a box in two stacks stays so until something withdraws that.
-  Accepting it again gets `stowed_twice`, and changes nothing.
-- All planners share all plans, and the last one to save a stack wins. A plan with no stacks can be
-  accepted.
-- A weighing is never refused for overloading a stack. One for a box that isn't booked gets 404, and
-  isn't kept.
-- Of two weighings with the same time, to the microsecond, the last to arrive stands. One with no
-  time replaces even one that's timed ahead of the server's clock.
-- Once three quarters of the memory is used, weighbridges and planners go on from a small reserve. A
-  busy weighbridge's new idempotency keys then aren't kept, so a retry of such a weighing is saved
-  again. Deleting a large plan may get 507 too, as one of 15,000 boxes does at 120 MB, so delete its
-  stacks first. So may a sailing, as one of 1,000 does.
-- While shippers' bookings are refused for lack of room, a repeat of an earlier one still gets its
-  first reply, and a 409 comes before the 507. A sign-up gets 507 whatever it sends. A shipper can
-  cancel, but a new idempotency key isn't kept, so a retry of that gets 404.
-- A dispute can be reworded or changed to an acceptance. An acceptance is final for that mass. A
-  weighing that finds another mass clears either, and one that finds the same mass doesn't.
+These are the ones that neither SPEC.md nor README.md gives.
+
+### Bookings and weighings
+
+- A box's number is 1 to 20 capital letters and digits, with no test of a check digit. Its mass is 1
+  to 1,000,000 kg. A shipper may have 50,000 bookings.
+- To correct a declared mass before the weighing, the shipper cancels and books again.
+- A number stays taken until its booking sails or is removed, even if a stranger took it. Meanwhile
+  its weighings go to that booking. A removed booking leaves no record, even of a dispute.
+- Only a box's latest weighing is kept. Of two with the same time, to the microsecond, the last to
+  arrive stands. One with no time replaces even one that's timed ahead of the server's clock.
+- A weighing of a box that isn't booked gets 404, and isn't kept. A late one from the box's last
+  voyage goes to its new booking, unless its `weighed_at` is before the sailing.
+- A box is judged by the tolerance that was in force when it was last weighed. So the same mass may
+  later be `within_tolerance`, and the box then keeps its answer and any dispute's reason.
+
+### Answers
+
 - Nothing is mailed when a box is out of tolerance. Shippers find those boxes by listing them.
-- A declared mass can't be edited. To correct one before the weighing, cancel and book again.
-- An address can't be changed, and an account can't be deleted. A shipper who mistyped their address
-  joins again, and books again once the old bookings are removed.
-- Replacing the admin leaves the keys and the planners as they are, so check both if the old one
-  can't be trusted. It takes an address that has no account: naming a former admin doesn't restore
-  them.
-- A code lasts for an hour. A password reset confirms the address too, and ends the old sessions.
+- A dispute can be reworded or changed to an acceptance, and its reason may have 500 characters. An
+  acceptance is final for that mass. Stacks count the verified mass whatever the answer is.
+- No planner can waive a hold. A box whose shipper won't or can't accept its mass has to be
+  reweighed within tolerance, or left behind.
+
+### Plans and records
+
+- A vessel's name has 1 to 100 characters. A stack's name is 1 to 40 ASCII letters, digits and
+  hyphens, and its limit is 0 to 100,000,000 kg. A plan may have 5,000 stacks, and a stack 50 boxes.
+- A box may be in 100 stacks, of one plan or of several, and counts in full in each. A stack that's
+  over its limit can be saved, and one that's exactly at its limit is within it.
+- All planners share all plans. The last one to save a stack wins, and a plan is accepted or sailed
+  as it stands, even if it has no stacks or another planner has just changed it.
+- A plan loses its acceptance when a planner changes its stacks, or a weighing overloads one. Only a
+  planner restores it, even if a later weighing mends the stack.
+- Older data may have an accepted plan with a box in two stacks. Accepting that again gets
+  `stowed_twice`, and changes nothing.
+- A sailed plan's `has_sailed` comes before `not_booked`, and before the 404 for deleting a stack
+  that it doesn't have.
+- Every answer that's saved sends a live event, even one that repeats a dispute. A feed stays open
+  after a sailing. It ends when its planner is dismissed, or within 30 s of their session's end.
+- A sailing that would have the same time as an earlier one's records gets the next free
+  microsecond.
+- A shipper's `?stack=` that couldn't be a name gets its 400 before the 403.
+
+### Accounts and keys
+
+- Anyone who signs up is a shipper. An address can't be changed, and an account can't be deleted. A
+  shipper who mistyped their address joins again, and books again once the old bookings are removed.
+- A code lasts for an hour, and an address stays confirmed, so an answer needs no new code. A
+  password reset confirms the address too, and ends the old sessions.
+- When `ADMIN_EMAIL` adds an admin, any other becomes a shipper and is logged out. The keys and the
+  planners stay, so check both if the old admin can't be trusted. No role changes if it's unset, or
+  if it names a member who isn't an admin, even a former one.
 - A revoked key stops working at once, and its weighings stand. There may be 100 keys. Revoked ones
   stay listed, until a new key needs their room.
-- Every answer that's saved sends a live event, even one that repeats a dispute. A planner's feed
-  stays open after a sailing. It ends when they're dismissed, and within 30 seconds when their
-  session ends.
-- If a box is weighed at the same mass under a looser tolerance, it may become `within_tolerance`.
-  It keeps its answer, and still shows a dispute's reason.
-- A box's number is 1 to 20 capital letters and digits, with no test of a check digit. A stack's
-  name is 1 to 40 ASCII letters, digits and hyphens.
-- A box's mass is 1 to 1,000,000 kg, and a stack's limit is 0 to 100,000,000 kg. A vessel's name may
-  have 100 characters, and a dispute's reason 500.
-- A shipper may have 50,000 bookings, a plan 5,000 stacks, a stack 50 boxes, and a box 100 stacks.
-  Deleting a plan of that size holds up other writes, even weighings, for a second or two.
-  Barring such a shipper does for about a second. Accepting such a plan does for 0.2 s, and 0.04 s
-  more for each other plan that has all its boxes.
-- A sailing's ten minutes count from its turn. No write waits for more than an hour in all.
-- A login, a sign-up, a reset or a request for a key waits its turn, but holds up no later write.
-- A write that was under way as a sailing began, or came within 0.1 s of it, may wait for all of it.
+- A barred account can't reset its password: no code is mailed, and an earlier one stops working.
+  Its address stays taken, so if a stranger used someone else's, lift the bar for its owner to reset
+  it. Lifting a bar restores no session.
+
+### Writes that wait
+
+- Writes wait for a long change, while reads go on. A weighing or a sailing waits for up to an hour,
+  and any other write gets 503 after 30 s and isn't saved. But one that was under way as a sailing
+  began, or came within 0.1 s of it, may wait for all of it, up to that hour.
+- A login, a sign-up, a reset or a request for a key waits its turn, but delays no later write. Nor
+  does a request whose body hasn't all come.
+- There's room for about three waiting writes or live feeds for each MB of `STET_MEMORY`, or for a
+  quarter of `ulimit -Hn` if that's less. Past that, even a weighing may get 503.
+- A sailing is allowed ten minutes from its turn, but one of over two needn't work. It nearly always
+  gets 503 and changes nothing. Each other plan that has its boxes makes it longer, by up to 4 s for
+  the largest, so delete those first.
 - If a mail is on its way as a sailing of over 10 s begins, the sailing is made again, and takes
   twice as long. Its idempotency key then isn't kept, so a repeat gets 409 `has_sailed`.
-- A plan that was saved before there were holds has them counted at each read, which takes up to
-  0.4 s for the largest, until it's next accepted. A page of holds goes through the terminal's
-  bookings, so it can take as long if there are 250,000.
-- Once this version has made, accepted or sailed a plan, the one before it won't open the data.
-- A sailing of over two minutes needn't work. It nearly always gets 503 and changes nothing.
-- Strangers' logins, logouts, codes and confirmations have only the library's limits. Their
-  idempotency keys take memory for a day, and could use up the room that's kept for members.
+
+### When memory is short
+
+- Sign-ups and shippers' bookings get 507 once the data is within 7 MB of 69% of `STET_MEMORY`,
+  which may take as few as 1,300 bookings a MB. That keeps room for members' codes, answers and
+  resets. A repeat of a booking still gets its first reply, and a booking's 409 comes before the
+  507, but a sign-up gets 507 whatever it sends. A shipper can still cancel, but a new idempotency
+  key isn't kept, so a retry of that gets 404.
+- Strangers' other writes have only the library's limits. The idempotency keys of their logins,
+  logouts, codes and confirmations can use up the members' room, as can weighings, plans and
+  records. A reset then gets 503 from 7 MB under three quarters of the memory, and a code or an
+  answer gets 507 from three quarters. If `STET_MEMORY` is under `112M`, logins then fail too.
+- From three quarters, weighbridges and planners go on from a small reserve. A busy weighbridge's
+  new idempotency keys then aren't kept, so a retry of such a weighing is saved again. Deleting a
+  large plan may get 507, so delete its stacks first.
+- A sailing needs about 3 KB for each box, and more if other plans have them. If that doesn't fit
+  with the data in three quarters of the memory, it gets 507 and changes nothing.
+- A bar and its removals are one change if that fits in the memory. Otherwise the account is barred
+  first, and its bookings go in batches before the reply. A bar doesn't free the account itself, or
+  its idempotency keys, which last for a day.

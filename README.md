@@ -1,63 +1,113 @@
 # Container mass reconciliation
 
-An HTTP service for a container terminal. Shippers book boxes with a declared mass, and weighbridges
-post the verified one. If the two are too far apart, the shipper confirms their email address and
-accepts the verified mass or disputes it. Planners keep stow plans, and watch live for stacks that a
-weighing puts over their limit. Once its boxes are settled a plan sails, and leaves a record of
-each. NOTES.md has the open questions and the finer rules.
+This is an HTTP service for a container terminal, which has to check each export box's mass before
+it's loaded. A shipper books a box with a declared mass, and a weighbridge posts the verified mass
+when the box arrives. Planners stow the boxes in the stacks of a vessel's plan, and see at once if a
+weighing overloads a stack. When the plan sails, it leaves a record of each box.
+
+**A box is within tolerance when the gap between its two masses is at most the greater of a fixed
+floor and a percentage of its declared mass, rounded down.** By default those are 500 kg and 2%. So
+a box that's declared at 20,000 kg may be 500 kg out either way, and one of 30,000 kg may be 600 kg
+out. If the gap is larger, the shipper confirms their email address with a mailed code, and then
+accepts the verified mass or disputes it. A box is *held* until it's within tolerance or accepted.
+
+A stack counts each box at its verified mass, or at its declared mass until it's weighed. A planner
+can accept a plan if every stack is within its limit and no box is in two of them. An accepted plan
+can sail once none of its boxes is held. NOTES.md has the finer rules.
 
 ## Running it
 
-    stet build
-    ADMIN_EMAIL=boss@example.com ADMIN_PASSWORD='a long password' \
-      SMTP=log MAIL_FROM=terminal@example.com tmp/main
+`stet build` writes the server to `tmp/main`, which takes its settings from the environment.
 
 | Setting | Meaning |
 |-|-|
-| `ADMIN_EMAIL`, `ADMIN_PASSWORD` | The admin, who is added if that address has no account. Any other admin then becomes a shipper, and is logged out. If it's unset, or names a member who isn't an admin, no role changes |
-| `SMTP`, `MAIL_FROM` | Required. The mail relay's `HOST:PORT`, or `log` to print mail instead, and the sender's address |
-| `SMTP_LOGIN` | `user:password@HOST`, if the relay needs it |
-| `TOLERANCE_FLOOR_KG`, `TOLERANCE_BASIS_POINTS` | The tolerance, by default 500 and 200 (2%) |
-| `HOST`, `PORT`, `HOSTS`, `DATA` | Where it listens (127.0.0.1:8080), the names that it answers to, and its data folder (`data`) |
-| `STET_BEHIND_PROXY` | Set it to `https` behind a proxy. Otherwise all callers share one address's limits on sign-ups and mailed codes, and one can use them up |
-| `STET_MEMORY` | The memory that it may use, by default all of the machine's. See When memory is short. Under `112M`, nobody can log in once three quarters is used |
+| `ADMIN_EMAIL`, `ADMIN_PASSWORD` | These name the admin, who is added if that address has no account. The admin issues the weighbridges' keys and appoints the planners, and can do all that a planner can. |
+| `SMTP`, `MAIL_FROM` | Both are required. The first is the mail relay's `HOST:PORT`, or `log` to print mail instead. The second is the sender's address. |
+| `SMTP_LOGIN` | Set this to `user:password@HOST` if the relay needs it. |
+| `TOLERANCE_FLOOR_KG`, `TOLERANCE_BASIS_POINTS` | These are the floor and the percentage, by default 500 and 200. They may be from 0 to 1,000,000 and from 0 to 10,000. |
+| `HOST`, `PORT`, `HOSTS` | These say where it listens, by default at 127.0.0.1:8080, and which names it answers to. |
+| `DATA` | This is its data folder, by default `data`. |
+| `STET_BEHIND_PROXY` | Set this to `https` behind a proxy. Otherwise all callers share one address's limits on sign-ups and mailed codes, and one can use them up. |
+| `STET_MEMORY` | This is the memory that it may use, by default all of the machine's. See Sizing a server. |
 
-This books a box, stows it, and then finds it too heavy. The admin can do all that a planner can.
+## An example, from a booking to its record
+
+Run these blocks in order in one shell, from the project's folder. They need `curl`. The first
+builds the server and starts it on a scratch folder.
 
 ```sh
-call() { curl -s -X "$2" "127.0.0.1:8080$3" -H "Authorization: Bearer $1" ${4:+--json "$4"}; echo; }
-field() { sed -E "s/.*\"$1\":\"([^\"]*)\".*/\1/"; }
+stet build
+demo=$(mktemp -d)
+DATA=$demo/data ADMIN_EMAIL=boss@example.com ADMIN_PASSWORD='a long password' \
+  SMTP=log MAIL_FROM=terminal@example.com tmp/main > "$demo/log" 2>&1 &
+server=$!
+url=http://127.0.0.1:8080
+curl -s --retry 5 --retry-connrefused -o /dev/null $url/healthz
 
-boss=$(curl -s 127.0.0.1:8080/login --json '{"name":"boss@example.com","password":"a long password"}' | field token)
-ann=$(curl -s 127.0.0.1:8080/join --json '{"name":"ann@example.com","password":"another long one"}' | field token)
+call() { curl -s -X "$2" "$url$3" -H "Authorization: Bearer $1" --json "${4-}"; echo; }
+field() { sed -E "s/.*\"$1\":\"([^\"]*)\".*/\1/"; }
+wait_for() { for try in $(seq 30); do grep -qs "$1" "$2" && break; sleep 1; done; }
+```
+
+The admin logs in, issues a weighbridge's key and makes a plan. Ann joins, and books a box at
+20,000 kg. The admin stows it in a stack whose limit is 21,000 kg, and accepts the plan.
+
+```sh
+boss=$(curl -s $url/login --json '{"name":"boss@example.com","password":"a long password"}' | field token)
 bridge=$(call $boss POST /keys '{"label":"north gate","password":"a long password"}' | field key)
 plan=$(call $boss POST /plans '{"vessel":"Aurora"}' | field id)
+ann=$(curl -s $url/join --json '{"name":"ann@example.com","password":"another long one"}' | field token)
 
 call $ann POST /boxes '{"number":"MSCU1234566","declared_kg":20000}'
 call $boss PUT /plans/$plan/stacks/01-02 '{"limit_kg":21000,"boxes":["MSCU1234566"]}'
 call $boss POST /plans/$plan/accept
-curl -sN -m 2 127.0.0.1:8080/plans/$plan/live -H "Authorization: Bearer $boss" &
-call $bridge POST /weighings '{"number":"MSCU1234566","verified_kg":22000}'
-call $boss GET /plans/$plan
-call $ann POST /address/code
 ```
 
-The code is now in the server's log. Put it in `code`, and answer:
+That prints the box, the stack and the plan. The box has `"status":"awaiting_weighing"`, and the
+plan has `"is_accepted":true` and `"held_count":1`. Next the weighbridge finds 22,000 kg, while the
+plan's live feed is saved to a file.
 
 ```sh
+curl -sN -m 3 $url/plans/$plan/live -H "Authorization: Bearer $boss" > "$demo/events" &
+feed=$!
+wait_for changed "$demo/events"
+call $bridge POST /weighings '{"number":"MSCU1234566","verified_kg":22000}'
+call $boss GET /plans/$plan
+wait $feed
+grep event: "$demo/events"
+```
+
+The box is now `out_of_tolerance`. The plan has `"is_accepted":false`, and lists the stack under
+`failing`. The feed has `event: changed` twice, once from when it opened and once for the weighing.
+Ann asks for a code, which `SMTP=log` puts in the server's log. She confirms her address with it,
+and accepts the mass.
+
+```sh
+call $ann POST /address/code
+wait_for 'within an hour' "$demo/log"
+code=$(sed -n 's/.*within an hour: \([^"]*\)".*/\1/p' "$demo/log")
 call $ann POST /address/confirm "{\"code\":\"$code\"}"
-call $boss GET /plans/$plan/holds
 call $ann POST /boxes/MSCU1234566/accept '{"verified_kg":22000}'
 ```
 
-That ends the hold, but the stack is still over its limit. Mend it, and sail:
+The first two replies are empty, and the third has `"status":"accepted"`. That ends the hold, but
+the stack is still over its limit. So the admin raises the limit, accepts the plan again, and sails
+it. Then Ann lists her records, and the server is stopped.
 
 ```sh
 call $boss PUT /plans/$plan/stacks/01-02 '{"limit_kg":22000,"boxes":["MSCU1234566"]}'
 call $boss POST /plans/$plan/accept
 call $boss POST /plans/$plan/sail
 call $ann GET '/shipments?vessel=Aurora'
-call $boss GET "/shipments?plan_id=$plan&stack=01-02"
+kill $server
+```
+
+The third reply has the plan's `sailed_at`. The last is the record, which is shortened here:
+
+```text
+{"shipments":[{"number":"MSCU1234566","shipper":{"address":"ann@example.com","is_confirmed":true},
+"status":"accepted","declared_kg":20000,"weighing":{"verified_kg":22000,"allowed_gap_kg":500,…},
+"vessel":"Aurora","sailed_at":"…"}]}
 ```
 
 ## Routes
@@ -65,14 +115,6 @@ call $boss GET "/shipments?plan_id=$plan&stack=01-02"
 Bodies are JSON, masses are whole kilograms, and a session or a key is sent as a bearer token. An
 error is `{"error": CODE, "message": TEXT}`. A list of boxes, plans, stacks, holds or shipments
 takes `?limit=` (50, and at most 200), and `?from=` with the `next` of the page before.
-
-**A weighbridge should send `weighed_at` with each weighing,** as in `2027-01-07T10:38:52Z`, and the
-same time with each retry. One that's earlier than the box's latest weighing, or than its number's
-latest sailing, gets 409 `superseded` and changes nothing, so it needn't be sent again. **The order
-is only as good as the weighbridges' clocks,** so keep them set. A time that's more than five
-minutes ahead of the server's gets 400. A weighing with no time is always saved, at the server's
-time, so a late one replaces a newer one. An `idempotency-key` header prevents that for a day, but
-only if the first try was saved.
 
 | Who | Route | Body, and what it does |
 |-|-|-|
@@ -102,7 +144,20 @@ only if the first try was saved.
 | | `GET /barred`, `DELETE /barred/:id` | Lists each `id` and `address` under `barred`, or lifts a bar, which restores no booking |
 
 A box's `status` is `awaiting_weighing`, `within_tolerance`, `out_of_tolerance`, `accepted` or
-`disputed`. It's *held* unless it's `within_tolerance` or `accepted`.
+`disputed`.
+
+## Posting weighings
+
+A weighbridge should send `weighed_at` with each weighing, as in `2027-01-07T10:38:52Z`, and the
+same time with each retry. One that's earlier than the box's latest weighing, or than its number's
+latest sailing, gets 409 `superseded` and changes nothing, so it needn't be sent again. A time
+that's more than five minutes ahead of the server's gets 400.
+
+A weighing with no time is saved at the server's time, so a late one replaces a newer one. An
+`idempotency-key` header prevents that for a day, but only if the first try was saved.
+
+Writes wait while a large plan sails or is deleted, so have weighbridges and any proxy allow at
+least ten minutes for a reply.
 
 ## Sailing
 
@@ -113,48 +168,6 @@ changing, accepting or deleting them gets 409 `has_sailed`.
 
 A record has what its box showed then, with `vessel` and `sailed_at`. A planner also sees `plan_id`
 and `stack`. Records don't count toward a shipper's bookings, and a bar leaves them alone.
-
-**100,000 records take about 30 MB of memory and 27 MB of disk,** with their sailed stacks, and add
-0.3 s to a start. That was measured with 11-character numbers, ten to a stack. Nothing removes them,
-so keep all the data under half of `STET_MEMORY`, and give the disk five times its size, since the
-journal grows between rewrites.
-
-**A sailing that's short of memory gets 507, and changes nothing.** There's no estimate beforehand:
-it's tried, and refused if it runs out. It needs about 3 KB for each box, which has to fit with the
-data in three quarters of `STET_MEMORY`. Raise that, or delete other plans that have its boxes.
-
-**A sailing is allowed ten minutes, but one of over two nearly always gets 503,** and changes
-nothing, since the store drops it for its own upkeep. Delete other plans that have its boxes.
-
-| Boxes | Time | Memory while it's saved |
-|-|-|-|
-| 4,000 | 0.1 s | About 10 MB |
-| 250,000, the most | 12 s | 600 to 750 MB. It's refused at `STET_MEMORY=800M`, and sails at `1200M` |
-| Each other plan that has all 250,000 | 4 s more | 50 MB more |
-
-## Writes that wait
-
-Writes wait for a long change, such as a sailing or the deletion of a large plan, while reads go on.
-**Changes to boxes and plans then take effect in the order of their arrival,** unless they're under
-0.1 s apart. A request has arrived once the server has all its body, and holds up nobody until then.
-
-A weighing or a sailing waits for as long as it takes, up to an hour, so have weighbridges and any
-proxy allow at least ten minutes for a reply. Any other write gets 503 after 30 s, and isn't saved.
-
-There's room for about three waiting writes or live feeds for each MB of `STET_MEMORY`, or for a
-quarter of `ulimit -Hn` if that's less. Past that the server is overloaded, and even a weighing may
-get 503.
-
-## When memory is short
-
-Anyone can sign up and book, so **sign-ups and shippers' bookings get 507 once the data comes within
-7 MB of 69% of `STET_MEMORY`.** That keeps room for members to get a code, confirm their address,
-answer for a box and reset their password. Planners and weighbridges go on.
-
-Weighings, plans and records can use up that room too. A reset then gets 503, from 7 MB under three
-quarters of the memory, and a code or an answer 507, from three quarters. **If that happens, restart
-with a larger `STET_MEMORY`.** Barring strangers and deleting plans that aren't needed may free
-enough. The same goes for data that an earlier version let strangers fill.
 
 ## Finding records
 
@@ -173,43 +186,45 @@ name, gets 400 with that `field`. If nothing matches, the list is empty, as it i
 unknown or hasn't sailed. **A shipper gets 403 for `?plan_id=` or `?stack=`,** since the answer
 would tell them where their box was stowed.
 
-A page for a vessel or a stack may go through all the records that the caller can see. That takes up
-to 0.07 s for 100,000, and 0.25 s for 500,000.
-
 ## Barring an account
 
-A bar ends the account's sessions, and its logins get 403 until the bar is lifted. It removes each
-of the account's bookings that's unweighed and in no stack. The others stay, with their answers, and
-can still be weighed. Barring again removes any that have since qualified. The limits are these:
+Anyone can join and book, so the admin can bar an account that's misused. A bar ends the account's
+sessions, and its logins get 403 until the bar is lifted. It removes each of the account's bookings
+that's unweighed and in no stack. The others stay, with their answers, and can still be weighed.
+Barring again removes any that have since qualified. If a bar gets no 200, send it again, since it
+may have been saved in part.
 
-- **A stranger can join again under another address.**
-- **A bar may not free all the memory that they used.** Their account and their kept bookings stay,
-  and so do their idempotency keys, for a day.
-- The bar and its removals are saved as one change, unless that wouldn't fit in the memory that's
-  left. Then the account is barred first, and the bookings go in batches before the reply. **If a
-  bar gets no 200, send it again,** since it may have been saved in part.
+## Sizing a server
+
+The data is kept in memory and on disk. 100,000 records take about 30 MB of each, and nothing
+removes them. Set `STET_MEMORY` to at least `112M` and to twice the data, and give the disk five
+times the data. If writes get 507, restart with more memory, or bar strangers and delete plans that
+aren't needed.
+
+A plan of 4,000 boxes sails in about 0.1 s. The largest has 250,000, and takes about 12 s and a
+`STET_MEMORY` of `1200M`. NOTES.md says what happens when time or memory runs short.
 
 ## Known limits
 
 - A retry of a removed booking's weighing goes to the number's next booking, which can then sail
   unweighed.
 - A weighbridge clock that's up to five minutes fast can get a true reweighing refused, so an
-  overload can sail.
+  overload can sail. Keep those clocks set.
 - A sailing keeps a wrong server clock's time for good.
 - A key's 100,001st idempotency key in a day gets 429, and that weighing isn't saved.
 - An address with `%` or `!` can join and book, but can't be confirmed.
 - On a full server the weighbridges' reserve can run out, and weighings then get 507.
+- Someone who is barred can join again under another address.
 
 ## What's proved, and what isn't
 
 The proofs take the server library on trust, including its word for who the caller is. **They don't
 promise that a request gets through.** Where a rule below says when something is refused, that's by
 the terminal's own rules. Any request can still panic, or run out of time, memory or disk, as a
-large sailing can. A change is then saved whole or not at all,
-though a bar may be several changes.
+large sailing can. A change is then saved whole or not at all, though a bar may be several changes.
 
-**Proved of the saved data,** for every route, including one that's added later (src/state.stet).
-These are also checked on every change:
+**These rules are proved of the saved data,** for every route, including one that's added later
+(src/state.stet). They're also checked on every change:
 
 - Until it sails, every stack counts each of its boxes at the verified mass, or at the declared one
   until it's weighed.
@@ -239,8 +254,8 @@ It's proved of every route that it makes no change of its own until it has waite
 writes (src/main.stet). That leaves out the library's writes for accounts and codes. That a route
 keeps its place while it saves, and the line's order, are only tested.
 
-**Proved of today's routes,** from the request as it was parsed to the rows that are saved or read.
-Reading the request and writing the reply are only tested:
+**These are proved of today's routes,** from the request as it was parsed to the rows that are saved
+or read. Reading the request and writing the reply are only tested:
 
 - A weighed box has the status `within_tolerance` exactly when SPEC.md's rule says so, for the floor
   and percentage that were saved with its weighing.
@@ -272,9 +287,9 @@ Reading the request and writing the reply are only tested:
 - Each listed record matches all the filters. That the query's filters are the ones used, and that
   the pages have every match once, are only tested.
 
-**Proved of what a shipper learns** from the `/boxes` and `/shipments` routes (src/privacy.stet). It
-covers refusals too, but not timing, and trusts each handler to pass on its real caller and to add
-nothing:
+**These are proved of what a shipper learns** from the `/boxes` and `/shipments` routes
+(src/privacy.stet). The proofs cover refusals too, but not timing, and trust each handler to pass on
+its real caller and to add nothing:
 
 - Showing, answering for or canceling a box depends only on their own booking of that number. The
   exception is that canceling an unweighed one tells them whether it's in any stack.
@@ -287,38 +302,39 @@ nothing:
   records and plans, but that its pages give no hint of other shippers' records, of other plans, or
   of the stack that their box sailed in, is only tested.
 
-**Checked on every change, and not proved:** that a barred account changes no booking, plan, stack
-or record. That a change has at most one sailing, and that each new record is of a box in it.
+**Three rules are checked on every change, but not proved.** A barred account changes no booking,
+plan, stack or record. A change has at most one sailing. Each new record is of a box in that
+sailing.
 
-**Only tested:**
+**Everything else is only tested:**
 
-- That requests are read and replies are written correctly, that the tolerance is the one that was
-  set, that lists leave nothing out, and that valid bookings, stacks and removals are accepted. A
-  plain model with three people, two plans and three tolerances is compared with the server over
-  generated steps, which include late weighings, bars, sailings, and booking a number again.
-- `held_count` and the list of holds, neither of which a sailing relies on. Which refusal a sailing
-  gets, its time, the order of records, and what a sailed stack shows. That older data opens.
-- That it takes a mailed code to confirm an address, and that only the admin issues keys,
-  appoints planners and bars accounts. That a bar ends sessions and refuses logins, and its counts.
-- That a start with a new admin leaves no other, over generated series of starts and with crashes.
-- That a shipper is refused when they try to read a plan, and that no other route gives anything
-  away. The whole server is run with and without a booking, a weighing, an answer or a plan, and an
-  outsider's replies have to be the same (src/access.tests).
-- That every mix of filters lists its records in order and in full pages. On the built server, that
-  a page takes under a second with 100,000 saved records.
-- That watchers are told at once when a stack fails, in each plan that has the box.
-- Races, crashes and a failing disk, in simulation.
-- On the built server, the largest plans, and that weighbridges and planners can go on working once
-  strangers have filled the memory with bookings. A bar on 50,000 bookings, with the memory full and
-  not. No test stops the server between a bar's batches.
-- The order of writes that wait, for each pair of nine kinds of change, and how long each waits. On
-  the built server, that order behind a sailing of 25,000 boxes.
-- On the built server, that a shipper can answer and reset their password once strangers have filled
-  it, and that a sailing of 25,000 boxes sails or changes nothing at several sizes of memory.
-- Sailing the largest plan: while a weighbridge works (slow/sail.stet), while every kind of write
-  waits or is under way (slow/waits.stet), and with too little memory (slow/memory.stet). Those take
-  minutes, so they aren't in the gate. After `stet build`, run each like this from the project's
-  folder:
+- A plain model is compared with the server over generated steps (src/model.tests). That tests that
+  requests are read and replies written correctly, that the tolerance is the one that was set, that
+  lists leave nothing out, and that valid bookings, stacks and removals are accepted. It also tests
+  `held_count` and the list of holds, neither of which a sailing relies on.
+- Other tests cover which refusal a sailing gets, its time, what a sailed stack shows, and that
+  every mix of filters lists its records in order and in full pages. They cover live events,
+  repeated requests, bad settings and opening older data too.
+- Accounts are only tested. That includes confirming an address by a mailed code, replacing the
+  admin, what a bar does to sessions and logins, and that only the admin issues keys, appoints
+  planners and bars accounts.
+- It's tested that a shipper can't read a plan, and that no other route gives anything away. The
+  server is run with and without a secret, and an outsider's replies have to be the same
+  (src/access.tests).
+- Races, crashes and a failing disk are simulated, and so are the order of waiting writes and how
+  long each waits. No test stops the server between a bar's batches.
+- The scripts in test/ and slow/ run the built server with the largest plans, with 100,000 records,
+  with strangers filling its memory, and with writes that wait for a long sailing.
 
-      stet build slow/sail.stet --dev -o tmp/sail && t=$PWD/tmp && cd $(mktemp -d) &&
-        PROGRAM=$t/main PORT=8099 URL=http://127.0.0.1:8099 $t/sail
+## Running the checks
+
+`stet prove --thorough` checks the proofs, and `stet test --thorough --scripts` runs the tests. The
+scripts in slow/ sail the largest plan, which takes minutes, so run them by hand:
+
+    stet build
+    for script in sail waits memory; do
+      stet build slow/$script.stet --dev -o tmp/$script && (
+        built=$PWD/tmp && cd "$(mktemp -d)" &&
+          PROGRAM=$built/main PORT=8099 URL=http://127.0.0.1:8099 "$built/$script"
+      ) || break
+    done
